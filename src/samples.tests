@@ -1,5 +1,6 @@
-// Jobs that the tests share.
+// Jobs and stairs that the tests share.
 import ./job { Job }
+import ./stair { Fan, Layout, Shape, Stair, lay_out }
 
 // A house with room for a straight stair. Its total rise is 2,705 mm, and its ceiling is at 2,435.
 pub fn house() -> Job {
@@ -22,4 +23,25 @@ pub fn house() -> Job {
     riser_board: 15,
     nosing: 25,
   }
+}
+
+type Going = Int where 200 <= it <= 350
+type StairWidth = Int where 500 <= it <= 1300
+type Treads = Int where 0 <= it <= 9
+
+// A stair of any shape in that house, for generated tests. It may well break the limits.
+pub data AnyStair {
+  shape: Shape,
+  fan: Fan,
+  going: Going,
+  stair_width: StairWidth,
+  lower: Treads,
+  upper: Treads,
+}
+
+pub fn AnyStair.in_job(self, job: Job) -> Stair {
+  turn = Layout { shape: @shape, fan: @fan, count: 1, going: @going }
+  lower = if @shape is :straight { 0 } else { @lower }
+  layout = Layout { ..turn, lower, count: @lower + turn.turn_treads() + @upper + 1 }
+  lay_out(Job { ..job, stair_width: @stair_width }, layout)
 }

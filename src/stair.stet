@@ -1,0 +1,149 @@
+// Places every step of a stair on the floor plan. Whether it keeps the limits is decided elsewhere.
+import ./geometry { Edge, Point, squared_distance, squared_half_mm_between }
+import ./job { Job, Length }
+import ./rise { StepCount }
+
+// The shapes, in the order that they're preferred. A landing is safer than wedges.
+pub table Shape   | quarters: Int | has_wedges: Bool | title: Str {
+  straight        | 0             | false            | "straight stair"
+  quarter_landing | 1             | false            | "quarter turn with a landing"
+  half_landing    | 2             | false            | "half turn with a landing"
+  quarter_wedges  | 1             | true             | "quarter turn with wedges"
+  half_wedges     | 2             | true             | "half turn with wedges"
+}
+
+// How many wedges make a quarter turn. `share` says how far along a side the first one reaches, in
+// thousandths of the way to the corner. It gives them all the same depth.
+pub table Fan | wedges: Int | share: Int {
+  three       | 3           | 586
+  four        | 4           | 500
+}
+
+// The choices that fix a stair.
+pub data Layout {
+  shape: Shape,
+  count: StepCount,   // of steps, where the last is onto the upper floor
+  going: Length,      // the depth of a straight tread
+  lower: Size = 0,    // the straight treads below the turn
+  fan: Fan = :three,  // only matters if the shape has wedges
+}
+
+pub fn Layout.turn_treads(self) -> Int {
+  if @shape.has_wedges { @shape.quarters * @fan.wedges } else { min(@shape.quarters, 1) }
+}
+
+// The straight treads above the turn, or all of a straight stair's.
+pub fn Layout.upper(self) -> Int { @count - 1 - @turn_treads() - @lower }
+
+pub type Kind = straight | wedge | landing | upper_floor
+
+// A step's tread reaches from its nosing, around any corners of the turn, to the next nosing.
+pub data Step { kind: Kind, nosing: Edge, corners: List<Edge> = [] }
+
+pub data Stair {
+  job: Job,
+  layout: Layout,
+  approach: Edge,     // on the lower floor, one going in front of the first nosing
+  steps: List<Step>,  // from the bottom up, so step number n is at index n - 1
+}
+
+pub fn Stair.level(self, step: Int) -> Int { rise.level(@job, @layout.count, step) }
+
+pub fn Stair.seat_height(self, step: Int) -> Int { rise.seat_height(@job, @layout.count, step) }
+
+pub fn Stair.step_heights(self) -> List<Int> { rise.step_heights(@job, @layout.count) }
+
+// The point that a stair turns around, with the distances from it to the stair's two sides.
+type Pivot { at: Point, inner: Int, outer: Int }
+
+// An edge on the leg that's `leg` quarter turns below the top flight. Its ends are the given
+// distances down that leg, counted from beside the pivot.
+fn Pivot.edge(self, leg: Int, inner: Int, outer: Int) -> Edge {
+  Edge { inner: @point(leg, inner, @inner), outer: @point(leg, outer, @outer) }
+}
+
+fn Pivot.point(self, leg: Int, down: Int, out: Int) -> Point {
+  match leg {
+    0 => Point { x: @at.x + down, y: @at.y - out }
+    1 => Point { x: @at.x + out, y: @at.y + down }
+    2 => Point { x: @at.x - down, y: @at.y + out }
+    else => panic("a stair turns at most twice")
+  }
+}
+
+fn Pivot.square_edge(self, leg: Int, down: Int) -> Edge { @edge(leg, down, down) }
+
+// The diagonal of the corner at the lower end of a leg.
+fn Pivot.corner(self, leg: Int) -> Edge { @edge(leg, @inner, @outer) }
+
+// The wedges that climb from leg `leg + 1` to `leg`. Their nosings all point at the pivot.
+fn Pivot.wedges(self, leg: Int, fan: Fan) -> List<Step> {
+  // One end rounds down and the other up, which keeps the middle in its place.
+  inner = @inner * fan.share / 1000
+  outer = (@outer * fan.share).ceil_div(1000)
+  first = Step { kind: :wedge, nosing: @square_edge(leg + 1, 0) }
+  second = Step { kind: :wedge, nosing: @edge(leg + 1, -inner, -outer) }
+  last = Step { kind: :wedge, nosing: @edge(leg, inner, outer) }
+  match fan {
+    :three => [first, Step { ..second, corners: [@corner(leg)] }, last]
+    :four => [first, second, Step { kind: :wedge, nosing: @corner(leg) }, last]
+  }
+}
+
+// Whether wedges around a pivot this far from the inner side are as deep as the straight treads, so
+// that the stride doesn't shorten in the turn, and deep enough at their narrow ends.
+fn wedges_are_deep_enough(job: Job, layout: Layout, gap: Int) -> Bool {
+  pivot = Pivot { at: Point { x: 0, y: 0 }, inner: gap, outer: gap + job.stair_width }
+  nosings = pivot.wedges(0, layout.fan).map(step => step.nosing) + [pivot.square_edge(0, 0)]
+  every at in 1..nosings.size {
+    squared_half_mm_between(nosings[at - 1], nosings[at]) >= 4 * layout.going * layout.going
+      and squared_distance(nosings[at - 1].inner, nosings[at].inner)
+        >= job.narrow_end * job.narrow_end
+  }
+}
+
+// The smallest gap between the pivot and the inner side that will do. Wedges deepen as it grows.
+fn pivot_gap(job: Job, layout: Layout) -> Int {
+  if not layout.shape.has_wedges { return 0 }
+
+  // A wedge's depth is at least half of its distance from the pivot.
+  var low = 0, high = 2 * max(layout.going, job.narrow_end) + 2
+  while low < high {
+    middle = (low + high) / 2
+    if wedges_are_deep_enough(job, layout, middle) { high = middle } else { low = middle + 1 }
+  }
+
+  low
+}
+
+pub fn lay_out(job: Job, layout: Layout) -> Stair {
+  require layout.upper() >= 0
+
+  // The top riser is fixed to the opening's edge, so the top nosing juts out by the setback.
+  gap = pivot_gap(job, layout)
+  at = Point { x: job.setback() + layout.upper() * layout.going, y: gap + job.stair_width }
+  pivot = Pivot { at, inner: gap, outer: gap + job.stair_width }
+  lowest_leg = layout.shape.quarters
+
+  var steps = List<Step>()
+  for treads in reverse 1..=layout.lower {
+    nosing = pivot.square_edge(lowest_leg, treads * layout.going)
+    steps.push(Step { kind: :straight, nosing })
+  }
+
+  if layout.shape.has_wedges {
+    for leg in reverse 0..lowest_leg { steps.append(pivot.wedges(leg, layout.fan)) }
+  } else if lowest_leg > 0 {
+    corners = List.filled_by(lowest_leg, turned => pivot.corner(lowest_leg - 1 - turned))
+    steps.push(Step { kind: :landing, nosing: pivot.square_edge(lowest_leg, 0), corners })
+  }
+
+  for treads in 0..layout.upper() {
+    steps.push(Step { kind: :straight, nosing: pivot.square_edge(0, -treads * layout.going) })
+  }
+
+  top = pivot.square_edge(0, -layout.upper() * layout.going)
+  steps.push(Step { kind: :upper_floor, nosing: top })
+  approach = pivot.square_edge(lowest_leg, (layout.lower + 1) * layout.going)
+  Stair { job, layout, approach, steps }
+}
