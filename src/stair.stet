@@ -40,11 +40,16 @@ pub type Kind = straight | wedge | landing | upper_floor
 // A step's tread reaches from its nosing, around any corners of the turn, to the next nosing.
 pub data Step { kind: Kind, nosing: Edge, corners: List<Edge> = [] }
 
+// A piece of the pitch surface, which joins the nosings and is what headroom is measured from. It
+// climbs evenly from the edge `start` at the level `low` to the edge `end` at the level `high`, and
+// lies over the step numbered `step`.
+pub data Span { step: Int, start: Edge, end: Edge, low: Int, high: Int } where low <= high
+
 pub data Stair {
   job: Job,
   layout: Layout,
-  approach: Edge,     // on the lower floor, one going in front of the first nosing
   steps: List<Step>,  // from the bottom up, so step number n is at index n - 1
+  pitch: List<Span>,  // from the lower floor, one going in front of the first nosing, to the top
 }
 
 pub fn Stair.level(self, step: Int) -> Int { rise.level(@job, @layout.count, step) }
@@ -116,6 +121,34 @@ fn pivot_gap(job: Job, layout: Layout) -> Int {
   low
 }
 
+fn pitch_surface(job: Job, count: StepCount, approach: Edge, steps: [Step]) -> List<Span> {
+  first = rise.level(job, count, 1)
+  var spans: List<Span> = [
+    Span { step: 0, start: approach, end: steps[0].nosing, low: 0, high: first },
+  ]
+  for number in 1..steps.size {
+    step = steps[number - 1]
+    var start = step.nosing, low = rise.level(job, count, number)
+
+    // A landing is level. A wedge's corner is halfway up, rounded to the side of less headroom.
+    high = if step.kind is :landing { low } else { rise.level(job, count, number + 1) }
+    for corner in step.corners {
+      halfway = (low + high).ceil_div(2)
+      spans.push(Span { step: number, start, end: corner, low, high: halfway })
+      start = corner
+      low = halfway
+    }
+
+    spans.push(Span { step: number, start, end: steps[number].nosing, low, high })
+  }
+
+  // The top nosing, as far as the opening's edge.
+  top = steps[steps.size - 1].nosing
+  end = Edge { inner: Point { ..top.inner, x: 0 }, outer: Point { ..top.outer, x: 0 } }
+  spans.push(Span { step: count, start: top, end, low: job.total_rise(), high: job.total_rise() })
+  spans
+}
+
 pub fn lay_out(job: Job, layout: Layout) -> Stair {
   require layout.upper() >= 0
 
@@ -145,5 +178,5 @@ pub fn lay_out(job: Job, layout: Layout) -> Stair {
   top = pivot.square_edge(0, -layout.upper() * layout.going)
   steps.push(Step { kind: :upper_floor, nosing: top })
   approach = pivot.square_edge(lowest_leg, (layout.lower + 1) * layout.going)
-  Stair { job, layout, approach, steps }
+  Stair { job, layout, pitch: pitch_surface(job, layout.count, approach, steps), steps }
 }
