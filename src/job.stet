@@ -33,7 +33,9 @@ pub data Job {
   where lower_finish + floor_depth < height,
     "--height has to be more than --floor-depth and --lower-finish together",
     nosing + riser_board < min_going,
-    "--min-going has to be more than --nosing and --riser-board together"
+    "--min-going has to be more than --nosing and --riser-board together",
+    (min_riser else max_riser) <= max_riser, "--min-riser is above --max-riser",
+    min_going <= (max_going else min_going), "--min-going is above --max-going"
 
 pub Job is cli.Cli
 

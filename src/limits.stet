@@ -1,0 +1,228 @@
+// Judges a stair against the job's limits. Only a stair that keeps them all becomes an Offer.
+import ./geometry { Edge, Point, squared_distance, squared_half_mm_between }
+import ./headroom
+import ./job { Job }
+import ./rise { StepCount }
+import ./stair { Stair, Step }
+
+pub type Limit =
+  | min_riser
+  | max_riser
+  | tread  // a step has to be higher than its tread is thick
+  | min_going
+  | max_going
+  | narrow_end
+  | length
+  | overrun  // a half turn's lower flight can pass the end of the space where the stair arrives
+  | width
+  | headroom
+
+// `actual` is the worst measurement on the stair, rounded away from what's allowed.
+pub data Breach { limit: Limit, actual: Int, allowed: Int }
+
+pub type Offer { pub readonly stair: Stair }
+  claim keeps_limits(@stair)
+
+pub fn approve(take stair: Stair) -> Offer? {
+  claim if result is some(offer) { offer.stair == old stair }
+
+  if breaches(stair).is_empty() { Offer { stair } } else { none }
+}
+
+// The limits, in the job's own terms.
+pub spec fn keeps_limits(stair: Stair) -> Bool {
+  job = stair.job
+  heights_are_allowed(job, stair.layout.count)
+    and every at in 1..stair.steps.size {
+      is_deep_enough(job, stair.steps[at - 1], stair.steps[at].nosing)
+        and is_shallow_enough(job, stair.steps[at - 1], stair.steps[at].nosing)
+        and is_wide_at_narrow_end(job, stair.steps[at - 1], stair.steps[at].nosing)
+    }
+    and every step in stair.steps {
+      is_in_space(job, step.nosing) and every corner in step.corners { is_in_space(job, corner) }
+    }
+    and every span in stair.pitch { headroom.is_clear(job, span) }
+}
+
+spec fn heights_are_allowed(job: Job, count: StepCount) -> Bool {
+  every at in 0..count {
+    height = rise.level(job, count, at + 1) - rise.level(job, count, at)
+    (job.min_riser else 0) <= height <= job.max_riser and height > job.tread
+  }
+}
+
+// The square of twice the distance between the middles of two edges.
+spec fn doubled_depth_squared(front: Edge, back: Edge) -> Int {
+  x = front.inner.x + front.outer.x - back.inner.x - back.outer.x
+  y = front.inner.y + front.outer.y - back.inner.y - back.outer.y
+  x * x + y * y
+}
+
+spec fn is_deep_enough(job: Job, step: Step, back: Edge) -> Bool {
+  if step.kind is :landing { return job.stair_width >= job.min_going }
+  doubled_depth_squared(step.nosing, back) >= 4 * job.min_going * job.min_going
+}
+
+spec fn is_shallow_enough(job: Job, step: Step, back: Edge) -> Bool {
+  most = job.max_going else return true
+  step.kind is :landing or doubled_depth_squared(step.nosing, back) <= 4 * most * most
+}
+
+spec fn is_wide_at_narrow_end(job: Job, step: Step, back: Edge) -> Bool {
+  x = step.nosing.inner.x - back.inner.x
+  y = step.nosing.inner.y - back.inner.y
+  step.kind is not :wedge or x * x + y * y >= job.narrow_end * job.narrow_end
+}
+
+spec fn is_in_space(job: Job, edge: Edge) -> Bool {
+  0 <= edge.inner.x <= job.length
+    and 0 <= edge.inner.y <= job.width
+    and 0 <= edge.outer.x <= job.length
+    and 0 <= edge.outer.y <= job.width
+}
+
+// Every limit that a stair breaks, each named once.
+pub fn breaches(stair: Stair) -> List<Breach> {
+  claim if result.is_empty() { keeps_limits(stair) }
+
+  height_breaches(stair.job, stair.layout.count)
+    + depth_breaches(stair.job, stair.steps)
+    + space_breaches(stair.job, stair.steps)
+    + headroom_breaches(stair)
+}
+
+fn at_least(limit: Limit, actual: Int, allowed: Int) -> List<Breach> {
+  if actual < allowed { [Breach { limit, actual, allowed }] } else { [] }
+}
+
+fn at_most(limit: Limit, actual: Int, allowed: Int) -> List<Breach> {
+  if actual > allowed { [Breach { limit, actual, allowed }] } else { [] }
+}
+
+pub fn height_breaches(job: Job, count: StepCount) -> List<Breach> {
+  claim result.is_empty() == heights_are_allowed(job, count)
+
+  heights = rise.step_heights(job, count)
+  lowest = heights.min() else panic("a stair has a step")
+  highest = heights.max() else panic("a stair has a step")
+  at_least(:min_riser, lowest, job.min_riser else 0)
+    + at_most(:max_riser, highest, job.max_riser)
+    + at_least(:tread, lowest, job.tread + 1)
+}
+
+// A tread's depth, rounded down and then up. A landing is as deep as the stair is wide.
+pub fn depth_range(job: Job, step: Step, back: Edge) -> (Int, Int) {
+  claim if result.0 >= job.min_going { is_deep_enough(job, step, back) }
+  claim if result.1 <= (job.max_going else result.1) { is_shallow_enough(job, step, back) }
+
+  if step.kind is :landing { return (job.stair_width, job.stair_width) }
+  squared = squared_half_mm_between(step.nosing, back)
+  down = squared.isqrt() / 2
+  (down, if 4 * down * down == squared { down } else { down + 1 })
+}
+
+// A wedge's depth at the inner side of the stair, rounded down.
+pub fn narrow_end(step: Step, back: Edge) -> Int {
+  squared_distance(step.nosing.inner, back.inner).isqrt()
+}
+
+fn depth_breaches(job: Job, steps: [Step]) -> List<Breach> {
+  claim if result.is_empty() {
+    every at in 1..steps.size {
+      is_deep_enough(job, steps[at - 1], steps[at].nosing)
+        and is_shallow_enough(job, steps[at - 1], steps[at].nosing)
+        and is_wide_at_narrow_end(job, steps[at - 1], steps[at].nosing)
+    }
+  }
+
+  var shallowest: Int = job.min_going, deepest = 0, narrowest: Int = job.narrow_end
+  for at in 1..steps.size {
+    step = steps[at - 1]
+    (down, up) = depth_range(job, step, steps[at].nosing)
+    shallowest = min(shallowest, down)
+    if step.kind is not :landing { deepest = max(deepest, up) }
+    if step.kind is :wedge {
+      narrowest = min(narrowest, narrow_end(step, steps[at].nosing))
+    }
+  }
+
+  at_least(:min_going, shallowest, job.min_going)
+    + at_most(:max_going, deepest, job.max_going else deepest)
+    + at_least(:narrow_end, narrowest, job.narrow_end)
+}
+
+// How far a stair reaches from the corner where it arrives. `behind` is toward the outside.
+pub data Footprint { length: Int = 0, width: Int = 0, behind: Int = 0 }
+
+fn Footprint.with_step(self, step: Step) -> Footprint {
+  claim result.length >= @length and result.width >= @width and result.behind >= @behind
+  claim result.covers(step.nosing) and every corner in step.corners { result.covers(corner) }
+
+  var reach = @with_edge(step.nosing)
+  for at, corner in step.corners {
+    invariant reach.length >= @length and reach.width >= @width and reach.behind >= @behind
+    invariant reach.covers(step.nosing) and every done in step.corners[..at] { reach.covers(done) }
+
+    reach = reach.with_edge(corner)
+  }
+
+  reach
+}
+
+fn Footprint.with_edge(self, edge: Edge) -> Footprint {
+  @with_point(edge.inner).with_point(edge.outer)
+}
+
+fn Footprint.with_point(self, point: Point) -> Footprint {
+  Footprint {
+    length: max(@length, point.x),
+    width: max(@width, point.y),
+    behind: max(@behind, -min(point.x, point.y)),
+  }
+}
+
+spec fn Footprint.covers(self, edge: Edge) -> Bool {
+  -@behind <= edge.inner.x <= @length
+    and -@behind <= edge.inner.y <= @width
+    and -@behind <= edge.outer.x <= @length
+    and -@behind <= edge.outer.y <= @width
+}
+
+pub fn footprint(steps: [Step]) -> Footprint {
+  claim every step in steps {
+    result.covers(step.nosing) and every corner in step.corners { result.covers(corner) }
+  }
+
+  var reach = Footprint {}
+  for at, step in steps {
+    invariant every done in steps[..at] {
+      reach.covers(done.nosing) and every corner in done.corners { reach.covers(corner) }
+    }
+
+    reach = reach.with_step(step)
+  }
+
+  reach
+}
+
+fn space_breaches(job: Job, steps: [Step]) -> List<Breach> {
+  claim if result.is_empty() {
+    every step in steps {
+      is_in_space(job, step.nosing) and every corner in step.corners { is_in_space(job, corner) }
+    }
+  }
+
+  reach = footprint(steps)
+  at_most(:length, reach.length, job.length)
+    + at_most(:overrun, reach.behind, 0)
+    + at_most(:width, reach.width, job.width)
+}
+
+fn headroom_breaches(stair: Stair) -> List<Breach> {
+  claim if result.is_empty() {
+    every span in stair.pitch { headroom.is_clear(stair.job, span) }
+  }
+
+  room = headroom.least(stair.job, stair.pitch) else return []
+  at_least(:headroom, room, stair.job.headroom)
+}

@@ -1,0 +1,63 @@
+import ./samples { house }
+import ./stair { Layout, lay_out }
+
+const straight = Layout { shape: :straight, count: 15, going: 250 }
+const wedges = Layout { shape: :quarter_wedges, count: 15, going: 250, lower: 2 }
+
+fn broken(job: Job, layout: Layout) -> List<(Limit, Int, Int)> {
+  breaches(lay_out(job, layout)).map(breach => (breach.limit, breach.actual, breach.allowed))
+}
+
+test "a stair that exactly meets every limit is approved" {
+  job = Job {
+    ..house(),
+    length: 3540,
+    width: 900,
+    opening_length: 3040,
+    opening_width: 900,
+    min_riser: 180,
+    max_riser: 181,
+    min_going: 250,
+    max_going: 250,
+    headroom: 1894,
+  }
+
+  expect approve(lay_out(job, straight)) is not none
+  expect approve(lay_out(Job { ..job, headroom: 1895 }, straight)) is none
+}
+
+test "a millimeter past any limit is named" {
+  expect broken(Job { ..house(), min_riser: 181 }, straight) == [(:min_riser, 180, 181)]
+  expect broken(Job { ..house(), max_riser: 180 }, straight) == [(:max_riser, 181, 180)]
+  expect broken(Job { ..house(), tread: 180 }, straight) == [(:tread, 180, 181)]
+  expect broken(Job { ..house(), min_going: 251 }, straight) == [(:min_going, 250, 251)]
+  expect broken(Job { ..house(), max_going: 249 }, straight) == [(:max_going, 250, 249)]
+  expect broken(Job { ..house(), length: 3539 }, straight) == [(:length, 3540, 3539)]
+  expect broken(Job { ..house(), width: 899 }, straight) == [(:width, 900, 899)]
+  expect broken(Job { ..house(), opening_length: 3040, headroom: 1895 }, straight)
+    == [(:headroom, 1894, 1895)]
+}
+
+test "a half turn's lower flight has to end inside the space" {
+  half = Layout { shape: :half_landing, count: 15, going: 250, lower: 7 }
+  expect broken(house(), half) == [(:overrun, 210, 0)]
+}
+
+test "wedges keep the limits on depth, but a landing may be deeper" {
+  expect broken(house(), wedges) == []
+
+  // The first wedge is 50 mm deep at one end and 578 at the other, so it's 314 in the middle.
+  expect broken(Job { ..house(), max_going: 300 }, wedges) == [(:max_going, 314, 300)]
+  expect broken(house(), Layout { ..wedges, shape: :quarter_landing, lower: 4 }) == []
+}
+
+test "a landing can't be shallower than a tread may be" {
+  landing = Layout { ..wedges, shape: :quarter_landing }
+  expect broken(Job { ..house(), stair_width: 239 }, landing) == [(:min_going, 239, 240)]
+}
+
+test "a wedge that's too narrow is caught, even though none is laid out that way" {
+  stair = lay_out(house(), wedges)
+  expect breaches(Stair { ..stair, job: Job { ..house(), narrow_end: 51 } })
+    == [Breach { limit: :narrow_end, actual: 50, allowed: 51 }]
+}
