@@ -1,0 +1,118 @@
+// Chooses the stair: the first shape that fits, in its most comfortable layout that fits.
+import ./job { Job, Length }
+import ./limits { Breach, Offer }
+import ./rise { StepCount, max_steps }
+import ./stair { Fan, Layout, Shape, lay_out }
+
+// The carpenter's rule of thumb is that two rises and a going make one stride.
+const ideal_stride = 630
+const ideal_rise = 175
+
+// A stair that was tried, and what it broke. It has no shape if its step heights rule out them all.
+pub data Miss { shape: Shape?, count: StepCount, breaches: List<Breach> }
+  where not breaches.is_empty()
+
+pub data Refusal { misses: List<Miss> }
+
+// Fails with the nearest miss of each shape. With `only`, no other shape is tried.
+pub fn design(job: Job, only: Shape? = none) -> Offer {
+  counts = allowed_counts(job)
+  if counts.is_empty() { fail Refusal { misses: height_misses(job) } }
+
+  shapes = Shape.all.filter(shape => shape == (only else shape))
+  for shape in shapes {
+    if most_comfortable(job, shape, counts) is some(layout) {
+      return limits.approve(lay_out(job, layout)) else panic("the layout was found to fit")
+    }
+  }
+
+  fail Refusal { misses: shapes.map(shape => nearest_miss(job, shape, counts)) }
+}
+
+fn allowed_counts(job: Job) -> List<StepCount> {
+  var counts = List<StepCount>()
+  for count in 1..=max_steps {
+    if limits.height_breaches(job, count).is_empty() { counts.push(count) }
+  }
+
+  counts
+}
+
+// The two numbers of steps that come nearest, where one is too steep and the next too low.
+fn height_misses(job: Job) -> List<Miss> {
+  enough = job.total_rise().ceil_div(job.max_riser)
+  counts: List<Int> = if enough > max_steps { [max_steps] } else { [enough - 1, enough] }
+  counts.filter_map(count => StepCount.of(count)).map(count => {
+    Miss { shape: none, count, breaches: limits.height_breaches(job, count) }
+  })
+}
+
+// Every place and way that a shape can turn, with the shallowest treads that are allowed.
+fn compact_layouts(job: Job, shape: Shape, count: StepCount) -> List<Layout> {
+  var layouts = List<Layout>()
+  for fan in Fan.all {
+    if fan is not :three and not shape.has_wedges { continue }
+    layout = Layout { shape, count, going: job.min_going, fan }
+    most_below = if shape is :straight { 0 } else { layout.upper() }
+    for lower in 0..=most_below { layouts.push(Layout { ..layout, lower }) }
+  }
+
+  layouts
+}
+
+fn fits(job: Job, layout: Layout) -> Bool { limits.breaches(lay_out(job, layout)).is_empty() }
+
+fn ideal_going(job: Job, count: StepCount) -> Length {
+  going = max(ideal_stride - 2 * job.total_rise() / count, job.min_going)
+  min(going, job.max_going else going)
+}
+
+// Deepens the treads of a layout that fits, as near to the ideal as still fits. Deeper treads only
+// push a stair outward and deepen its wedges, so once one going is too deep, all deeper ones are.
+fn deepened(job: Job, layout: Layout) -> Layout {
+  var low = layout.going, high = ideal_going(job, layout.count)
+  while low < high {
+    going = (low + high + 1) / 2
+    if fits(job, Layout { ..layout, going }) { low = going } else { high = going - 1 }
+  }
+
+  Layout { ..layout, going: low }
+}
+
+// How many millimeters the stride and the rise are from the ideal.
+fn discomfort(job: Job, count: StepCount, going: Length) -> Int {
+  stride = 2 * job.total_rise() / count + going
+  (stride - ideal_stride).abs() + (job.total_rise() / count - ideal_rise).abs()
+}
+
+// Lower is better. Comfort comes first, then fewer treads in the turn, and then even flights.
+fn rank(job: Job, layout: Layout) -> (Int, Int, Int) {
+  unevenness = (layout.upper() - layout.lower).abs()
+  (discomfort(job, layout.count, layout.going), layout.turn_treads(), unevenness)
+}
+
+fn most_comfortable(job: Job, shape: Shape, counts: [StepCount]) -> Layout? {
+  counts
+    .flat_map(count => compact_layouts(job, shape, count))
+    .filter(layout => fits(job, layout))
+    .map(layout => deepened(job, layout))
+    .min_by(layout => rank(job, layout))
+}
+
+// The layout that breaks the fewest limits, by the fewest millimeters. None of them may fit.
+fn nearest_miss(job: Job, shape: Shape, counts: [StepCount]) -> Miss {
+  var layouts = counts.flat_map(count => compact_layouts(job, shape, count))
+  if layouts.is_empty() {
+    // The turn alone has more steps than the limits on their height allow.
+    turn = Layout { shape, count: 1, going: job.min_going }
+    layouts.push(Layout { ..turn, count: turn.turn_treads() + 1 })
+  }
+
+  misses = layouts.map(layout => {
+    Miss { shape, count: layout.count, breaches: limits.breaches(lay_out(job, layout)) }
+  })
+
+  misses.min_by(miss => {
+    (miss.breaches.size, miss.breaches.sum(breach => (breach.actual - breach.allowed).abs()))
+  }) else panic("there's a layout")
+}
