@@ -1,0 +1,74 @@
+// These tests run the real main on a simulated machine.
+import server/scenarios { CommandResult, run_command }
+
+// A later option replaces an earlier one, so a test adds only what it changes.
+const house = "--height 2700 --length 4500 --width 3000 --opening-length 3800 --opening-width 2200 "
+  + "--floor-depth 250 --stair-width 900 --min-riser 150 --max-riser 200 --min-going 240 "
+  + "--max-going 320 --headroom 2000 --lower-finish 15 --upper-finish 20 --tread 30 "
+  + "--riser-board 15 --nosing 25"
+
+fn with_tool(scene: fn()) { scenarios.run(main, autostart: false, scene) }
+
+fn refused(lines: Str) -> CommandResult {
+  CommandResult {
+    exit_code: 1,
+    stderr: "stairs: no stair keeps every limit. These came nearest:\n{lines}\n",
+  }
+}
+
+test "it prints a stair's figures and its steps" with scenarios {
+  with_tool(() => {
+    printed = run_command("{house} --height 536")
+    expect printed.exit_code == 0 and printed.stderr == ""
+    expect printed.stdout.starts_with("""
+      All lengths are in millimeters.
+      Stair        straight stair, 900 wide
+      Total rise   541 between the finished floors
+      Steps        3, of 180 to 181
+      Going        270
+      Floor space  580 x 900, in 4500 x 3000
+      Headroom     all of the stair is below the opening
+
+      STEPS
+      Level is from the finished lower floor to the finished step.
+      Seat is from the lower subfloor to the bare wood below the step.
+      Step  Tread        Height  Level  Seat
+      1     straight        180    180   165
+      2     straight        181    361   346
+      3     upper floor     180    541   536
+      """)
+  })
+}
+
+test "a refusal names each limit that was broken, and prints no stair" with scenarios {
+  with_tool(() => {
+    expect run_command("{house} --shape straight --length 2000 --opening-length 1500") == refused(
+      "  straight stair, 14 steps: a length of 3160 is above --length 2000; "
+        + "headroom of 905 is below --headroom 2000"
+    )
+    expect run_command("{house} --min-riser 185 --max-riser 190") == refused(
+      "  14 steps: a step 194 high is above --max-riser 190\n"
+        + "  15 steps: a step 180 high is below --min-riser 185"
+    )
+    expect run_command("{house} --height 30000")
+      == refused("  100 steps (the most that are tried): a step 301 high is above --max-riser 200")
+  })
+}
+
+table Mistake      | options: Str      | message: Str {
+  zero             | "--height 0"      | "--height: has to be from 1 to 100000 mm"
+  negative         | "--tread -1"      | "--tread: has to be from 0 to 100000 mm"
+  fraction         | "--width 2.5"     | "--width has to be an integer"
+  crossed_risers   | "--min-riser 201" | "--min-riser is above --max-riser"
+  crossed_goings   | "--max-going 239" | "--min-going is above --max-going"
+  ceiling_on_floor | "--height 265"    | "--height has to be more than --floor-depth"
+  all_nosing       | "--nosing 225"    | "--min-going has to be more than --nosing"
+}
+
+test "a job that makes no sense is rejected" (mistake: Mistake) with scenarios {
+  with_tool(() => {
+    printed = run_command("{house} {mistake.options}")
+    expect printed.exit_code == 2 and printed.stdout == ""
+    expect printed.stderr.contains(mistake.message)
+  })
+}

@@ -1,0 +1,115 @@
+// Puts a stair, or the reasons that there's none, into words.
+import unicode
+import ./design { Miss, Refusal }
+import ./headroom
+import ./limits { Breach, Offer }
+import ./rise { max_steps }
+import ./stair { Stair }
+
+// The stair's main figures, each with its name.
+pub fn summary(stair: Stair) -> List<(Text, Text)> {
+  job = stair.job
+  reach = limits.footprint(stair.steps)
+  var figures: List<(Text, Text)> = [
+    ("Stair", "{stair.layout.shape.title}, {job.stair_width} wide"),
+    ("Total rise", "{job.total_rise()} between the finished floors"),
+    ("Steps", "{stair.layout.count}, of {spread(stair.step_heights())}"),
+  ]
+
+  if stair.steps.any(step => step.kind is :straight) {
+    figures.push(("Going", "{stair.layout.going}"))
+  }
+
+  if stair.layout.shape.has_wedges { figures.push(("Wedges", wedge_sizes(stair))) }
+  figures.push(("Floor space", "{reach.length} x {reach.width}, in {job.length} x {job.width}"))
+  figures.push(
+    (
+      "Headroom",
+      match headroom.least(job, stair.pitch) {
+        some(room) => "{room} at the least, and the limit is {job.headroom}"
+        none => "all of the stair is below the opening"
+      },
+    )
+  )
+
+  figures
+}
+
+fn spread(values: [Int]) -> Text {
+  least = values.min() else panic("there's a value")
+  most = values.max() else panic("there's a value")
+  if least == most { "{least}" } else { "{least} to {most}" }
+}
+
+fn wedge_sizes(stair: Stair) -> Text {
+  var depths = List<Int>(), ends = List<Int>()
+  for at, step in stair.steps {
+    if step.kind is not :wedge { continue }
+    depths.push(limits.depth_range(stair.job, step, stair.steps[at + 1].nosing).0)
+    ends.push(limits.narrow_end(step, stair.steps[at + 1].nosing))
+  }
+
+  "{depths.size}, {spread(depths)} deep, {spread(ends)} at the narrow end"
+}
+
+// Lines up a table whose first `words` columns hold words, and whose others hold numbers.
+fn columns(rows: [List<Text>], words: Int) -> Text {
+  unicode.format_table(rows, List.filled_by(rows[0].size, at => {
+    if at < words { unicode.Align.left } else { unicode.Align.right }
+  }))
+}
+
+fn step_table(stair: Stair) -> Text {
+  var rows: List<List<Text>> = [["Step", "Tread", "Height", "Level", "Seat"]]
+  for at, height in stair.step_heights() {
+    number = at + 1
+    kind = stair.steps[at].kind.name.replace("_", " ")
+    rows.push([
+      "{number}",
+      kind,
+      "{height}",
+      "{stair.level(number)}",
+      "{stair.seat_height(number)}",
+    ])
+  }
+
+  """
+    STEPS
+    Level is from the finished lower floor to the finished step.
+    Seat is from the lower subfloor to the bare wood below the step.
+    {columns(rows, 2)}
+    """
+}
+
+pub fn offer_text(offer: Offer) -> Text {
+  figures: List<List<Text>> = summary(offer.stair).map(((name, value)) => [name, value])
+  sections = ["All lengths are in millimeters.\n{columns(figures, 2)}", step_table(offer.stair)]
+  sections.join("\n")
+}
+
+fn breach_text(breach: Breach) -> Text {
+  Breach { limit, actual, allowed } = breach
+  match limit {
+    :min_riser => "a step {actual} high is below --min-riser {allowed}"
+    :max_riser => "a step {actual} high is above --max-riser {allowed}"
+    :tread => "a step {actual} high has no room for --tread {allowed - 1}"
+    :min_going => "a step {actual} deep is below --min-going {allowed}"
+    :max_going => "a step {actual} deep is above --max-going {allowed}"
+    :narrow_end => "a wedge's end of {actual} is below --narrow-end {allowed}"
+    :length => "a length of {actual} is above --length {allowed}"
+    :overrun => "the lower flight runs {actual} past the start of --length"
+    :width => "a width of {actual} is above --width {allowed}"
+    :headroom => "headroom of {actual} is below --headroom {allowed}"
+  }
+}
+
+fn miss_text(miss: Miss) -> Text {
+  var tried = miss.count.with_noun("step", "steps")
+  if miss.count == max_steps { tried += " (the most that are tried)" }
+  if miss.shape is some(shape) { tried = "{shape.title}, {tried}" }
+  "  {tried}: {miss.breaches.map(breach_text).join("; ")}"
+}
+
+pub fn refusal_text(refusal: Refusal) -> Text {
+  "no stair keeps every limit. These came nearest:\n{refusal.misses.map(miss_text).join("\n")}"
+}
