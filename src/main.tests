@@ -40,6 +40,26 @@ test "it prints a stair's figures and its steps" with scenarios {
   })
 }
 
+test "it prints the marks for the side boards" with scenarios {
+  with_tool(() => {
+    expect run_command("{house} --height 535 --max-going 240").stdout.ends_with("""
+      SIDE BOARDS
+      Flight: two boards of at least 591 x 234, standing on the lower subfloor.
+      Measure Along from the board's lower end, and In from its top edge. Join the marks in order.
+      Run and Height are level and plumb from the toe, for checking the board once it's cut.
+      Mark    Along   In  Run  Height
+      toe         0  132    0       0
+      tip 1      99    0    0     165
+      back 1    291  144  240     165
+      tip 2     399    0  240     345
+      back 2    591  144  480     345
+      head      524  234  480     233
+      heel      136  234  170       0
+
+      """)
+  })
+}
+
 test "a refusal names each limit that was broken, and prints no stair" with scenarios {
   with_tool(() => {
     expect run_command("{house} --shape straight --length 2000 --opening-length 1500") == refused(

@@ -1,5 +1,6 @@
 // Puts a stair, or the reasons that there's none, into words.
 import unicode
+import ./boards { Board, nearest_mm }
 import ./design { Miss, Refusal }
 import ./headroom
 import ./limits { Breach, Offer }
@@ -81,9 +82,35 @@ fn step_table(stair: Stair) -> Text {
     """
 }
 
+pub fn board_heading(board: Board) -> Text {
+  stands_on = if board.first_step == 1 { "the lower subfloor" } else { "the turn's frame" }
+  "{board.title}: two boards of at least {board.length} x {board.width}, standing on {stands_on}"
+}
+
+fn board_table(board: Board) -> Text {
+  var rows: List<List<Text>> = [["Mark", "Along", "In", "Run", "Height"]]
+  for mark in board.marks {
+    lengths = [mark.along, mark.inset, mark.run, mark.height]
+    rows.push([mark.name] + lengths.map(length => "{nearest_mm(length)}"))
+  }
+
+  """
+    SIDE BOARDS
+    {board_heading(board)}.
+    Measure Along from the board's lower end, and In from its top edge. Join the marks in order.
+    Run and Height are level and plumb from the toe, for checking the board once it's cut.
+    {columns(rows, 1)}
+    """
+}
+
 pub fn offer_text(offer: Offer) -> Text {
   figures: List<List<Text>> = summary(offer.stair).map(((name, value)) => [name, value])
-  sections = ["All lengths are in millimeters.\n{columns(figures, 2)}", step_table(offer.stair)]
+  var sections: List<Text> = [
+    "All lengths are in millimeters.\n{columns(figures, 2)}",
+    step_table(offer.stair),
+  ]
+
+  for board in boards.flight_boards(offer.stair) { sections.push(board_table(board)) }
   sections.join("\n")
 }
 

@@ -1,0 +1,63 @@
+import ./job { Job }
+import ./samples { AnyStair, house }
+import ./stair { Layout, lay_out }
+
+test "the marks of a 3-4-5 stair are the ones worked out by hand" {
+  // Each step is 180 by 240, so the tips are 300 apart and each notch is 144 deep. The first cut is
+  // 180 + 15 - 30 = 165 high.
+  stair = lay_out(Job { ..house(), height: 535 }, Layout { shape: :straight, count: 3, going: 240 })
+  [board] = flight_boards(stair) else panic("there's one flight")
+  expect board.marks.map(mark => (mark.name, nearest_mm(mark.along), nearest_mm(mark.inset))) == [
+    ("toe", 0, 132),
+    ("tip 1", 99, 0),
+    ("back 1", 291, 144),
+    ("tip 2", 399, 0),
+    ("back 2", 591, 144),
+    ("head", 524, 234),
+    ("heel", 136, 234),
+  ]
+  expect (board.length, board.width) == (591, 234)
+}
+
+test "a single step has no board" {
+  expect flight_boards(lay_out(house(), Layout { shape: :straight, count: 1, going: 240 })) == []
+}
+
+test "every straight tread is on exactly one board" (sample: AnyStair) {
+  stair = sample.in_job(house())
+  boards = flight_boards(stair)
+  for at, step in stair.steps {
+    carriers = boards.count(board => board.first_step <= at + 1 <= board.last_step)
+    expect carriers == if step.kind is :straight { 1 } else { 0 }
+  }
+}
+
+test "a board that's cut to the printed marks puts each tread in its place" (sample: AnyStair) {
+  stair = sample.in_job(house())
+  for board in flight_boards(stair) {
+    // Stand it up at the stair's pitch, on the subfloor or on the turn's frame.
+    angle = (2705.0 / F64(stair.layout.count)).atan2(F64(sample.going))
+    base = if board.first_step == 1 { -15 } else { stair.level(board.first_step - 1) - 30 }
+    for step in board.first_step..=board.last_step {
+      for end, name in ["tip {step}", "back {step}"] {
+        mark = board.marks.first_where(each => each.name == name) else panic("it's marked")
+        along = mark.along.round()
+        inset = mark.inset.round() - board.marks[0].inset
+        run = along * angle.cos() + inset * angle.sin()
+        finished = F64(base) + along * angle.sin() - inset * angle.cos() + 30.0
+        expect (run - F64((step - board.first_step + end) * sample.going)).abs() < 0.71
+        expect (finished - F64(stair.level(step))).abs() < 0.71
+      }
+    }
+  }
+}
+
+test "every mark is on the board, and the throat is left below the notches" (sample: AnyStair) {
+  for board in flight_boards(sample.in_job(house())) {
+    for mark in board.marks {
+      expect 0 <= nearest_mm(mark.along) <= board.length
+      expect 0 <= nearest_mm(mark.inset) <= board.width
+      if mark.name.starts_with("back") { expect board.width - nearest_mm(mark.inset) >= 90 }
+    }
+  }
+}
