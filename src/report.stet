@@ -6,6 +6,7 @@ import ./headroom
 import ./limits { Breach, Offer }
 import ./rise { max_steps }
 import ./stair { Stair }
+import ./wedge_boards
 
 // The stair's main figures, each with its name.
 pub fn summary(stair: Stair) -> List<(Text, Text)> {
@@ -22,6 +23,10 @@ pub fn summary(stair: Stair) -> List<(Text, Text)> {
   }
 
   if stair.layout.shape.has_wedges { figures.push(("Wedges", wedge_sizes(stair))) }
+  if stair.steps.any(step => step.kind is :landing) {
+    figures.push(("Landing", "{job.stair_width} x {job.stair_width * stair.layout.shape.quarters}"))
+  }
+
   figures.push(("Floor space", "{reach.length} x {reach.width}, in {job.length} x {job.width}"))
   figures.push(
     (
@@ -103,6 +108,23 @@ fn board_table(board: Board) -> Text {
     """
 }
 
+fn wedge_table(stair: Stair) -> Text {
+  var rows: List<List<Text>> = [["Board", "Step", "From", "To", "Seat"]]
+  for board in wedge_boards.wedge_boards(stair) {
+    for seat in board.seats {
+      rows.push([board.title, "{seat.step}", "{seat.start}", "{seat.end}", "{seat.height}"])
+    }
+  }
+
+  """
+    WEDGE BOARDS
+    These stand level along the two sides of the turn, and are numbered from the bottom up.
+    Measure From and To from a board's lower end, on the face that's at the side of the stair.
+    The inner ones are short, and can be cut as the faces of a post.
+    {columns(rows, 1)}
+    """
+}
+
 pub fn offer_text(offer: Offer) -> Text {
   figures: List<List<Text>> = summary(offer.stair).map(((name, value)) => [name, value])
   var sections: List<Text> = [
@@ -111,6 +133,7 @@ pub fn offer_text(offer: Offer) -> Text {
   ]
 
   for board in boards.flight_boards(offer.stair) { sections.push(board_table(board)) }
+  if offer.stair.layout.shape.has_wedges { sections.push(wedge_table(offer.stair)) }
   sections.join("\n")
 }
 

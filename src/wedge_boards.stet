@@ -1,0 +1,105 @@
+// Works out the boards that carry the wedges. These stand level, one for each straight piece of the
+// turn's two sides, and are notched where each wedge's riser crosses them.
+import ./boards { nearest_mm }
+import ./geometry { Edge, Point }
+import ./stair { Stair }
+
+pub table Side | title: Str {
+  outer        | "Outer"
+  inner        | "Inner"
+}
+
+// A level cut that carries a step. `start` and `end` are from the board's lower end, on the face
+// that's at the side of the stair, and `height` is from the lower subfloor.
+pub data Seat { step: Int, start: Int, end: Int, height: Int }
+
+pub data WedgeBoard { side: Side, title: Text, seats: List<Seat> } where not seats.is_empty()
+
+// A straight piece of one side of the turn. It's parallel to a wall.
+type Leg { start: Point, end: Point } where start != end
+
+fn Leg.length(self) -> Int { (@end.x - @start.x).abs() + (@end.y - @start.y).abs() }
+
+fn Leg.direction(self) -> (Int, Int) { ((@end.x - @start.x).sign(), (@end.y - @start.y).sign()) }
+
+// How far behind a nosing, toward the top of the stair, the point `distance` along this leg is.
+fn Leg.behind(self, nosing: Edge, distance: Int) -> F64 {
+  (dx, dy) = @direction()
+  x = @start.x + dx * distance - nosing.inner.x
+  y = @start.y + dy * distance - nosing.inner.y
+  across_x = nosing.outer.x - nosing.inner.x
+  across_y = nosing.outer.y - nosing.inner.y
+  F64(x * across_y - y * across_x) / F64(across_x).hypot(F64(across_y))
+}
+
+fn end_of(edge: Edge, side: Side) -> Point {
+  if side is :outer { edge.outer } else { edge.inner }
+}
+
+fn legs(stair: Stair, side: Side) -> List<Leg> {
+  var found = List<Leg>()
+  for span in stair.pitch {
+    start = end_of(span.start, side)
+    end = end_of(span.end, side)
+    if span.step == 0 or stair.steps[span.step - 1].kind is not :wedge or start == end { continue }
+
+    piece = Leg { start, end }
+    if found.last() is some(last) and last.direction() == piece.direction() {
+      found[found.size - 1] = Leg { start: last.start, end }
+    } else {
+      found.push(piece)
+    }
+  }
+
+  found
+}
+
+// The outer side's boards from the bottom up, and then the inner side's.
+pub fn wedge_boards(stair: Stair) -> List<WedgeBoard> {
+  Side.all.flat_map(side => boards_on(stair, side))
+}
+
+fn boards_on(stair: Stair, side: Side) -> List<WedgeBoard> {
+  setback = stair.job.setback()
+  last_wedge = stair.layout.lower + stair.layout.turn_treads()
+  pieces = legs(stair, side)
+  var found = List<WedgeBoard>(), step = stair.layout.lower + 1
+  for at, leg in pieces {
+    // The turn's boards reach from riser cut to riser cut, a setback behind the nosings.
+    origin = if at == 0 { setback } else { 0 }
+    end = leg.length() + if at == pieces.size - 1 { setback } else { 0 }
+    var seats = List<Seat>(), start = origin
+    while start < end {
+      cut = if step == last_wedge {
+        none
+      } else {
+        riser_cut(leg, stair.steps[step].nosing, setback, start, end)
+      }
+
+      stop = cut else end
+      if stop > start {
+        height = stair.seat_height(step)
+        seats.push(Seat { step, start: start - origin, end: stop - origin, height })
+      }
+
+      if cut is not none { step += 1 }
+      start = stop
+    }
+
+    if not seats.is_empty() {
+      found.push(WedgeBoard { side, title: "{side.title} {found.size + 1}", seats })
+    }
+  }
+
+  found
+}
+
+// Where the riser that's `setback` behind a nosing crosses a leg, between `start` and `end`. It's
+// none if that's on a later leg.
+fn riser_cut(leg: Leg, nosing: Edge, setback: Int, start: Int, end: Int) -> Int? {
+  at_start = leg.behind(nosing, start) - F64(setback)
+  at_end = leg.behind(nosing, end) - F64(setback)
+  if at_start >= 0.0 { return start }
+  if at_end < 0.0 { return none }
+  start + nearest_mm(F64(end - start) * at_start / (at_start - at_end))
+}
