@@ -1,23 +1,35 @@
 // stairs OPTIONS
 //
-// Works out a stair for the job on the command line, and prints it.
+// Works out a stair for the job on the command line, prints it, and saves its drawings.
 import cli
 import io
 import ./design
 import ./job { Job }
+import ./limits { Offer }
+import ./plan_view { Hand }
 import ./report
 import ./stair { Shape }
 
 // Works out a stair for an opening. Every length is in whole millimeters.
 data Options {
   job: Job,
-  shape: Shape?,  // try only this shape
+  shape: Shape?,       // try only this shape
+  turn: Hand = :left,  // which way the stair turns as you climb it
+  out: cli.File?,      // the folder to save the sheets in
 }
 
-Options is cli.Cli { shape as "--shape" }
+Options is cli.Cli {
+  shape as "--shape", turn as "--turn", out as "-o --out FOLDER"
+}
 
 const no_stair: u8 = 1
 const output_lost: u8 = 3
+
+fn save_sheets(folder: Path, offer: Offer, hand: Hand) {
+  io.make_folders(folder)
+  io.save("{folder}/marks.txt", report.offer_text(offer))
+  io.save("{folder}/plan.svg", plan_view.draw(offer, hand))
+}
 
 fn main() -> u8 {
   options = cli.read<Options>("stairs") catch e { return cli.report(e) }
@@ -26,6 +38,12 @@ fn main() -> u8 {
     return no_stair
   }
 
-  io.write_stdout(report.offer_text(offer)) catch e { return io.report(output_lost, "stairs: {e}") }
+  {
+    if options.out is some(folder) { save_sheets(folder.path(), offer, options.turn) }
+    io.write_stdout(report.offer_text(offer))
+  } catch e {
+    return io.report(output_lost, "stairs: {e}")
+  }
+
   0
 }

@@ -1,5 +1,5 @@
 // These tests run the real main on a simulated machine.
-import server/scenarios { CommandResult, run_command }
+import server/scenarios { CommandResult, read_file, run_command, write_file }
 
 // A later option replaces an earlier one, so a test adds only what it changes.
 const house = "--height 2700 --length 4500 --width 3000 --opening-length 3800 --opening-width 2200 "
@@ -90,5 +90,32 @@ test "a job that makes no sense is rejected" (mistake: Mistake) with scenarios {
     printed = run_command("{house} {mistake.options}")
     expect printed.exit_code == 2 and printed.stdout == ""
     expect printed.stderr.contains(mistake.message)
+  })
+}
+
+const drawings: List<Text> = ["plan.svg"]
+
+test "it saves the drawings and the printed marks" with scenarios {
+  with_tool(() => {
+    printed = run_command("{house} --out class/one")
+    expect printed.exit_code == 0 and read_file("class/one/marks.txt") == printed.stdout
+    for name in drawings {
+      expect read_file("class/one/{name}") is some(drawing) and drawing.starts_with("<svg ")
+    }
+  })
+}
+
+test "a refused stair is never saved" with scenarios {
+  with_tool(() => {
+    expect run_command("{house} --out sheets --opening-width 899").exit_code == 1
+    for name in drawings + ["marks.txt"] { expect read_file("sheets/{name}") is none }
+  })
+}
+
+test "sheets that can't be saved are reported" with scenarios {
+  with_tool(() => {
+    write_file("sheets", "in the way")
+    printed = run_command("{house} --out sheets")
+    expect printed.exit_code == 3 and printed.stdout == "" and printed.stderr.contains("sheets")
   })
 }

@@ -1,0 +1,127 @@
+// Draws the stair from above, with the space and the ceiling opening.
+import ./geometry { Edge, Point }
+import ./limits { Offer }
+import ./report
+import ./sheet { Area, Sheet, Spot, View, drawing_area, scale_to_fit }
+import ./stair { Stair }
+
+// The way that someone turns as they climb. One plan is the other's mirror image.
+pub type Hand = left | right
+
+fn spot(view: View, point: Point) -> Spot { view.at(F64(point.x), F64(point.y)) }
+
+fn corner(view: View, x: Int, y: Int) -> Spot { spot(view, Point { x, y }) }
+
+// The spot that's `share` of the way from an edge's inner end to its outer end.
+fn across(view: View, edge: Edge, share: F64) -> Spot {
+  inner = spot(view, edge.inner)
+  outer = spot(view, edge.outer)
+  inner.moved((outer.x - inner.x) * share, (outer.y - inner.y) * share)
+}
+
+pub fn draw(offer: Offer, hand: Hand) -> Text {
+  job = offer.stair.job
+  right = F64(max(job.length, job.opening_length))
+  subject = Area { left: 0.0, right, low: 0.0, high: F64(max(job.width, job.opening_width)) }
+  view = View(subject, drawing_area, scale_to_fit(subject, drawing_area), hand is :right)
+
+  var page = Sheet()
+  page.shape("space", view.rectangle(0.0, F64(job.length), 0.0, F64(job.width)))
+  draw_steps(edit page, view, offer.stair)
+  page.shape("opening", view.rectangle(0.0, F64(job.opening_length), 0.0, F64(job.opening_width)))
+  draw_walking_line(edit page, view, offer.stair)
+  draw_dimensions(edit page, view, offer.stair, hand)
+  page.finish("Plan", view.scale, report.summary(offer.stair))
+}
+
+fn draw_steps(edit page: Sheet, view: View, stair: Stair) {
+  for at, step in stair.steps {
+    if step.kind is :upper_floor {
+      // It's a strip of the upper floor, so its number goes on that floor.
+      page.shape(
+        "finish",
+        view.rectangle(0.0, F64(step.nosing.inner.x), 0.0, F64(step.nosing.inner.y)),
+      )
+      page.text(
+        "right",
+        corner(view, 0, stair.job.stair_width * 3 / 10).moved(-1.5, 0.0),
+        "{at + 1}",
+      )
+      continue
+    }
+
+    back = stair.steps[at + 1].nosing
+    edges = [step.nosing] + step.corners + [back]
+    outline = edges.map(edge => spot(view, edge.inner))
+      + edges.reversed().map(edge => spot(view, edge.outer))
+    page.shape(if step.kind is :straight { "wood" } else { "turn" }, outline)
+
+    // The number goes outside the walking line.
+    around: List<Edge> = if step.corners.is_empty() { edges } else { step.corners }
+    labels = around.map(edge => across(view, edge, 0.72))
+    count = F64(labels.size)
+    middle = Spot { x: labels.sum(each => each.x) / count, y: labels.sum(each => each.y) / count }
+    page.text("label", middle, "{at + 1}")
+  }
+}
+
+// The line along which a step's depth is measured. It cuts across a wedge's corner.
+fn draw_walking_line(edit page: Sheet, view: View, stair: Stair) {
+  var path = List<Spot>()
+  for step in stair.steps {
+    path.push(across(view, step.nosing, 0.5))
+    if step.kind is :landing {
+      path.append(step.corners.map(edge => across(view, edge, 0.5)))
+    }
+  }
+
+  tip = path[path.size - 1].moved(-7.0, 0.0)
+  page.line("walk", path + [tip])
+  page.circle("solid", path[0], 1.0)
+  page.shape("solid", [tip.moved(-1.0, 0.0), tip.moved(2.5, 1.3), tip.moved(2.5, -1.3)])
+  page.text("right", tip.moved(-2.0, 0.0), "UP")
+}
+
+// The stair's and the opening's dimensions are beside the wall and the head of the stair, and the
+// space's are on the other two sides.
+fn draw_dimensions(edit page: Sheet, view: View, stair: Stair, hand: Hand) {
+  job = stair.job
+  reach = limits.footprint(stair.steps)
+  origin = corner(view, 0, 0)
+  far = corner(view, max(job.length, job.opening_length), max(job.width, job.opening_width))
+  outward = if hand is :left { -9.0 } else { 9.0 }
+
+  page.width_dimension(
+    origin,
+    corner(view, reach.length, 0),
+    origin.y + outward,
+    "stair {reach.length}",
+  )
+  page.height_dimension(
+    origin,
+    corner(view, 0, reach.width),
+    origin.x - 18.0,
+    "stair {reach.width}",
+  )
+
+  length = job.opening_length
+  width = job.opening_width
+  page.width_dimension(
+    origin,
+    corner(view, length, 0),
+    origin.y + 2.0 * outward,
+    "opening {length}",
+    "opening-label",
+  )
+  page.height_dimension(
+    origin,
+    corner(view, 0, width),
+    origin.x - 27.0,
+    "opening {width}",
+    "opening-label",
+  )
+
+  end = corner(view, job.length, job.width)
+  page.width_dimension(corner(view, 0, job.width), end, far.y - outward, "space {job.length}")
+  page.height_dimension(corner(view, job.length, 0), end, far.x + 9.0, "space {job.width}")
+}

@@ -1,0 +1,132 @@
+// An A3 drawing sheet, as SVG. Its units are millimeters, so it's to scale when printed at 100%.
+import markup
+
+const style: Html = embed "style.html"
+
+// A place on the paper, from its top left corner.
+pub data Spot { x: F64, y: F64 }
+
+pub fn Spot.moved(self, x: F64, y: F64) -> Spot { Spot { x: @x + x, y: @y + y } }
+
+// A rectangle, either on the paper or in the building.
+pub data Area { left: F64, right: F64, low: F64, high: F64 }
+
+// The part of the paper that leaves room around it for dimensions and the title block.
+pub const drawing_area = Area { left: 45.0, right: 375.0, low: 35.0, high: 230.0 }
+
+// The largest of the usual scales at which `subject` fits in `paper`, as the n of 1:n.
+pub fn scale_to_fit(subject: Area, paper: Area) -> Int {
+  across = (subject.right - subject.left) / (paper.right - paper.left)
+  down = (subject.high - subject.low) / (paper.high - paper.low)
+  var tens = 1
+  loop {
+    for scale in [5 * tens, 10 * tens, 20 * tens, 25 * tens] {
+      if F64(scale) >= across and F64(scale) >= down { return scale }
+    }
+
+    tens *= 10
+  }
+}
+
+// Maps the building onto the paper.
+pub type View { pub readonly scale: Int, origin: Spot, y_is_up: Bool }
+
+// Puts the middle of `subject` in the middle of `paper`.
+pub fn View.new(subject: Area, paper: Area, scale: Int, y_is_up: Bool = true) -> View {
+  unmoved = View { scale, origin: Spot { x: 0.0, y: 0.0 }, y_is_up }
+  middle = unmoved.at((subject.left + subject.right) / 2.0, (subject.low + subject.high) / 2.0)
+  origin = Spot {
+    x: (paper.left + paper.right) / 2.0 - middle.x,
+    y: (paper.low + paper.high) / 2.0 - middle.y,
+  }
+
+  View { scale, origin, y_is_up }
+}
+
+pub fn View.at(self, x: F64, y: F64) -> Spot {
+  @origin.moved(x / F64(@scale), (if @y_is_up { -y } else { y }) / F64(@scale))
+}
+
+pub fn View.rectangle(self, left: F64, right: F64, low: F64, high: F64) -> List<Spot> {
+  [@at(left, low), @at(right, low), @at(right, high), @at(left, high)]
+}
+
+// Each `look` below is a class in style.html.
+pub type Sheet { parts: List<Html> }
+
+pub fn Sheet.new() -> Sheet { Sheet { parts: [] } }
+
+fn number(value: F64) -> Text { value.to_fixed(2) }
+
+fn points(spots: [Spot]) -> Text {
+  spots.map(spot => "{number(spot.x)},{number(spot.y)}").join(" ")
+}
+
+pub fn Sheet.line(edit self, look: Str, spots: [Spot]) {
+  @parts.push("<polyline class='{look}' points='{points(spots)}'/>\n")
+}
+
+pub fn Sheet.shape(edit self, look: Str, spots: [Spot]) {
+  @parts.push("<polygon class='{look}' points='{points(spots)}'/>\n")
+}
+
+pub fn Sheet.circle(edit self, look: Str, at: Spot, radius: F64) {
+  @parts.push(
+    "<circle class='{look}' cx='{number(at.x)}' cy='{number(at.y)}' r='{number(radius)}'/>\n"
+  )
+}
+
+// Upright text reads from the bottom of the sheet to the top.
+pub fn Sheet.text(edit self, look: Str, at: Spot, words: Str, is_upright: Bool = false) {
+  placement = "translate({points([at])})" + if is_upright { " rotate(-90)" } else { "" }
+  @parts.push("<text class='{look}' transform='{placement}' dy='0.35em'>{words}</text>\n")
+}
+
+// Dimensions the width from `a` to `b`, on a line at the paper's `y`.
+pub fn Sheet.width_dimension(edit self, a: Spot, b: Spot, y: F64, label: Str, look: Str = "label") {
+  @dimension(a, b, Spot { x: a.x, y }, Spot { x: b.x, y })
+  @text(look, Spot { x: (a.x + b.x) / 2.0, y: y - 2.3 }, label)
+}
+
+// Dimensions the height from `a` to `b`, on a line at the paper's `x`.
+pub fn Sheet.height_dimension(
+  edit self,
+  a: Spot,
+  b: Spot,
+  x: F64,
+  label: Str,
+  look: Str = "label",
+) {
+  @dimension(a, b, Spot { x, y: a.y }, Spot { x, y: b.y })
+  @text(look, Spot { x: x - 2.3, y: (a.y + b.y) / 2.0 }, label, is_upright: true)
+}
+
+fn Sheet.dimension(edit self, a: Spot, b: Spot, start: Spot, end: Spot) {
+  @line("thin", [a, start, end, b])
+  for tick in [start, end] {
+    @line("tick", [tick.moved(-1.0, 1.0), tick.moved(1.0, -1.0)])
+  }
+}
+
+// Adds the border and the title block, which lists `figures` in columns of four.
+pub fn Sheet.finish(take self, title: Str, scale: Int, figures: [(Text, Text)]) -> Text {
+  @line("border", [Spot { x: 10.0, y: 257.0 }, Spot { x: 410.0, y: 257.0 }])
+  @text("title", Spot { x: 16.0, y: 267.0 }, title)
+  @text("left", Spot { x: 16.0, y: 275.5 }, "Scale 1:{scale} on A3")
+  @text("left", Spot { x: 16.0, y: 281.0 }, "All lengths are in millimeters")
+  for at, (name, value) in figures {
+    spot = Spot { x: 125.0 + 135.0 * F64(at / 4), y: 264.0 + 5.5 * F64(at % 4) }
+    @text("right", spot, "{name}:")
+    @text("left", spot.moved(2.0, 0.0), value)
+  }
+
+  page: Html = """
+    <svg xmlns="http://www.w3.org/2000/svg" width="420mm" height="297mm" viewBox="0 0 420 297">
+    <title>{title}</title>
+    {style}<rect class="paper" width="420" height="297"/>
+    <rect x="10" y="10" width="400" height="277"/>
+    {@parts}</svg>
+
+    """
+  page.xml()
+}
