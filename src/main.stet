@@ -8,6 +8,7 @@ import ./job { Job }
 import ./limits { Offer }
 import ./plan_view { Hand }
 import ./report
+import ./side_view
 import ./stair { Shape }
 
 // Works out a stair for an opening. Every length is in whole millimeters.
@@ -29,6 +30,7 @@ fn save_sheets(folder: Path, offer: Offer, hand: Hand) {
   io.make_folders(folder)
   io.save("{folder}/marks.txt", report.offer_text(offer))
   io.save("{folder}/plan.svg", plan_view.draw(offer, hand))
+  io.save("{folder}/side.svg", side_view.draw(offer))
 }
 
 fn main() -> u8 {

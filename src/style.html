@@ -20,7 +20,7 @@
   .right { text-anchor: end }
   .small { font-size: 2.6px }
   .small-left { font-size: 2.6px; text-anchor: start }
-  .small-right { font-size: 2.6px; text-anchor: end }
+  .level { font-size: 2.6px; text-anchor: end; stroke: #e4effa; stroke-width: 0.8; paint-order: stroke }
   .opening-label { fill: #1660a8 }
   .alert-label { fill: #b3261e; font-weight: bold }
 </style>

@@ -1,0 +1,138 @@
+// Draws the stair from the side, with its finishes, the ceiling and the headroom.
+import ./boards
+import ./headroom
+import ./limits { Offer }
+import ./report
+import ./sheet { Area, Sheet, Spot, View, drawing_area, scale_to_fit }
+import ./stair { Stair }
+import ./unrolled
+
+// How much of each floor is shown beyond the stair.
+const margin = 400.0
+
+pub fn draw(offer: Offer) -> Text {
+  stair = offer.stair
+  job = stair.job
+  nosings = unrolled.nosings(stair)
+  subject = Area {
+    left: -F64(stair.layout.going) - margin,
+    right: nosings[nosings.size - 1] + F64(job.setback()) + margin,
+    low: -F64(job.lower_finish),
+    high: F64(job.total_rise() + job.headroom),
+  }
+
+  paper = Area { ..drawing_area, low: 22.0, high: 238.0 }
+  view = View(subject, paper, scale_to_fit(subject, paper))
+
+  var page = Sheet()
+  draw_clearance(edit page, view, stair)
+  draw_framing(edit page, view, stair, nosings)
+  draw_floors(edit page, view, stair, subject)
+  draw_dimensions(edit page, view, stair, subject)
+  draw_steps(edit page, view, stair, nosings)
+  if stair.layout.shape is not :straight {
+    note = "The turn is unrolled along the walking line. The ceiling is shown wherever any of the "
+      + "stair's width is under it."
+    page.text("left", Spot { x: 16.0, y: 252.0 }, note)
+  }
+
+  page.finish("Side view", view.scale, report.summary(stair))
+}
+
+// The line of the nosings, and the band above it that has to be clear.
+fn draw_clearance(edit page: Sheet, view: View, stair: Stair) {
+  line = unrolled.stretches(stair).flat_map(stretch => {
+    [(stretch.start, F64(stretch.span.low)), (stretch.end, F64(stretch.span.high))]
+  })
+
+  pitch = line.map(((distance, level)) => view.at(distance, level))
+  limit = line.map(((distance, level)) => view.at(distance, level + F64(stair.job.headroom)))
+  page.shape("clearance", pitch + limit.reversed())
+  page.line("guide", pitch)
+  page.line("opening", limit)
+  label = limit[limit.size - 1].moved(-16.0, -3.0)
+  page.text("opening-label", label, "headroom limit {stair.job.headroom}")
+}
+
+// The view's heights are from the finished lower floor, where a seat's is from the subfloor.
+fn seat_level(stair: Stair, step: Int) -> F64 {
+  F64(stair.seat_height(step) - stair.job.lower_finish)
+}
+
+fn draw_framing(edit page: Sheet, view: View, stair: Stair, nosings: [F64]) {
+  setback = F64(stair.job.setback())
+  for at, step in stair.steps {
+    if step.kind is not :wedge | :landing { continue }
+
+    // The turn's frame carries on below the foot of the upper flight.
+    foot = if stair.steps[at + 1].kind is :straight { stair.layout.going } else { 0 }
+    end = nosings[at + 1] + setback + F64(foot)
+    outline =
+      view.rectangle(nosings[at] + setback, end, seat_level(stair, at), seat_level(stair, at + 1))
+    page.shape("turn", outline)
+  }
+
+  for board in boards.flight_boards(stair) {
+    toe = nosings[board.first_step - 1] + setback
+    base = seat_level(stair, board.first_step - 1)
+    page.shape("wood", board.marks.map(mark => view.at(toe + mark.run, base + mark.height)))
+  }
+}
+
+fn draw_floors(edit page: Sheet, view: View, stair: Stair, subject: Area) {
+  subfloor = view.at(subject.left, subject.low)
+  end = view.at(subject.right, subject.low)
+  page.shape("structure", [subfloor, end, end.moved(0.0, 4.0), subfloor.moved(0.0, 4.0)])
+  page.shape("finish", view.rectangle(subject.left, F64(stair.job.setback()), subject.low, 0.0))
+
+  draw_upper_floor(edit page, view, stair, subject.right - margin, subject.right)
+  for cover in unrolled.covers(stair) {
+    start = if cover.start == -F64(stair.layout.going) { subject.left } else { cover.start }
+    draw_upper_floor(edit page, view, stair, start, cover.end)
+  }
+}
+
+fn draw_upper_floor(edit page: Sheet, view: View, stair: Stair, start: F64, end: F64) {
+  job = stair.job
+  subfloor = F64(job.total_rise() - job.upper_finish)
+  page.shape("structure", view.rectangle(start, end, F64(job.ceiling()), subfloor))
+  page.shape("finish", view.rectangle(start, end, subfloor, F64(job.total_rise())))
+}
+
+fn draw_steps(edit page: Sheet, view: View, stair: Stair, nosings: [F64]) {
+  job = stair.job
+  for at, nosing in nosings {
+    level = F64(stair.level(at + 1))
+    seat = seat_level(stair, at + 1)
+    below = seat_level(stair, at)
+    cut = nosing + F64(job.setback())
+    back = (nosings.get(at + 1) else nosing) + F64(job.setback())
+    page.shape("finish", view.rectangle(nosing, back, seat, level))
+    page.shape("finish", view.rectangle(nosing + F64(job.nosing), cut, below, seat))
+    page.text("level", view.at(nosing, level).moved(-1.0, -2.0), "{at + 1}: {stair.level(at + 1)}")
+  }
+}
+
+fn draw_dimensions(edit page: Sheet, view: View, stair: Stair, subject: Area) {
+  job = stair.job
+  floor = view.at(subject.right, 0.0)
+  top = view.at(subject.right, F64(job.total_rise()))
+  page.height_dimension(floor, top, floor.x + 10.0, "total rise {job.total_rise()}")
+
+  covers = unrolled.covers(stair)
+  if covers.last() is some(tightest) and headroom.least(job, stair.pitch) is some(room) {
+    low = view.at(tightest.end, tightest.level)
+    high = view.at(tightest.end, F64(job.ceiling()))
+    page.line("alert", [low, high])
+    for end in [low, high] {
+      page.line("alert", [end.moved(-1.0, 1.0), end.moved(1.0, -1.0)])
+    }
+
+    middle = low.moved(-2.5, (high.y - low.y) / 2.0)
+    page.text("alert-label", middle, "headroom {room}", is_upright: true)
+
+    left = view.at(subject.left, 0.0)
+    ceiling = view.at(subject.left, F64(job.ceiling()))
+    page.height_dimension(left, ceiling, left.x - 8.0, "ceiling {job.ceiling()}")
+  }
+}
