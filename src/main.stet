@@ -3,6 +3,7 @@
 // Works out a stair for the job on the command line, prints it, and saves its drawings.
 import cli
 import io
+import ./board_view
 import ./design
 import ./job { Job }
 import ./limits { Offer }
@@ -31,6 +32,7 @@ fn save_sheets(folder: Path, offer: Offer, hand: Hand) {
   io.save("{folder}/marks.txt", report.offer_text(offer))
   io.save("{folder}/plan.svg", plan_view.draw(offer, hand))
   io.save("{folder}/side.svg", side_view.draw(offer))
+  io.save("{folder}/boards.svg", board_view.draw(offer))
 }
 
 fn main() -> u8 {

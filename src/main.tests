@@ -93,7 +93,7 @@ test "a job that makes no sense is rejected" (mistake: Mistake) with scenarios {
   })
 }
 
-const drawings: List<Text> = ["plan.svg", "side.svg"]
+const drawings: List<Text> = ["plan.svg", "side.svg", "boards.svg"]
 
 test "it saves the drawings and the printed marks" with scenarios {
   with_tool(() => {

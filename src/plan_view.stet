@@ -31,7 +31,7 @@ pub fn draw(offer: Offer, hand: Hand) -> Text {
   page.shape("opening", view.rectangle(0.0, F64(job.opening_length), 0.0, F64(job.opening_width)))
   draw_walking_line(edit page, view, offer.stair)
   draw_dimensions(edit page, view, offer.stair, hand)
-  page.finish("Plan", view.scale, report.summary(offer.stair))
+  page.finish("Plan", "1:{view.scale}", report.summary(offer.stair))
 }
 
 fn draw_steps(edit page: Sheet, view: View, stair: Stair) {

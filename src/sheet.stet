@@ -108,11 +108,14 @@ fn Sheet.dimension(edit self, a: Spot, b: Spot, start: Spot, end: Spot) {
   }
 }
 
+// A line of explanation, just above the title block.
+pub fn Sheet.note(edit self, words: Str) { @text("left", Spot { x: 16.0, y: 252.0 }, words) }
+
 // Adds the border and the title block, which lists `figures` in columns of four.
-pub fn Sheet.finish(take self, title: Str, scale: Int, figures: [(Text, Text)]) -> Text {
+pub fn Sheet.finish(take self, title: Str, scale: Str, figures: [(Text, Text)]) -> Text {
   @line("border", [Spot { x: 10.0, y: 257.0 }, Spot { x: 410.0, y: 257.0 }])
   @text("title", Spot { x: 16.0, y: 267.0 }, title)
-  @text("left", Spot { x: 16.0, y: 275.5 }, "Scale 1:{scale} on A3")
+  @text("left", Spot { x: 16.0, y: 275.5 }, "Scale {scale} on A3")
   @text("left", Spot { x: 16.0, y: 281.0 }, "All lengths are in millimeters")
   for at, (name, value) in figures {
     spot = Spot { x: 125.0 + 135.0 * F64(at / 4), y: 264.0 + 5.5 * F64(at % 4) }

@@ -3,7 +3,7 @@ import ./boards
 import ./headroom
 import ./limits { Offer }
 import ./report
-import ./sheet { Area, Sheet, Spot, View, drawing_area, scale_to_fit }
+import ./sheet { Area, Sheet, View, drawing_area, scale_to_fit }
 import ./stair { Stair }
 import ./unrolled
 
@@ -33,10 +33,10 @@ pub fn draw(offer: Offer) -> Text {
   if stair.layout.shape is not :straight {
     note = "The turn is unrolled along the walking line. The ceiling is shown wherever any of the "
       + "stair's width is under it."
-    page.text("left", Spot { x: 16.0, y: 252.0 }, note)
+    page.note(note)
   }
 
-  page.finish("Side view", view.scale, report.summary(stair))
+  page.finish("Side view", "1:{view.scale}", report.summary(stair))
 }
 
 // The line of the nosings, and the band above it that has to be clear.

@@ -19,7 +19,6 @@
   .left { text-anchor: start }
   .right { text-anchor: end }
   .small { font-size: 2.6px }
-  .small-left { font-size: 2.6px; text-anchor: start }
   .level { font-size: 2.6px; text-anchor: end; stroke: #e4effa; stroke-width: 0.8; paint-order: stroke }
   .opening-label { fill: #1660a8 }
   .alert-label { fill: #b3261e; font-weight: bold }

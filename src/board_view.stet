@@ -1,0 +1,131 @@
+// Draws each side board as it lies on the bench, with its running measurements.
+import ./boards { Board, nearest_mm }
+import ./limits { Offer }
+import ./report
+import ./sheet { Area, Sheet, Spot, View, scale_to_fit }
+import ./stair { Stair }
+import ./wedge_boards { WedgeBoard }
+
+// The gap between two wedge boards, in the building's millimeters.
+const gap = 150
+
+// The least distance on the paper between two labels that stand side by side.
+const label_spacing = 3.6
+
+pub fn draw(offer: Offer) -> Text {
+  stair = offer.stair
+  flights = boards.flight_boards(stair)
+  wedges = wedge_boards.wedge_boards(stair).filter(board => board.side is :outer)
+  rows = flights.size + min(wedges.size, 1)
+
+  var page = Sheet()
+  for row, board in flights {
+    view = begin_row(edit page, row, rows, report.board_heading(board), board.length, board.width)
+    draw_flight(edit page, view, board)
+  }
+
+  if wedges.map(board => depth(stair, board)).max() is some(deepest) {
+    heading = "Wedges: the outer boards, which stand level. The inner ones are in marks.txt"
+    total = wedges.sum(board => length(board) + gap) - gap
+    view = begin_row(edit page, rows - 1, rows, heading, total, deepest)
+    draw_wedges(edit page, view, stair, wedges)
+  }
+
+  if rows == 0 {
+    page.text("label", Spot { x: 210.0, y: 130.0 }, "This stair has no notched boards.")
+  } else {
+    page.note(
+      "Marks are measured along a board from its left end. A second number is the "
+        + "distance in from its top edge. Cut away the gray."
+    )
+  }
+
+  page.finish("Side boards", "as shown", report.summary(stair))
+}
+
+// Writes a row's heading, and returns a view for its wood that leaves room for the labels.
+fn begin_row(edit page: Sheet, row: Int, rows: Int, heading: Str, wide: Int, deep: Int) -> View {
+  height = 234.0 / F64(rows)
+  start = 14.0 + height * F64(row)
+  paper = Area { left: 25.0, right: 395.0, low: start + 22.0, high: start + height - 22.0 }
+  subject = Area { left: 0.0, right: F64(wide), low: 0.0, high: F64(deep) }
+  scale = scale_to_fit(subject, paper)
+  view =
+    View(subject, Area { ..paper, right: paper.left + subject.right / F64(scale) }, scale, false)
+  page.text("heading", view.at(0.0, 0.0).moved(0.0, -19.0), "{heading} (1:{scale})")
+  view
+}
+
+fn mark_label(along: Int, inset: Int) -> Text {
+  if inset == 0 { "{along}" } else { "{along} / {inset}" }
+}
+
+// Labels each mark below a board's edge at the paper's `y`. Crowded labels move to the right.
+fn label_below(edit page: Sheet, y: F64, marks: [(Spot, Text)]) {
+  var free = 0.0
+  for (at, label) in marks.sorted_by(mark => mark.0.x) {
+    end = Spot { x: max(at.x, free), y: y + 3.0 }
+    page.circle("solid", at, 0.45)
+    page.line("thin", [at, Spot { x: at.x, y: y + 1.0 }, end])
+    page.text("right", end.moved(0.0, 1.0), label, is_upright: true)
+    free = end.x + label_spacing
+  }
+}
+
+fn draw_flight(edit page: Sheet, view: View, board: Board) {
+  page.shape("structure", view.rectangle(0.0, F64(board.length), 0.0, F64(board.width)))
+  page.shape("wood", board.marks.map(mark => view.at(mark.along, mark.inset)))
+
+  var below = List<(Spot, Text)>()
+  for mark in board.marks {
+    at = view.at(mark.along, mark.inset)
+    label = mark_label(nearest_mm(mark.along), nearest_mm(mark.inset))
+    if mark.name.strip_prefix("tip ") is some(step) {
+      page.circle("solid", at, 0.45)
+      page.text("left", at.moved(0.0, -2.0), label, is_upright: true)
+      page.text("small", at.moved(0.0, 3.5), step)
+    } else {
+      below.push((at, label))
+    }
+  }
+
+  label_below(edit page, view.at(0.0, F64(board.width)).y, below)
+}
+
+fn length(board: WedgeBoard) -> Int { board.seats[board.seats.size - 1].end }
+
+fn top(board: WedgeBoard) -> Int { board.seats[board.seats.size - 1].height }
+
+// Enough to leave the throat below the lowest seat.
+fn depth(stair: Stair, board: WedgeBoard) -> Int {
+  top(board) - board.seats[0].height + stair.job.throat
+}
+
+fn draw_wedges(edit page: Sheet, view: View, stair: Stair, wedges: [WedgeBoard]) {
+  var left = 0
+  for board in wedges {
+    right = F64(left + length(board))
+    bottom = F64(depth(stair, board))
+    page.shape("structure", view.rectangle(F64(left), right, 0.0, bottom))
+
+    var outline: List<Spot> = [view.at(right, bottom), view.at(F64(left), bottom)]
+    for seat in board.seats {
+      inset = F64(top(board) - seat.height)
+      outline.append([view.at(F64(left + seat.start), inset), view.at(F64(left + seat.end), inset)])
+    }
+
+    page.shape("turn", outline)
+    var marks = List<(Spot, Text)>()
+    for seat in board.seats {
+      inset = top(board) - seat.height
+      marks.push((view.at(F64(left + seat.end), F64(inset)), mark_label(seat.end, inset)))
+      middle = view.at(F64(left) + F64(seat.start + seat.end) / 2.0, F64(inset))
+      page.text("small", middle.moved(0.0, 1.9), "{seat.step}")
+    }
+
+    label_below(edit page, view.at(0.0, bottom).y, marks)
+    size = "{board.title}: {length(board)} x {depth(stair, board)}"
+    page.text("left", view.at(F64(left), 0.0).moved(0.0, -3.0), size)
+    left += length(board) + gap
+  }
+}
