@@ -12,10 +12,13 @@ const ideal_rise = 175
 pub data Miss { shape: Shape?, count: StepCount, breaches: List<Breach> }
   where not breaches.is_empty()
 
-pub data Refusal { misses: List<Miss> }
+pub data Refusal { misses: List<Miss> } where not misses.is_empty()
 
 // Fails with the nearest miss of each shape. With `only`, no other shape is tried.
 pub fn design(job: Job, only: Shape? = none) -> Offer {
+  // An offer keeps its own job's limits, so that has to be the job that was given.
+  claim if succeeds { result.stair.job == job }
+
   counts = allowed_counts(job)
   if counts.is_empty() { fail Refusal { misses: height_misses(job) } }
 

@@ -151,6 +151,7 @@ fn pitch_surface(job: Job, count: StepCount, approach: Edge, steps: [Step]) -> L
 
 pub fn lay_out(job: Job, layout: Layout) -> Stair {
   require layout.upper() >= 0
+  claim result.job == job and result.layout == layout
 
   // The top riser is fixed to the opening's edge, so the top nosing juts out by the setback.
   gap = pivot_gap(job, layout)

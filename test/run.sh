@@ -2,4 +2,59 @@
 # Tests the built program, $PROGRAM. It runs in an empty folder.
 set -e
 
-"$PROGRAM" --help | grep -q -- --headroom
+house="--height 2700 --length 3000 --width 2600 --opening-length 3000 --opening-width 2200
+  --floor-depth 250 --stair-width 900 --min-riser 150 --max-riser 200 --min-going 240
+  --max-going 320 --headroom 2000 --lower-finish 15 --upper-finish 20 --tread 30
+  --riser-board 15 --nosing 25"
+
+# The most steps and the widest limits, which make the longest search.
+tower="--height 18000 --length 100000 --width 100000 --opening-length 100000
+  --opening-width 100000 --floor-depth 250 --stair-width 900 --max-riser 100000 --min-going 1
+  --headroom 2000"
+
+# Runs the program, saves what it prints in the files out and err, and checks its exit code.
+expect_exit() {
+  expected=$1
+  shift
+  code=0
+  "$PROGRAM" "$@" > out 2> err || code=$?
+  [ "$code" = "$expected" ] || { echo "$*: exit code $code, not $expected: $(cat err)"; exit 1; }
+}
+
+expect_text() {
+  grep -qF -- "$2" "$1" || { echo "expected '$2' in $1, but got: $(cat "$1")"; exit 1; }
+}
+
+# Checks that the printed step heights add up to $1, and differ by at most a millimeter.
+expect_even_steps() {
+  awk -v total="$1" '
+    /^[0-9]+ +(straight|wedge|landing|upper floor) / {
+      height = $(NF - 2)
+      sum += height
+      if (!low || height < low) low = height
+      if (height > high) high = height
+    }
+    END { exit !(sum == total && high - low <= 1) }' out || { cat out; exit 1; }
+}
+
+expect_exit 0 $house --out sheets
+expect_text out "quarter turn with a landing"
+expect_even_steps 2705
+cmp out sheets/marks.txt
+for drawing in plan side boards; do expect_text "sheets/$drawing.svg" "</svg>"; done
+
+expect_exit 1 $house --opening-width 899 --out refused
+expect_text err "--headroom 2000"
+[ ! -s out ]
+[ ! -e refused ]
+
+for shape in straight quarter-landing half-landing quarter-wedges half-wedges; do
+  expect_exit 0 $tower --upper-finish 37 --shape $shape --out tower
+  expect_even_steps 18037
+done
+
+expect_exit 1 $tower --width 899
+expect_text err "--width 899"
+
+expect_exit 0 --help
+expect_text out --headroom
