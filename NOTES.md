@@ -20,3 +20,21 @@
 4. When there's no stair, I'm told which limit was broken.
 5. The stair only turns if it must, and I'm not refused while a stair of a known shape would fit.
 6. A board that's cut to the marks carries the steps where the drawings show them.
+
+## Other rules
+- Of a shape's layouts that fit, it takes the one whose rise is nearest 175 mm and whose two rises
+  and a going are nearest 630, adding the two differences. A tie goes to fewer wedges, and then to
+  flights of more even length.
+- A stair has at most 100 steps, and no length that's entered is above 100 m.
+- The last step is onto the upper floor. Its riser is fixed to the opening's edge.
+- Headroom is measured straight up from the line of the nosings, or from a landing, to the ceiling
+  outside the opening. That line carries on down to the floor, one going in front of the first step.
+  Nothing above the upper floor is checked.
+- A measurement that isn't whole is rounded against the stair, so it never hides a broken limit.
+- A landing is as deep as the stair is wide. `--min-going` applies to it, but `--max-going` doesn't.
+- A quarter turn has three or four wedges. They're never shallower than the straight treads, or
+  narrower at the inner side than `--narrow-end`, which is 50 mm unless it's given.
+- A step has to be higher than `--tread` is thick.
+- The upper flight's boards stand on the turn's frame, which has to carry on below their feet.
+- A wedge has no seat on the inner side if its riser is set back past the whole of its narrow end.
+- A refusal leaves any sheets from an earlier run as they were.
