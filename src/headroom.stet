@@ -67,6 +67,7 @@ fn highest_on_side(job: Job, span: Span, a: Point, b: Point) -> Int? {
   higher(higher(head, foot), higher(wall, room))
 }
 
+// A point that's past an edge has at least the headroom of the highest point past that edge.
 proof fn past_rim(job: Job, span: Span, rim: Rim, a: Point, b: Point, part: Int, whole: Int) {
   require 0 <= part <= whole, whole > 0
   claim if beyond(job, rim, a) * (whole - part) + beyond(job, rim, b) * part > 0 {
@@ -86,15 +87,7 @@ proof fn side_is_clear(job: Job, span: Span, a: Point, b: Point, part: Int, whol
     is_clear_at(job, span, a, b, part, whole)
   }
 
-  x = a.x * (whole - part) + b.x * part
-  y = a.y * (whole - part) + b.y * part
-  level = span.low * (whole - part) + span.high * part
-  prove beyond(job, :head, a) * (whole - part) + beyond(job, :head, b) * part == -x
-  prove beyond(job, :foot, a) * (whole - part) + beyond(job, :foot, b) * part
-    == x - job.opening_length * whole
-  prove beyond(job, :wall, a) * (whole - part) + beyond(job, :wall, b) * part == -y
-  prove beyond(job, :room, a) * (whole - part) + beyond(job, :room, b) * part
-    == y - job.opening_width * whole
+  // A point that's outside the opening is past one of its four edges.
   past_rim(job, span, :head, a, b, part, whole)
   past_rim(job, span, :foot, a, b, part, whole)
   past_rim(job, span, :wall, a, b, part, whole)

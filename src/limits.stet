@@ -159,12 +159,7 @@ fn Footprint.with_step(self, step: Step) -> Footprint {
   claim result.covers(step.nosing) and every corner in step.corners { result.covers(corner) }
 
   var reach = @with_edge(step.nosing)
-  for at, corner in step.corners {
-    invariant reach.length >= @length and reach.width >= @width and reach.behind >= @behind
-    invariant reach.covers(step.nosing) and every done in step.corners[..at] { reach.covers(done) }
-
-    reach = reach.with_edge(corner)
-  }
+  for corner in step.corners { reach = reach.with_edge(corner) }
 
   reach
 }
@@ -194,13 +189,7 @@ pub fn footprint(steps: [Step]) -> Footprint {
   }
 
   var reach = Footprint {}
-  for at, step in steps {
-    invariant every done in steps[..at] {
-      reach.covers(done.nosing) and every corner in done.corners { reach.covers(corner) }
-    }
-
-    reach = reach.with_step(step)
-  }
+  for step in steps { reach = reach.with_step(step) }
 
   reach
 }

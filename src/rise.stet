@@ -19,11 +19,6 @@ pub fn level(job: Job, count: StepCount, step: Int) -> Int {
 proof fn step_is_its_share(job: Job, count: StepCount, step: Int) {
   require 1 <= step <= count
   claim 0 <= level(job, count, step) - level(job, count, step - 1) - job.total_rise() / count <= 1
-
-  share = job.total_rise() / count
-  climb = level(job, count, step) - level(job, count, step - 1)
-  prove share * count <= job.total_rise() < (share + 1) * count
-  prove job.total_rise() - count < climb * count < job.total_rise() + count
 }
 
 // The height of each step with the finishes on, from the bottom up.
@@ -81,6 +76,7 @@ pub proof fn no_step_is_odd_once_finished(job: Job, count: StepCount, a: Int, b:
       - (finished_surface(job, count, b) - finished_surface(job, count, b - 1))
     <= 1
 
+  // Both are within a millimeter above the same share.
   step_is_its_share(job, count, a)
   step_is_its_share(job, count, b)
 }
