@@ -20,13 +20,14 @@ nosing to nosing. `--height` is from subfloor to subfloor, before the finishes.
 
 The space and the ceiling opening are measured from the corner where the stair arrives:
 
-    corner +------------- length -------------+
-           | <- up    top flight     | turn : |
-           |-------------------------+------: |
-           |                         | lower: width
-           |. . . . . opening . . . . . . . : |
-           |                         |flight| |
-           +----------------------------------+
+         corner                                  --length
+            +---------------------------+--------+----+
+     up <-- |        upper flight       |  turn  | :  |
+            +---------------------------+--------+ :  |
+            |                           | lower  | :  |
+            |. . . the opening's edge . | flight |.:  |
+            |                           +--------+    |
+    --width +-----------------------------------------+
 
 It takes the first shape that fits: `straight`, `quarter-landing`, `half-landing`, `quarter-wedges`
 or `half-wedges`. `--shape` asks for one of them, and `--turn right` mirrors the plan.
