@@ -19,12 +19,20 @@ test "the marks of a 3-4-5 stair are the ones worked out by hand" {
   expect (board.length, board.width) == (591, 234)
 }
 
+test "a deeper throat makes a wider board, and moves no notch" {
+  job = Job { ..house(), height: 535, throat: 120 }
+  [board] = flight_boards(lay_out(job, Layout { shape: :straight, count: 3, going: 240 }))
+    else panic("there's one flight")
+  expect (board.length, board.width) == (591, 144 + 120)
+  expect board.marks.map(mark => nearest_mm(mark.inset)) == [132, 0, 144, 0, 144, 264, 264]
+}
+
 test "a single step has no board" {
   expect flight_boards(lay_out(house(), Layout { shape: :straight, count: 1, going: 240 })) == []
 }
 
 test "every straight tread is on exactly one board" (sample: AnyStair) {
-  stair = sample.in_job(house())
+  stair = sample.stair()
   boards = flight_boards(stair)
   for at, step in stair.steps {
     carriers = boards.count(board => board.first_step <= at + 1 <= board.last_step)
@@ -33,18 +41,20 @@ test "every straight tread is on exactly one board" (sample: AnyStair) {
 }
 
 test "a board that's cut to the printed marks puts each tread in its place" (sample: AnyStair) {
-  stair = sample.in_job(house())
+  stair = sample.stair()
+  job = stair.job
   for board in flight_boards(stair) {
     // Stand it up at the stair's pitch, on the subfloor or on the turn's frame.
-    angle = (2705.0 / F64(stair.layout.count)).atan2(F64(sample.going))
-    base = if board.first_step == 1 { -15 } else { stair.level(board.first_step - 1) - 30 }
+    angle = (F64(sample.total_rise) / F64(stair.layout.count)).atan2(F64(sample.going))
+    below = board.first_step - 1
+    base = if below == 0 { -job.lower_finish } else { stair.level(below) - job.tread }
     for step in board.first_step..=board.last_step {
       for end, name in ["tip {step}", "back {step}"] {
         mark = board.marks.first_where(each => each.name == name) else panic("it's marked")
         along = mark.along.round()
         inset = mark.inset.round() - board.marks[0].inset
         run = along * angle.cos() + inset * angle.sin()
-        finished = F64(base) + along * angle.sin() - inset * angle.cos() + 30.0
+        finished = F64(base) + along * angle.sin() - inset * angle.cos() + F64(job.tread)
         expect (run - F64((step - board.first_step + end) * sample.going)).abs() < 0.71
         expect (finished - F64(stair.level(step))).abs() < 0.71
       }
@@ -53,11 +63,37 @@ test "a board that's cut to the printed marks puts each tread in its place" (sam
 }
 
 test "every mark is on the board, and the throat is left below the notches" (sample: AnyStair) {
-  for board in flight_boards(sample.in_job(house())) {
+  for board in flight_boards(sample.stair()) {
     for mark in board.marks {
       expect 0 <= nearest_mm(mark.along) <= board.length
       expect 0 <= nearest_mm(mark.inset) <= board.width
-      if mark.name.starts_with("back") { expect board.width - nearest_mm(mark.inset) >= 90 }
+    }
+
+    // No wood is asked for beyond the throat, below the deepest notch or the toe.
+    corners = board.marks.filter(mark => mark.name == "toe" or mark.name.starts_with("back"))
+    for mark in corners { expect board.width - nearest_mm(mark.inset) >= sample.throat }
+    expect corners.any(mark => F64(board.width) - mark.inset < F64(sample.throat + 1))
+  }
+}
+
+test "a board's foot is cut level and its head plumb, as far as its bottom edge" (
+  sample: AnyStair,
+) {
+  for board in flight_boards(sample.stair()) {
+    last = board.marks.find_where(mark => mark.name == "back {board.last_step}")
+      else panic("it's marked")
+    back = board.marks[last]
+    match board.marks[last + 1..] {
+      [head, heel] => {
+        expect (head.name, heel.name) == ("head", "heel")
+        expect head.run == back.run and 0.0 < head.height < back.height
+        expect heel.height == 0.0 and 0.0 < heel.run < back.run
+        for mark in [head, heel] { expect (mark.inset - F64(board.width)).abs() < 1e-6 }
+      }
+
+      // On a short board the two cuts meet.
+      [heel] => expect (heel.name, heel.run, heel.height) == ("heel", back.run, 0.0)
+      else => panic("the notches are followed by the head and the heel")
     }
   }
 }

@@ -1,4 +1,4 @@
-import ./samples { AnyStair, house }
+import ./samples { AnyStair, ceiling_of, house }
 import ./stair { Layout, lay_out }
 
 fn least_for(job: Job, layout: Layout) -> Int? { least(job, lay_out(job, layout).pitch) }
@@ -27,8 +27,6 @@ test "a landing is level, and its far corners count" {
   expect least_for(Job { ..house(), opening_length: 2689 }, half) == 2435 - 1262
 }
 
-type Opening = Int where 500 <= it <= 4000
-
 // Holds a tape over a grid of points that covers the whole width of the stair.
 fn measured(job: Job, pitch: [Span]) -> F64? {
   var rooms = List<F64>()
@@ -42,7 +40,7 @@ fn measured(job: Job, pitch: [Span]) -> F64? {
         x = start_x * (40 - along) + end_x * along
         y = start_y * (40 - along) + end_y * along
         if x < 0 or y < 0 or x > job.opening_length * 160 or y > job.opening_width * 160 {
-          rooms.push(2435.0 - F64(span.low * (40 - along) + span.high * along) / 40.0)
+          rooms.push(ceiling_of(job) - F64(span.low * (40 - along) + span.high * along) / 40.0)
         }
       }
     }
@@ -51,12 +49,8 @@ fn measured(job: Job, pitch: [Span]) -> F64? {
   rooms.min_by(room => room)
 }
 
-test "it agrees with a tape held all over the stair" (
-  sample: AnyStair,
-  opening_length: Opening,
-  opening_width: Opening,
-) {
-  stair = sample.in_job(Job { ..house(), opening_length, opening_width })
+test "it agrees with a tape held all over the stair" (sample: AnyStair) {
+  stair = sample.stair()
   tape = measured(stair.job, stair.pitch)
   room = least(stair.job, stair.pitch)
   expect (room is none) == (tape is none)
@@ -68,7 +62,7 @@ test "it agrees with a tape held all over the stair" (
 }
 
 test "the pitch surface has no gaps, and passes through every nosing" (sample: AnyStair) {
-  stair = sample.in_job(house())
+  stair = sample.stair()
   for at in 1..stair.pitch.size { expect stair.pitch[at].start == stair.pitch[at - 1].end }
   for at, step in stair.steps {
     expect stair.pitch.any(span => span.start == step.nosing and span.low == stair.level(at + 1))

@@ -28,8 +28,15 @@ pub fn house() -> Job {
 type Going = Int where 200 <= it <= 350
 type StairWidth = Int where 500 <= it <= 1300
 type Treads = Int where 0 <= it <= 9
+type TotalRise = Int where 200 <= it <= 6000
+type Finish = Int where 0 <= it <= 99
+type Throat = Int where 1 <= it <= 250
+type NarrowEnd = Int where 0 <= it <= 200
+type FloorDepth = Int where 0 <= it <= 400
+type Opening = Int where 500 <= it <= 4000
 
-// A stair of any shape in that house, for generated tests. It may well break the limits.
+// A stair of any shape, with any rise and finishes, for generated tests. It may well break the
+// house's limits.
 pub data AnyStair {
   shape: Shape,
   fan: Fan,
@@ -37,11 +44,43 @@ pub data AnyStair {
   stair_width: StairWidth,
   lower: Treads,
   upper: Treads,
+  total_rise: TotalRise,
+  lower_finish: Finish,
+  upper_finish: Finish,
+  tread: Finish,
+  riser_board: Finish,
+  nosing: Finish,
+  throat: Throat,
+  narrow_end: NarrowEnd,
+  floor_depth: FloorDepth,
+  opening_length: Opening,
+  opening_width: Opening,
 }
 
-pub fn AnyStair.in_job(self, job: Job) -> Stair {
+pub fn AnyStair.stair(self) -> Stair {
   turn = Layout { shape: @shape, fan: @fan, count: 1, going: @going }
   lower = if @shape is :straight { 0 } else { @lower }
   layout = Layout { ..turn, lower, count: @lower + turn.turn_treads() + @upper + 1 }
-  lay_out(Job { ..job, stair_width: @stair_width }, layout)
+
+  // The program refuses a ceiling that's on the floor, and a tread that's as thick as its step.
+  job = Job {
+    ..house(),
+    height: @total_rise + @lower_finish - @upper_finish,
+    floor_depth: min(@floor_depth, @total_rise - @upper_finish - 1),
+    tread: min(@tread, @total_rise / layout.count - 1),
+    lower_finish: @lower_finish,
+    upper_finish: @upper_finish,
+    riser_board: @riser_board,
+    nosing: @nosing,
+    throat: @throat,
+    narrow_end: @narrow_end,
+    stair_width: @stair_width,
+    opening_length: @opening_length,
+    opening_width: @opening_width,
+  }
+
+  lay_out(job, layout)
 }
+
+// The ceiling's height above the finished lower floor, worked out apart from the program.
+pub fn ceiling_of(job: Job) -> F64 { F64(job.height - job.floor_depth - job.lower_finish) }

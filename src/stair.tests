@@ -35,7 +35,7 @@ test "four wedges fan around a pivot that leaves 50 mm at their narrow ends" {
 }
 
 test "there's a step for each rise, and no tread is shallower than the going" (sample: AnyStair) {
-  stair = sample.in_job(house())
+  stair = sample.stair()
   expect stair.steps.size == stair.layout.count
   for at in 1..stair.steps.size {
     depth = mm_between(stair.steps[at - 1].nosing, stair.steps[at].nosing)
@@ -45,7 +45,7 @@ test "there's a step for each rise, and no tread is shallower than the going" (s
 }
 
 test "the wedges of a turn are within 3 mm of the same depth" (sample: AnyStair) {
-  steps = sample.in_job(house()).steps
+  steps = sample.stair().steps
   for at in 2..steps.size {
     if steps[at - 2].kind is :wedge and steps[at - 1].kind is :wedge {
       first = mm_between(steps[at - 2].nosing, steps[at - 1].nosing)

@@ -1,5 +1,5 @@
 import ./job { Job }
-import ./samples { AnyStair, house }
+import ./samples { AnyStair, ceiling_of, house }
 import ./stair { Layout, lay_out }
 
 test "a landing is as long as the walk around it" {
@@ -13,15 +13,9 @@ test "the ceiling ends where the opening begins" {
   expect covers(stair) == [Cover { start: -250.0, end: 625.0, level: 631.0 }]
 }
 
-type Opening = Int where 500 <= it <= 4000
-
-test "the ceiling that's drawn has the headroom that's reported" (
-  sample: AnyStair,
-  opening_length: Opening,
-  opening_width: Opening,
-) {
-  stair = sample.in_job(Job { ..house(), opening_length, opening_width })
-  drawn = covers(stair).last().map(cover => 2435.0 - cover.level)
+test "the ceiling that's drawn has the headroom that's reported" (sample: AnyStair) {
+  stair = sample.stair()
+  drawn = covers(stair).last().map(cover => ceiling_of(stair.job) - cover.level)
   reported = headroom.least(stair.job, stair.pitch)
   expect (drawn is none) == (reported is none)
   if drawn is some(exact) and reported is some(whole) { expect -1e-6 < exact - F64(whole) < 1.0 }

@@ -25,10 +25,12 @@ test "a slanting riser is set back further along the board" {
 }
 
 test "each wedge, and nothing else, is carried on both sides at its height" (sample: AnyStair) {
-  stair = sample.in_job(house())
+  // With the house's setback and narrow end, no riser is set back past a whole narrow end.
+  stair = AnyStair { ..sample, nosing: 25, riser_board: 15, narrow_end: 50 }.stair()
+  job = stair.job
   for side in Side.all {
     seats = wedge_boards(stair).filter(board => board.side == side).flat_map(board => board.seats)
-    expect seats.all(seat => seat.height - 15 + 30 == stair.level(seat.step))
+    expect seats.all(seat => seat.height - job.lower_finish + job.tread == stair.level(seat.step))
     expect seats.map(seat => seat.step).is_sorted()
     for at, step in stair.steps {
       expect seats.any(seat => seat.step == at + 1) == (step.kind is :wedge)
@@ -37,7 +39,7 @@ test "each wedge, and nothing else, is carried on both sides at its height" (sam
 }
 
 test "a board's seats follow one another with no gaps" (sample: AnyStair) {
-  for board in wedge_boards(sample.in_job(house())) {
+  for board in wedge_boards(sample.stair()) {
     expect board.seats[0].start == 0
     for at in 1..board.seats.size { expect board.seats[at].start == board.seats[at - 1].end }
   }
