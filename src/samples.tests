@@ -1,5 +1,7 @@
 // Jobs and stairs that the tests share.
+import ./headroom
 import ./job { Job }
+import ./limits { Offer }
 import ./stair { Fan, Layout, Shape, Stair, lay_out }
 
 // A house with room for a straight stair. Its total rise is 2,705 mm, and its ceiling is at 2,435.
@@ -80,6 +82,36 @@ pub fn AnyStair.stair(self) -> Stair {
   }
 
   lay_out(job, layout)
+}
+
+// The stair, with limits that it keeps and an opening that's grown until there's some headroom.
+pub fn AnyStair.offer(self) -> Offer {
+  // A half turn's longer flight has to be its upper one.
+  is_swapped = @shape.quarters == 2 and @lower > @upper
+  drawn =
+    (if is_swapped { AnyStair { ..self, lower: @upper, upper: @lower } } else { self }).stair()
+  reach = limits.footprint(drawn.steps)
+  var job = Job {
+    ..drawn.job,
+    length: reach.length + 300,
+    width: reach.width + 200,
+    min_riser: none,
+    max_riser: @total_rise,
+    min_going: @going,
+    max_going: none,
+  }
+
+  // No opening helps if a half turn's foot is under the upper floor, so raise the ceiling there.
+  spare = @total_rise - @upper_finish - drawn.level(1) - 1
+  if @shape.quarters == 2 { job.floor_depth = min(job.floor_depth, spare) }
+  for _ in 0..20 {
+    if (headroom.least(job, drawn.pitch) else 1) >= 1 { break }
+    job.opening_length += 400
+    job.opening_width += 400
+  }
+
+  job.headroom = min(headroom.least(job, drawn.pitch) else 2000, 2000)
+  limits.approve(lay_out(job, drawn.layout)) else panic("the limits were made to fit")
 }
 
 // The ceiling's height above the finished lower floor, worked out apart from the program.

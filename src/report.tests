@@ -1,0 +1,132 @@
+import ./design { design }
+import ./job { Job }
+import ./reading { figure, number, tables }
+import ./samples { AnyStair, house }
+import ./stair { Layout, lay_out }
+
+data StepRow { tread: Text, height: Int, level: Int, seat: Int }
+
+fn step_rows(printed: Str) -> List<StepRow> {
+  [rows] = tables(printed, ["Step", "Tread", "Height", "Level", "Seat"])
+    else panic("there's one table of steps")
+  expect every at in 0..rows.size { number(rows[at][0]) == at + 1 }
+  rows.map(row => {
+    StepRow { tread: row[1], height: number(row[2]), level: number(row[3]), seat: number(row[4]) }
+  })
+}
+
+data MarkRow { name: Text, along: Int, inset: Int, run: Int, height: Int }
+
+fn mark_tables(printed: Str) -> List<List<MarkRow>> {
+  tables(printed, ["Mark", "Along", "In", "Run", "Height"]).map(rows => rows.map(row => {
+    [along, inset, run, height] = row[1..].map(cell => number(cell)) else panic("it has four")
+    MarkRow { name: row[0], along, inset, run, height }
+  }))
+}
+
+test "the printed steps are even, add up to the rise, and take their finishes" (sample: AnyStair) {
+  offer = sample.offer()
+  job = offer.stair.job
+  rows = step_rows(offer_text(offer))
+  expect rows.map(row => row.tread.replace(" ", "_"))
+    == offer.stair.steps.map(step => "{step.kind.name}")
+  expect rows.sum(row => row.height) == sample.total_rise
+  expect rows.all(a => rows.all(b => a.height - b.height <= 1))
+
+  var surface: Int = job.lower_finish
+  for at, row in rows {
+    surface += row.height
+    finish = if at == rows.size - 1 { job.upper_finish } else { job.tread }
+    expect row.seat + finish == surface and row.level + job.lower_finish == surface
+  }
+}
+
+test "a flight's printed Run and Height put each notch at its step's seat" (sample: AnyStair) {
+  printed = offer_text(sample.offer())
+  steps = step_rows(printed)
+  var carried = List<Int>()
+  for marks in mark_tables(printed) {
+    first = number(marks[1].name.trim_prefix("tip "))
+    base = if first == 1 { 0 } else { steps[first - 2].seat }
+    for mark in marks {
+      (corner, some(digits)) = mark.name.cut(' ') else continue
+      step = number(digits)
+      expect base + mark.height == steps[step - 1].seat
+      expect mark.run == (step - first + if corner == "back" { 1 } else { 0 }) * sample.going
+      if corner == "back" { carried.push(step) }
+    }
+  }
+
+  expect carried
+    == List.filled_by(steps.size, at => at + 1).filter(step => steps[step - 1].tread == "straight")
+}
+
+// Along and In are each rounded, which moves a mark by up to half of a millimeter's diagonal. A
+// step's height is between two marks, so two steps can differ by 1 + 4 x 0.71.
+test "steps cut exactly to the printed Along and In differ by less than 4 mm" (sample: AnyStair) {
+  printed = offer_text(sample.offer())
+  steps = step_rows(printed)
+  angle = (F64(sample.total_rise) / F64(steps.size)).atan2(F64(sample.going))
+  var heights = steps.map(step => F64(step.height))
+  for marks in mark_tables(printed) {
+    for at, mark in marks {
+      step = mark.name.strip_prefix("tip ") else continue
+      below = marks[at - 1]
+      cut = F64(mark.along - below.along) * angle.sin()
+        - F64(mark.inset - below.inset) * angle.cos()
+      error = cut - F64(mark.height - below.height)
+      expect error.abs() < 1.42
+      heights[number(step) - 1] += error
+    }
+  }
+
+  expect heights.all(a => heights.all(b => a - b < 4.0))
+}
+
+test "the wedge boards' table has each cut, at its step's bare seat" (sample: AnyStair) {
+  offer = sample.offer()
+  printed = offer_text(offer)
+  steps = step_rows(printed)
+  expected = wedge_boards.wedge_boards(offer.stair).flat_map(board => board.seats.map(seat => {
+    [board.title] + [seat.step, seat.start, seat.end, steps[seat.step - 1].seat].map(n => "{n}")
+  }))
+
+  found = tables(printed, ["Board", "Step", "From", "To", "Seat"])
+  expect found == if sample.shape is :quarter_wedges | :half_wedges { [expected] } else { [] }
+}
+
+test "a board's heading gives its size, and what it stands on" {
+  layout = Layout { shape: :quarter_wedges, fan: :four, count: 8, going: 279, lower: 2 }
+  offer = limits.approve(lay_out(Job { ..house(), height: 1400, throat: 100 }, layout))
+  printed = offer_text(offer else panic("it fits"))
+  expect printed.lines().filter(line => line.contains("two boards")) == [
+    "Lower flight: two boards of at least 652 x 250, standing on the lower subfloor.",
+    "Upper flight: two boards of at least 330 x 249, standing on the turn's frame.",
+  ]
+}
+
+test "the summary gives a landing's size, and a going only if there's a straight tread" {
+  low = Job { ..house(), height: 360, floor_depth: 100 }
+  quarter = offer_text(design(low, :quarter_landing))
+  expect figure(quarter, "Stair") == "quarter turn with a landing, 900 wide"
+  expect figure(quarter, "Landing") == "900 x 900" and figure(quarter, "Going") is none
+
+  half = offer_text(design(house(), :half_landing))
+  expect figure(half, "Stair") == "half turn with a landing, 900 wide"
+  expect figure(half, "Landing") == "900 x 1800" and figure(half, "Going") == "270"
+  expect figure(half, "Wedges") is none
+}
+
+test "the summary rounds a wedge's sizes down" {
+  // The first and last wedges are 50 deep at one end and 578 at the other. The middle one spans the
+  // corner, and is 36 x 36 at one end and 408 x 408 at the other, so it's 50.9 and 313.96.
+  layout = Layout { shape: :quarter_wedges, count: 15, going: 250, lower: 2 }
+  expect summary(lay_out(house(), layout))
+    .has(("Wedges", "3, 313 to 314 deep, 50 at the narrow end"))
+}
+
+test "the summary gives the least headroom, and the limit" {
+  // The first nosing is at x = 3820, so the opening's edge at 3800 is over a level of 180 + 13.4.
+  expect figure(offer_text(design(house())), "Headroom")
+    == "2241 at the least, and the limit is 2000"
+}
