@@ -75,6 +75,43 @@ test "a refusal names each limit that was broken, and prints no stair" with scen
   })
 }
 
+test "a refusal names the option that was given for each limit" with scenarios {
+  with_tool(() => {
+    expect run_command("{house} --shape quarter-wedges --max-going 274")
+      == refused("  quarter turn with wedges, 14 steps: a step 275 deep is above --max-going 274")
+    expect run_command("{house} --shape quarter-landing --stair-width 239") == refused(
+      "  quarter turn with a landing, 14 steps: a step 239 deep is below --min-going 240"
+    )
+    expect run_command("{house} --shape straight --width 899")
+      == refused("  straight stair, 14 steps: a width of 900 is above --width 899")
+    expect run_command("{house} --tread 193") == refused(
+      "  13 steps: a step 209 high is above --max-riser 200\n"
+        + "  14 steps: a step 193 high has no room for --tread 193"
+    )
+
+    // Of 13 straight treads, only six fit above the landing.
+    expect run_command("{house} --shape half-landing --length 2380 --min-riser 180 --max-riser 181")
+      == refused(
+        "  half turn with a landing, 15 steps: the lower flight runs 200 past the start of --length"
+      )
+  })
+}
+
+test "a refusal lists the nearest miss of every shape, and its figures are enough" with scenarios {
+  with_tool(() => {
+    narrow = "{house} --width 899 --length 9000 --opening-length 9000"
+    expect run_command(narrow) == refused("""
+        straight stair, 14 steps: a width of 900 is above --width 899
+        quarter turn with a landing, 14 steps: a width of 900 is above --width 899
+        half turn with a landing, 14 steps: a width of 1800 is above --width 899
+        quarter turn with wedges, 14 steps: a width of 986 is above --width 899
+        half turn with wedges, 14 steps: a width of 1972 is above --width 899
+      """)
+    expect run_command("{narrow} --shape half-wedges --width 1972").exit_code == 0
+    expect run_command("{narrow} --shape half-wedges --width 1971").exit_code == 1
+  })
+}
+
 table Mistake      | options: Str      | message: Str {
   zero             | "--height 0"      | "--height: has to be from 1 to 100000 mm"
   negative         | "--tread -1"      | "--tread: has to be from 0 to 100000 mm"
@@ -109,6 +146,16 @@ test "a refused stair is never saved" with scenarios {
   with_tool(() => {
     expect run_command("{house} --out sheets --opening-width 899").exit_code == 1
     for name in drawings + ["marks.txt"] { expect read_file("sheets/{name}") is none }
+  })
+}
+
+test "a refusal leaves an earlier run's sheets as they were" with scenarios {
+  with_tool(() => {
+    names = drawings + ["marks.txt"]
+    expect run_command("{house} --out sheets").exit_code == 0
+    before = names.map(name => read_file("sheets/{name}"))
+    expect run_command("{house} --out sheets --opening-width 899").exit_code == 1
+    expect names.map(name => read_file("sheets/{name}")) == before
   })
 }
 

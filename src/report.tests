@@ -130,3 +130,7 @@ test "the summary gives the least headroom, and the limit" {
   expect figure(offer_text(design(house())), "Headroom")
     == "2241 at the least, and the limit is 2000"
 }
+
+// No command gets this one, since wedges are laid out to keep it. main.tests has the other limits.
+expect breach_text(Breach { limit: :narrow_end, actual: 49, allowed: 50 })
+  == "a wedge's end of 49 is below --narrow-end 50"
