@@ -1,5 +1,7 @@
 // These tests run the real main on a simulated machine.
 import server/scenarios { CommandResult, read_file, run_command, write_file }
+import ./reading { left_turns }
+import ./samples
 
 // A later option replaces an earlier one, so a test adds only what it changes.
 const house = "--height 2700 --length 4500 --width 3000 --opening-length 3800 --opening-width 2200 "
@@ -138,6 +140,39 @@ test "it saves the drawings and the printed marks" with scenarios {
     expect printed.exit_code == 0 and read_file("class/one/marks.txt") == printed.stdout
     for name in drawings {
       expect read_file("class/one/{name}") is some(drawing) and drawing.starts_with("<svg ")
+    }
+  })
+}
+
+test "each sheet is saved under its own name, and replaces an earlier run's" with scenarios {
+  with_tool(() => {
+    expect run_command("{house} --out sheets --height 1000").exit_code == 0
+    expect run_command("{house} --out sheets --shape half-wedges").exit_code == 0
+    offer = design.design(samples.house(), :half_wedges) catch _ { panic("it fits") }
+    expect read_file("sheets/marks.txt") == report.offer_text(offer)
+    expect read_file("sheets/plan.svg") == plan_view.draw(offer, :left)
+    expect read_file("sheets/side.svg") == side_view.draw(offer)
+    expect read_file("sheets/boards.svg") == board_view.draw(offer)
+  })
+}
+
+fn saved_left_turns(options: Str) -> Int {
+  expect run_command("{house} --out sheets {options}").exit_code == 0
+  left_turns(read_file("sheets/plan.svg") else panic("it's saved"))
+}
+
+test "someone who climbs the saved plan turns the way that --turn says" with scenarios {
+  with_tool(() => {
+    for (shape, quarters) in [
+      ("straight", 0),
+      ("quarter-landing", 1),
+      ("half-landing", 2),
+      ("quarter-wedges", 1),
+      ("half-wedges", 2),
+    ] {
+      expect saved_left_turns("--shape {shape}") == quarters
+      expect saved_left_turns("--shape {shape} --turn left") == quarters
+      expect saved_left_turns("--shape {shape} --turn right") == -quarters
     }
   })
 }

@@ -1,6 +1,7 @@
 import ./design { design }
 import ./job { Job }
-import ./samples { house }
+import ./reading { Ruler, dimensions, labels, lines, outlines, rectangle }
+import ./samples { AnyStair, house }
 
 test "the first tread is drawn to scale, and a right turn is the mirror image" {
   // At 1:20, the space of 4500 x 3000 is centered on (210, 132.5), so its corner is at
@@ -15,4 +16,90 @@ test "every tread of a turning stair is drawn and numbered" {
   plan = draw(design(Job { ..house(), length: 2000, width: 2000 }), :left)
   expect (plan.count("class='wood'"), plan.count("class='turn'")) == (6, 8)
   for step in 1..=15 { expect plan.count(">{step}</text>") == 1 }
+}
+
+fn place(point: Point) -> (F64, F64) { (F64(point.x), F64(point.y)) }
+
+fn from_corner(length: Int, width: Int) -> List<(F64, F64)> {
+  rectangle(0.0, F64(length), 0.0, F64(width))
+}
+
+fn plan_ruler(plan: Str, hand: Hand) -> Ruler {
+  origin = outlines(plan, ["space"])[0][0]
+  Ruler {
+    origin,
+    scale: reading.stated_scale(plan),
+    y_sign: if hand is :left { 1.0 } else { -1.0 },
+  }
+}
+
+// Counts the outline's sides that are straight to the right of the spot.
+fn encloses(outline: [Spot], at: Spot) -> Bool {
+  var is_inside = false
+  for index, a in outline {
+    b = outline[(index + 1) % outline.size]
+    if (a.y > at.y) != (b.y > at.y) and at.x < a.x + (b.x - a.x) * (at.y - a.y) / (b.y - a.y) {
+      is_inside = not is_inside
+    }
+  }
+
+  is_inside
+}
+
+test "each tread is drawn in its place, with its number on it" (sample: AnyStair, hand: Hand) {
+  offer = sample.offer()
+  steps = offer.stair.steps
+  plan = draw(offer, hand)
+  ruler = plan_ruler(plan, hand)
+  treads = outlines(plan, ["wood", "turn"])
+  numbers = labels(plan).filter(label => label.words.to_int() is not none and label.at.y < 257.0)
+  expect treads.size == steps.size - 1 and reading.is_on_the_paper(plan)
+  expect numbers.map(label => label.words) == List.filled_by(steps.size, at => "{at + 1}")
+  for at, tread in treads {
+    edges = [steps[at].nosing] + steps[at].corners + [steps[at + 1].nosing]
+    around = edges.map(edge => edge.inner) + edges.reversed().map(edge => edge.outer)
+    expect ruler.finds(tread, around.map(place)) and encloses(tread, numbers[at].at)
+  }
+
+  top = from_corner(sample.nosing + sample.riser_board, sample.stair_width)
+  expect outlines(plan, ["finish"]) is [strip] and ruler.finds(strip, top)
+}
+
+test "the space and the opening are drawn, and dimensioned" (sample: AnyStair, hand: Hand) {
+  offer = sample.offer()
+  job = offer.stair.job
+  plan = draw(offer, hand)
+  ruler = plan_ruler(plan, hand)
+  expect outlines(plan, ["space"]) is [space]
+    and ruler.finds(space, from_corner(job.length, job.width))
+  expect outlines(plan, ["opening"]) is [opening]
+    and ruler.finds(opening, from_corner(job.opening_length, job.opening_width))
+
+  reach = limits.footprint(offer.stair.steps)
+  for (words, start, end) in [
+    ("stair {reach.length}", (0, 0), (reach.length, 0)),
+    ("stair {reach.width}", (0, 0), (0, reach.width)),
+    ("opening {job.opening_length}", (0, 0), (Int(job.opening_length), 0)),
+    ("opening {job.opening_width}", (0, 0), (0, Int(job.opening_width))),
+    ("space {job.length}", (0, Int(job.width)), (Int(job.length), Int(job.width))),
+    ("space {job.width}", (Int(job.length), 0), (Int(job.length), Int(job.width))),
+  ] {
+    places = [start, end].map(((x, y)) => (F64(x), F64(y)))
+    expect dimensions(plan, words).any(ends => ruler.finds(ends, places))
+  }
+}
+
+test "the walking line climbs over each tread in turn" (sample: AnyStair, hand: Hand) {
+  offer = sample.offer()
+  plan = draw(offer, hand)
+  [path] = lines(plan, "walk") else panic("there's one walking line")
+  crossed = offer.stair.steps.flat_map(step => {
+    [step.nosing] + step.corners.filter(_ => step.kind is :landing)
+  })
+
+  middles = crossed.map(edge => {
+    (F64(edge.inner.x + edge.outer.x) / 2.0, F64(edge.inner.y + edge.outer.y) / 2.0)
+  })
+
+  expect plan_ruler(plan, hand).finds(path[..path.size - 1], middles)
 }

@@ -1,4 +1,5 @@
 // Reads the program's output back as a student would, so that tests can check what's on the page.
+import ./sheet { Spot }
 
 // The rows of each printed table whose header is `header`. Cells are two or more spaces apart.
 pub fn tables(printed: Str, header: [Text]) -> List<List<List<Text>>> {
@@ -21,3 +22,91 @@ pub fn figure(printed: Str, name: Str) -> Text? {
 }
 
 pub fn number(cell: Str) -> Int { cell.to_int() else panic("{cell} is a whole number") }
+
+// The text between `before` and the next `after`.
+fn between(text: Str, before: Str, after: Str) -> Str {
+  (_, some(rest)) = text.cut_text(before) else panic("{text} has {before}")
+  rest.cut_text(after).0
+}
+
+fn spot(pair: Str) -> Spot {
+  [x, y] = pair.split(',').filter_map(part => part.to_float()) else panic("{pair} is a spot")
+  Spot { x, y }
+}
+
+// The points of each element that begins with one of `starts`, in the order that they're drawn.
+fn paths(svg: Str, starts: [Text]) -> List<List<Spot>> {
+  svg.lines()
+    .filter(line => starts.any(start => line.starts_with(start)))
+    .map(line => between(line, "points='", "'").words().map(pair => spot(pair)))
+}
+
+pub fn outlines(svg: Str, looks: [Text]) -> List<List<Spot>> {
+  paths(svg, looks.map(look => "<polygon class='{look}'"))
+}
+
+pub fn lines(svg: Str, look: Str) -> List<List<Spot>> { paths(svg, ["<polyline class='{look}'"]) }
+
+pub data Label { look: Text, at: Spot, words: Text }
+
+pub fn labels(svg: Str) -> List<Label> {
+  svg.lines().filter(line => line.starts_with("<text ")).map(line => {
+    Label {
+      look: between(line, "class='", "'"),
+      at: spot(between(line, "translate(", ")")),
+      words: between(line, ">", "<").replace("&#39;", "'"),
+    }
+  })
+}
+
+// Measures a drawing at the scale that it states. `y_sign` is -1 if y runs up the paper.
+pub data Ruler { origin: Spot, scale: Int, y_sign: F64 = 1.0 }
+
+pub fn stated_scale(svg: Str) -> Int { number(between(svg, ">Scale 1:", " on A3")) }
+
+// Whether the spots are at these places in the building. A sheet's numbers are rounded to a
+// hundredth of a millimeter, and the origin is one of them.
+pub fn Ruler.finds(self, spots: [Spot], places: [(F64, F64)]) -> Bool {
+  spots.size == places.size and every at in 0..spots.size {
+    (spots[at].x - @origin.x - places[at].0 / F64(@scale)).abs() < 0.0101
+      and (spots[at].y - @origin.y - @y_sign * places[at].1 / F64(@scale)).abs() < 0.0101
+  }
+}
+
+pub fn rectangle(left: F64, right: F64, low: F64, high: F64) -> List<(F64, F64)> {
+  [(left, low), (right, low), (right, high), (left, high)]
+}
+
+// The two spots that a dimension with this label measures between. Its line and its two ticks come
+// just before the label.
+pub fn dimensions(svg: Str, words: Str) -> List<List<Spot>> {
+  elements = svg.lines()
+  var found = List<List<Spot>>()
+  for at, element in elements {
+    if element.ends_with(">{words}</text>") and lines(elements[at - 3], "thin") is [path] {
+      found.push([path[0], path[3]])
+    }
+  }
+
+  found
+}
+
+// Whether all the shapes and lines are inside the border, and above the title block.
+pub fn is_on_the_paper(svg: Str) -> Bool {
+  paths(svg, ["<polygon ", "<polyline "])
+    .all(path => path.all(at => 10.0 <= at.x <= 410.0 and 10.0 <= at.y <= 257.0))
+}
+
+// How many quarter turns to the left someone makes along a plan's walking line. The paper's y runs
+// down, so a turn to the left is a negative angle.
+pub fn left_turns(plan: Str) -> Int {
+  [path] = lines(plan, "walk") else panic("there's one walking line")
+  var angle = 0.0
+  for at in 2..path.size {
+    (ax, ay) = (path[at - 1].x - path[at - 2].x, path[at - 1].y - path[at - 2].y)
+    (bx, by) = (path[at].x - path[at - 1].x, path[at].y - path[at - 1].y)
+    angle -= (ax * by - ay * bx).atan2(ax * bx + ay * by)
+  }
+
+  (angle / 90.0.to_radians()).round().to_int() else panic("an angle is finite")
+}
