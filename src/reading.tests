@@ -73,6 +73,11 @@ pub fn Ruler.finds(self, spots: [Spot], places: [(F64, F64)]) -> Bool {
   }
 }
 
+// The same, for their heights alone.
+pub fn Ruler.finds_levels(self, spots: [Spot], levels: [F64]) -> Bool {
+  @finds(spots.map(at => Spot { ..at, x: @origin.x }), levels.map(level => (0.0, level)))
+}
+
 pub fn rectangle(left: F64, right: F64, low: F64, high: F64) -> List<(F64, F64)> {
   [(left, low), (right, low), (right, high), (left, high)]
 }

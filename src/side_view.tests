@@ -1,6 +1,7 @@
 import ./design { design }
 import ./job { Job }
-import ./samples { house }
+import ./reading { Ruler, dimensions, labels, lines, outlines, rectangle }
+import ./samples { AnyStair, ceiling_of, house }
 
 test "it shows each step's level, the total rise and the tightest headroom" {
   drawing = draw(design(house()))
@@ -13,4 +14,109 @@ test "it shows each step's level, the total rise and the tightest headroom" {
 
 test "a stair that's all below the opening has no ceiling to measure to" {
   expect not draw(design(Job { ..house(), opening_length: 4500 })).contains("class='alert'")
+}
+
+// Measures from the finished lower floor, below the first nosing.
+fn side_ruler(drawing: Str) -> Ruler {
+  pitch = lines(drawing, "guide")[0]
+  origin = sheet.Spot { x: pitch[1].x, y: pitch[0].y }
+  Ruler { origin, scale: reading.stated_scale(drawing), y_sign: -1.0 }
+}
+
+// The level of the bare wood that carries a step, which is a finish below where it's walked on.
+fn bare_level(stair: Stair, step: Int) -> F64 {
+  job = stair.job
+  if step == 0 { return -F64(job.lower_finish) }
+  F64(stair.level(step) - if step == stair.layout.count { job.upper_finish } else { job.tread })
+}
+
+test "each tread and riser is drawn at its level, against the same cuts" (sample: AnyStair) {
+  offer = sample.offer()
+  stair = offer.stair
+  drawing = draw(offer)
+  ruler = side_ruler(drawing)
+  expect reading.is_on_the_paper(drawing)
+
+  nosings = unrolled.nosings(stair)
+  cuts = nosings.map(nosing => nosing + F64(sample.nosing + sample.riser_board))
+  finishes = outlines(drawing, ["finish"]).last_items(2 * nosings.size)
+  for at, nosing in nosings {
+    (below, seat) = (bare_level(stair, at), bare_level(stair, at + 1))
+    tread = rectangle(nosing, cuts[min(at + 1, cuts.size - 1)], seat, F64(stair.level(at + 1)))
+    riser = rectangle(cuts[at] - F64(sample.riser_board), cuts[at], below, seat)
+    expect ruler.finds(finishes[2 * at], tread) and ruler.finds(finishes[2 * at + 1], riser)
+  }
+
+  expect labels(drawing).filter(label => label.look == "level").map(label => label.words)
+    == List.filled_by(nosings.size, at => "{at + 1}: {stair.level(at + 1)}")
+}
+
+test "every tread rests on a notch or on the turn's frame" (sample: AnyStair) {
+  offer = sample.offer()
+  stair = offer.stair
+  drawing = draw(offer)
+  ruler = side_ruler(drawing)
+  cuts = unrolled.nosings(stair).map(nosing => nosing + F64(sample.nosing + sample.riser_board))
+  flights = outlines(drawing, ["wood"])
+  frames = outlines(drawing, ["turn"])
+  for at, step in stair.steps {
+    if step.kind is :upper_floor { continue }
+    (below, seat) = (bare_level(stair, at), bare_level(stair, at + 1))
+    if step.kind is :straight {
+      notch = [(cuts[at], below), (cuts[at], seat), (cuts[at + 1], seat)]
+      expect flights.any(board => {
+        any first in 0..board.size - 2 { ruler.finds(board[first..first + 3], notch) }
+      })
+    } else {
+      // The frame carries on below the upper flight's first tread.
+      end = cuts[if stair.steps[at + 1].kind is :straight { at + 2 } else { at + 1 }]
+      expect frames.any(frame => ruler.finds(frame, rectangle(cuts[at], end, below, seat)))
+    }
+  }
+}
+
+test "the floors, the ceiling and the headroom are drawn at their heights" (sample: AnyStair) {
+  offer = sample.offer()
+  stair = offer.stair
+  job = stair.job
+  drawing = draw(offer)
+  ruler = side_ruler(drawing)
+  (ceiling, top) = (ceiling_of(job), F64(sample.total_rise))
+  subfloor = top - F64(job.upper_finish)
+
+  // The lower floor comes first, then the floor that the stair arrives on, and then each cover.
+  covers = unrolled.covers(stair)
+  floors = outlines(drawing, ["structure"])
+  finishes = outlines(drawing, ["finish"])
+  expect floors.size == 2 + covers.size
+  expect ruler.finds_levels(finishes[0][1..3], [-F64(job.lower_finish), 0.0])
+  for at in 1..floors.size {
+    expect ruler.finds_levels(floors[at][1..3], [ceiling, subfloor])
+    expect ruler.finds_levels(finishes[at][1..3], [subfloor, top])
+  }
+
+  arrival = unrolled.nosings(stair)[stair.steps.size - 1] + F64(job.nosing + job.riser_board)
+  expect ruler.finds(floors[1][..1], [(arrival, ceiling)])
+  for at, cover in covers {
+    expect ruler.finds(floors[at + 2][1..2], [(cover.end, ceiling)])
+  }
+
+  limit = unrolled.stretches(stair).flat_map(stretch => {
+    [
+      (stretch.start, F64(stretch.span.low + job.headroom)),
+      (stretch.end, F64(stretch.span.high + job.headroom)),
+    ]
+  })
+
+  expect lines(drawing, "opening") is [line] and ruler.finds(line, limit)
+  expect drawing.contains(">headroom limit {job.headroom}</text>")
+  expect dimensions(drawing, "total rise {top}") is [rise] and ruler.finds_levels(rise, [0.0, top])
+
+  if covers.last() is some(tightest) {
+    tape = [(tightest.end, tightest.level), (tightest.end, ceiling)]
+    expect ruler.finds(lines(drawing, "alert")[0], tape)
+    expect drawing.contains(">headroom {(ceiling - tightest.level + 1e-6).floor()}</text>")
+    expect dimensions(drawing, "ceiling {ceiling}") is [ends]
+      and ruler.finds_levels(ends, [0.0, ceiling])
+  }
 }

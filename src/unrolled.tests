@@ -20,3 +20,37 @@ test "the ceiling that's drawn has the headroom that's reported" (sample: AnySta
   expect (drawn is none) == (reported is none)
   if drawn is some(exact) and reported is some(whole) { expect -1e-6 < exact - F64(whole) < 1.0 }
 }
+
+test "a straight tread or a wedge is unrolled to its depth" (sample: AnyStair) {
+  stair = sample.stair()
+  found = nosings(stair)
+  expect found.size == stair.steps.size and found[0] == 0.0
+  for at in 1..found.size {
+    if stair.steps[at - 1].kind is :landing { continue }
+    depth = mm_between(stair.steps[at - 1].nosing, stair.steps[at].nosing)
+    expect (found[at] - found[at - 1] - depth).abs() < 1e-6
+  }
+}
+
+test "the ceiling is drawn over just the parts of the walk that are under it" (sample: AnyStair) {
+  stair = sample.stair()
+  (length, width) = (F64(sample.opening_length), F64(sample.opening_width))
+  drawn = covers(stair)
+  for stretch in stretches(stair) {
+    span = stretch.span
+    if stretch.start == stretch.end { continue }
+
+    // These shares keep the points off the opening's edges, which are at whole millimeters.
+    for share in [0.0100001, 0.2500001, 0.5000001, 0.7500001, 0.9900001] {
+      sides = [(span.start.inner, span.end.inner), (span.start.outer, span.end.outer)]
+      is_covered = sides.any(((a, b)) => {
+        x = F64(a.x) + F64(b.x - a.x) * share
+        y = F64(a.y) + F64(b.y - a.y) * share
+        not (0.0 <= x <= length and 0.0 <= y <= width)
+      })
+
+      distance = stretch.start + (stretch.end - stretch.start) * share
+      expect drawn.any(cover => cover.start <= distance <= cover.end) == is_covered
+    }
+  }
+}
