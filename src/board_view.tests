@@ -1,6 +1,7 @@
 import ./design { design }
 import ./job { Job }
-import ./samples { house }
+import ./reading { Ruler, labels, number, outlines, rectangle, tables }
+import ./samples { AnyStair, house }
 
 test "each mark is labeled with its running measurement" {
   drawing = draw(design(Job { ..house(), height: 535, max_going: 240 }))
@@ -18,4 +19,71 @@ test "a half turn has two flights and three outer boards for its wedges" {
 test "a single step says that there's nothing to cut" {
   expect draw(design(Job { ..house(), height: 180, floor_depth: 100 }))
     .contains("no notched boards")
+}
+
+// The scale that ends each row's heading, as in "(1:20)".
+fn row_scales(drawing: Str) -> List<Int> {
+  labels(drawing)
+    .filter(label => label.look == "heading")
+    .map(label => number((label.words.cut_last(':').1 else "").trim_suffix(")")))
+}
+
+// The label is at the mark, or at the end of a thin line that leads from it.
+fn is_labeled(drawing: Str, mark: Spot, along: Int, inset: Int) -> Bool {
+  words = if inset == 0 { "{along}" } else { "{along} / {inset}" }
+  ends =
+    [mark] + reading.lines(drawing, "thin").filter(line => line[0] == mark).map(line => line[2])
+  labels(drawing).any(label => {
+    label.words == words
+      and ends.any(end => label.at.x == end.x and (label.at.y - end.y).abs() < 2.1)
+  })
+}
+
+test "a flight's board is drawn to scale, with the marks that are printed" (sample: AnyStair) {
+  set_time_limit(120s)
+  offer = sample.offer()
+  drawing = draw(offer)
+  printed = tables(report.offer_text(offer), ["Mark", "Along", "In", "Run", "Height"])
+  flights = boards.flight_boards(offer.stair)
+  expect reading.is_on_the_paper(drawing) and outlines(drawing, ["wood"]).size == flights.size
+  for row, board in flights {
+    blank = outlines(drawing, ["structure"])[row]
+    outline = outlines(drawing, ["wood"])[row]
+    ruler = Ruler { origin: blank[0], scale: row_scales(drawing)[row] }
+    expect ruler.finds(blank, rectangle(0.0, F64(board.length), 0.0, F64(board.width)))
+    expect ruler.finds(outline, board.marks.map(mark => (mark.along, mark.inset)))
+    for at, cells in printed[row] {
+      expect is_labeled(drawing, outline[at], number(cells[1]), number(cells[2]))
+    }
+  }
+}
+
+test "a wedge's outer board is drawn to scale, with its seats and its throat" (sample: AnyStair) {
+  offer = sample.offer()
+  drawing = draw(offer)
+  outer = wedge_boards.wedge_boards(offer.stair).filter(board => board.side is :outer)
+  drawn = outlines(drawing, ["turn"])
+  blanks = outlines(drawing, ["structure"]).last_items(outer.size)
+  expect drawn.size == outer.size
+  for at, board in outer {
+    ruler = Ruler { origin: blanks[at][0], scale: row_scales(drawing).last() else 0 }
+    last = board.seats[board.seats.size - 1]
+    insets = board.seats.map(seat => offer.stair.level(last.step) - offer.stair.level(seat.step))
+    (long, deep) = (F64(last.end), F64(insets[0] + sample.throat))
+    expect drawing.contains(">{board.title}: {long} x {deep}</text>")
+    expect ruler.finds(blanks[at], rectangle(0.0, long, 0.0, deep))
+    expect ruler.finds(drawn[at][..2], [(long, deep), (0.0, deep)])
+    expect drawn[at].size == 2 + 2 * board.seats.size
+    for index, seat in board.seats {
+      ends = drawn[at][2 + 2 * index..4 + 2 * index]
+      inset = insets[index]
+      expect ruler.finds(ends, [(F64(seat.start), F64(inset)), (F64(seat.end), F64(inset))])
+      expect is_labeled(drawing, ends[1], seat.end, inset)
+      expect labels(drawing).any(label => {
+        label.words == "{seat.step}"
+          and ends[0].x <= label.at.x <= ends[1].x
+          and 0.0 < label.at.y - ends[0].y < 2.0
+      })
+    }
+  }
 }
