@@ -70,19 +70,22 @@ fn boards_on(stair: Stair, side: Side) -> List<WedgeBoard> {
     end = leg.length() + if at == pieces.size - 1 { setback } else { 0 }
     var seats = List<Seat>(), start = origin
     while start < end {
-      cut = if step == last_wedge {
-        none
-      } else {
-        riser_cut(leg, stair.steps[step].nosing, setback, start, end)
-      }
+      // Near the pivot, risers can meet before they reach the side, so the next one to cross it
+      // isn't always the next one up.
+      next = List
+        .filled_by(last_wedge - step, above => step + 1 + above)
+        .filter_map(later => {
+          (try riser_cut(leg, stair.steps[later - 1].nosing, setback, start, end), later)
+        })
+        .min()
 
-      stop = cut else end
+      (stop, next_step) = next else (end, step)
       if stop > start {
         height = stair.seat_height(step)
         seats.push(Seat { step, start: start - origin, end: stop - origin, height })
       }
 
-      if cut is not none { step += 1 }
+      step = next_step
       start = stop
     }
 
@@ -95,7 +98,7 @@ fn boards_on(stair: Stair, side: Side) -> List<WedgeBoard> {
 }
 
 // Where the riser that's `setback` behind a nosing crosses a leg, between `start` and `end`. It's
-// none if that's on a later leg.
+// none if it doesn't cross there.
 fn riser_cut(leg: Leg, nosing: Edge, setback: Int, start: Int, end: Int) -> Int? {
   at_start = leg.behind(nosing, start) - F64(setback)
   at_end = leg.behind(nosing, end) - F64(setback)

@@ -4,8 +4,8 @@ import ./stair { Layout, lay_out }
 
 const turn = Layout { shape: :quarter_wedges, fan: :four, count: 15, going: 250, lower: 2 }
 
-fn cuts(job: Job) -> List<List<(Int, Int, Int)>> {
-  wedge_boards(lay_out(job, turn))
+fn cuts(job: Job, layout: Layout = turn) -> List<List<(Int, Int, Int)>> {
+  wedge_boards(lay_out(job, layout))
     .map(board => board.seats.map(seat => (seat.step, seat.start, seat.end)))
 }
 
@@ -22,6 +22,14 @@ test "a slanting riser is set back further along the board" {
   // The setback of 40 becomes 45 for a riser that slants by 1 in 2, and 57 for the diagonal one.
   expect cuts(house())[..2]
     == [[(3, 0, 505), (4, 505, 960)], [(4, 0, 57), (5, 57, 545), (6, 545, 1040)]]
+}
+
+test "a riser that misses the inner side doesn't cost the wedges above it their seats" {
+  // The side is 30 from the pivot and the setback is 40, so step 7's riser runs alongside the last
+  // board. The diagonal risers cross at 57, and the ones after them at 15 + 45.
+  job = Job { ..house(), stair_width: 1050, narrow_end: 15 }
+  expect cuts(job, Layout { ..turn, shape: :half_wedges })[3..]
+    == [[(3, 0, 57), (5, 57, 60)], [(6, 0, 57), (9, 57, 60), (10, 60, 70)]]
 }
 
 test "each wedge, and nothing else, is carried on both sides at its height" (sample: AnyStair) {
@@ -42,5 +50,78 @@ test "a board's seats follow one another with no gaps" (sample: AnyStair) {
   for board in wedge_boards(sample.stair()) {
     expect board.seats[0].start == 0
     for at in 1..board.seats.size { expect board.seats[at].start == board.seats[at - 1].end }
+  }
+}
+
+// Where a board should stand on the plan. It runs from `start`, a millimeter for each `(dx, dy)`.
+data Place { start: Point, dx: Int, dy: Int, length: Int }
+
+// A side of the turn has a board along each of its straight pieces, from the cut for the first
+// wedge's riser to the cut for the riser above the last wedge.
+fn places(stair: Stair, side: Side) -> List<Place> {
+  setback = stair.job.nosing + stair.job.riser_board
+  lowest = stair.steps.find_where(step => step.kind is :wedge) else return []
+  highest = stair.steps.find_last_where(step => step.kind is :wedge) else return []
+  (first, last) = (stair.steps[lowest].nosing, stair.steps[highest + 1].nosing)
+  (foot, head) = if side is :outer { (first.outer, last.outer) } else { (first.inner, last.inner) }
+  if foot == head { return [] }
+
+  across = foot.y - head.y
+  is_half = stair.layout.shape is :half_wedges
+  reach = if is_half { across / 2 } else { across }
+  corner = Point { x: head.x + reach, y: head.y }
+  lower: List<Place> = if is_half {
+    [
+      Place { start: Point { ..foot, x: foot.x + setback }, dx: 1, dy: 0, length: reach - setback },
+      Place { start: Point { ..foot, x: corner.x }, dx: 0, dy: -1, length: across },
+    ]
+  } else {
+    [Place { start: Point { ..foot, y: foot.y - setback }, dx: 0, dy: -1, length: reach - setback }]
+  }
+
+  top = Place { start: corner, dx: -1, dy: 0, length: reach + setback }
+  lower.filter(place => place.length > 0) + [top]
+}
+
+// How far a mark on the board is behind a nosing, measured square to the nosing.
+fn Place.behind(self, mark: Int, nosing: Edge) -> F64 {
+  heading = F64(nosing.outer.y - nosing.inner.y).atan2(F64(nosing.outer.x - nosing.inner.x))
+  F64(@start.x + @dx * mark - nosing.inner.x) * heading.sin()
+    - F64(@start.y + @dy * mark - nosing.inner.y) * heading.cos()
+}
+
+test "each seat begins at its own riser, and ends before any higher one" (sample: AnyStair) {
+  stair = sample.stair()
+  job = stair.job
+  setback = F64(job.nosing + job.riser_board)
+  above_turn = stair.layout.lower + stair.layout.turn_treads()
+  for side in Side.all {
+    found = wedge_boards(stair).filter(board => board.side == side)
+    expected = places(stair, side)
+    expect found.map(board => board.seats[board.seats.size - 1].end)
+      == expected.map(place => place.length)
+
+    // A side that turns its corner before the first riser passes in front of some risers, and there
+    // a seat just carries on.
+    is_tight = expected.size == sample.shape.quarters
+    var reached = stair.layout.lower + 1
+    for at, board in found {
+      expect board.title == "{side.title} {at + 1}"
+      for seat in board.seats {
+        expect reached <= seat.step <= above_turn and seat.start < seat.end
+        expect seat.height - job.lower_finish + job.tread == stair.level(seat.step)
+        for mark in [seat.start, seat.end] {
+          if not is_tight or (seat.step > reached and mark == seat.start) {
+            expect expected[at].behind(mark, stair.steps[seat.step - 1].nosing) > setback - 0.51
+          }
+
+          for higher in stair.steps[seat.step..above_turn + 1] {
+            expect expected[at].behind(mark, higher.nosing) < setback + 0.51
+          }
+        }
+
+        reached = seat.step
+      }
+    }
   }
 }
