@@ -23,8 +23,10 @@
 
 ## Other rules
 - Of a shape's layouts that fit, it takes the one whose rise is nearest 175 mm and whose two rises
-  and a going are nearest 630, adding the two differences. A tie goes to fewer wedges, and then to
-  flights of more even length.
+  and a going are nearest 630, rounding each down and adding the two differences. A tie goes to
+  fewer wedges, then to flights of more even length, then to fewer steps, and then to the lower turn.
+- A shape's nearest miss is the layout at `--min-going` that breaks the fewest limits, and then by
+  the fewest millimeters in all.
 - A stair has at most 100 steps, and no length that's entered is above 100 m.
 - The last step is onto the upper floor. Its riser is fixed to the opening's edge.
 - Headroom is measured straight up from the line of the nosings, or from a landing, to the ceiling
