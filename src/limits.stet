@@ -24,31 +24,51 @@ pub type Offer { pub readonly stair: Stair }
   claim keeps_limits(@stair)
 
 pub fn approve(take stair: Stair) -> Offer? {
+  claim (result is not none) == keeps_limits(old stair)
   claim if result is some(offer) { offer.stair == old stair }
 
   if breaches(stair).is_empty() { Offer { stair } } else { none }
 }
 
-// The limits, in the job's own terms.
 pub spec fn keeps_limits(stair: Stair) -> Bool {
-  job = stair.job
-  heights_are_allowed(job, stair.layout.count)
-    and every at in 1..stair.steps.size {
-      is_deep_enough(job, stair.steps[at - 1], stair.steps[at].nosing)
-        and is_shallow_enough(job, stair.steps[at - 1], stair.steps[at].nosing)
-        and is_wide_at_narrow_end(job, stair.steps[at - 1], stair.steps[at].nosing)
-    }
-    and every step in stair.steps {
-      is_in_space(job, step.nosing) and every corner in step.corners { is_in_space(job, corner) }
-    }
-    and every span in stair.pitch { headroom.is_clear(job, span) }
+  every limit: Limit { keeps(stair, limit) }
 }
 
-spec fn heights_are_allowed(job: Job, count: StepCount) -> Bool {
+// Each limit, in the job's own terms.
+pub spec fn keeps(stair: Stair, limit: Limit) -> Bool {
+  match limit {
+    :min_riser | :max_riser | :tread => keeps_height(stair.job, stair.layout.count, limit)
+    :min_going | :max_going | :narrow_end => keeps_depth(stair.job, stair.steps, limit)
+    :length | :overrun | :width => keeps_space(stair.job, stair.steps, limit)
+    :headroom => every span in stair.pitch { headroom.is_clear(stair.job, span) }
+  }
+}
+
+pub spec fn keeps_height(job: Job, count: StepCount, limit: Limit) -> Bool {
   every at in 0..count {
     height = rise.level(job, count, at + 1) - rise.level(job, count, at)
-    (job.min_riser else 0) <= height <= job.max_riser and height > job.tread
+    match limit {
+      :min_riser => height >= (job.min_riser else 0)
+      :max_riser => height <= job.max_riser
+      :tread => height > job.tread
+      else => true
+    }
   }
+}
+
+spec fn keeps_depth(job: Job, steps: [Step], limit: Limit) -> Bool {
+  every at in 1..steps.size {
+    match limit {
+      :min_going => is_deep_enough(job, steps[at - 1], steps[at].nosing)
+      :max_going => is_shallow_enough(job, steps[at - 1], steps[at].nosing)
+      :narrow_end => is_wide_at_narrow_end(job, steps[at - 1], steps[at].nosing)
+      else => true
+    }
+  }
+}
+
+spec fn keeps_space(job: Job, steps: [Step], limit: Limit) -> Bool {
+  every step in steps { is_in_space(job, step, limit) }
 }
 
 // The square of twice the distance between the middles of two edges.
@@ -74,16 +94,48 @@ spec fn is_wide_at_narrow_end(job: Job, step: Step, back: Edge) -> Bool {
   step.kind is not :wedge or x * x + y * y >= job.narrow_end * job.narrow_end
 }
 
-spec fn is_in_space(job: Job, edge: Edge) -> Bool {
-  0 <= edge.inner.x <= job.length
-    and 0 <= edge.inner.y <= job.width
-    and 0 <= edge.outer.x <= job.length
-    and 0 <= edge.outer.y <= job.width
+spec fn is_in_space(job: Job, step: Step, limit: Limit) -> Bool {
+  edge_is_in_space(job, step.nosing, limit)
+    and every corner in step.corners { edge_is_in_space(job, corner, limit) }
+}
+
+spec fn edge_is_in_space(job: Job, edge: Edge, limit: Limit) -> Bool {
+  match limit {
+    :length => edge.inner.x <= job.length and edge.outer.x <= job.length
+    :width => edge.inner.y <= job.width and edge.outer.y <= job.width
+    :overrun => edge.inner.x >= 0 and edge.inner.y >= 0 and edge.outer.x >= 0 and edge.outer.y >= 0
+    else => true
+  }
+}
+
+spec fn names(found: [Breach], limit: Limit) -> Bool {
+  any breach in found { breach.limit == limit }
+}
+
+// Whether each breach quotes the figure that the job gave for its limit, and is on the wrong side.
+spec fn quotes_the_job(job: Job, found: [Breach]) -> Bool {
+  every breach in found {
+    Breach { limit, actual, allowed } = breach
+    match limit {
+      :min_riser => actual < allowed and allowed == (job.min_riser else 0)
+      :max_riser => actual > allowed and allowed == job.max_riser
+      :tread => actual < allowed and allowed == job.tread + 1
+      :min_going => actual < allowed and allowed == job.min_going
+      :max_going => actual > allowed and job.max_going is some(most) and allowed == most
+      :narrow_end => actual < allowed and allowed == job.narrow_end
+      :length => actual > allowed and allowed == job.length
+      :overrun => actual > allowed and allowed == 0
+      :width => actual > allowed and allowed == job.width
+      :headroom => actual < allowed and allowed == job.headroom
+    }
+  }
 }
 
 // Every limit that a stair breaks, each named once.
 pub fn breaches(stair: Stair) -> List<Breach> {
-  claim if result.is_empty() { keeps_limits(stair) }
+  claim every limit: Limit { names(result, limit) == not keeps(stair, limit) }
+  claim result.is_empty() == keeps_limits(stair)
+  claim quotes_the_job(stair.job, result)
 
   height_breaches(stair.job, stair.layout.count)
     + depth_breaches(stair.job, stair.steps)
@@ -100,7 +152,8 @@ fn at_most(limit: Limit, actual: Int, allowed: Int) -> List<Breach> {
 }
 
 pub fn height_breaches(job: Job, count: StepCount) -> List<Breach> {
-  claim result.is_empty() == heights_are_allowed(job, count)
+  claim every limit: Limit { names(result, limit) == not keeps_height(job, count, limit) }
+  claim quotes_the_job(job, result)
 
   heights = rise.step_heights(job, count)
   lowest = heights.min() else panic("a stair has a step")
@@ -112,8 +165,9 @@ pub fn height_breaches(job: Job, count: StepCount) -> List<Breach> {
 
 // A tread's depth, rounded down and then up. A landing is as deep as the stair is wide.
 pub fn depth_range(job: Job, step: Step, back: Edge) -> (Int, Int) {
-  claim if result.0 >= job.min_going { is_deep_enough(job, step, back) }
-  claim if result.1 <= (job.max_going else result.1) { is_shallow_enough(job, step, back) }
+  claim (result.0 >= job.min_going) == is_deep_enough(job, step, back)
+  claim (step.kind is :landing or result.1 <= (job.max_going else result.1))
+    == is_shallow_enough(job, step, back)
 
   if step.kind is :landing { return (job.stair_width, job.stair_width) }
   squared = squared_half_mm_between(step.nosing, back)
@@ -127,16 +181,19 @@ pub fn narrow_end(step: Step, back: Edge) -> Int {
 }
 
 fn depth_breaches(job: Job, steps: [Step]) -> List<Breach> {
-  claim if result.is_empty() {
-    every at in 1..steps.size {
-      is_deep_enough(job, steps[at - 1], steps[at].nosing)
-        and is_shallow_enough(job, steps[at - 1], steps[at].nosing)
-        and is_wide_at_narrow_end(job, steps[at - 1], steps[at].nosing)
-    }
-  }
+  claim every limit: Limit { names(result, limit) == not keeps_depth(job, steps, limit) }
+  claim quotes_the_job(job, result)
 
   var shallowest: Int = job.min_going, deepest = 0, narrowest: Int = job.narrow_end
   for at in 1..steps.size {
+    invariant (shallowest >= job.min_going)
+      == every done in 1..at { is_deep_enough(job, steps[done - 1], steps[done].nosing) }
+    invariant (deepest <= (job.max_going else deepest))
+      == every done in 1..at { is_shallow_enough(job, steps[done - 1], steps[done].nosing) }
+    invariant (narrowest >= job.narrow_end) == every done in 1..at {
+      is_wide_at_narrow_end(job, steps[done - 1], steps[done].nosing)
+    }
+
     step = steps[at - 1]
     (down, up) = depth_range(job, step, steps[at].nosing)
     shallowest = min(shallowest, down)
@@ -155,11 +212,21 @@ fn depth_breaches(job: Job, steps: [Step]) -> List<Breach> {
 pub data Footprint { length: Int = 0, width: Int = 0, behind: Int = 0 }
 
 fn Footprint.with_step(self, step: Step) -> Footprint {
-  claim result.length >= @length and result.width >= @width and result.behind >= @behind
-  claim result.covers(step.nosing) and every corner in step.corners { result.covers(corner) }
+  claim every job: Job, limit: Limit {
+    result.fits(job, limit) == (@fits(job, limit) and is_in_space(job, step, limit))
+  }
 
   var reach = @with_edge(step.nosing)
-  for corner in step.corners { reach = reach.with_edge(corner) }
+  for at, corner in step.corners {
+    invariant every job: Job, limit: Limit {
+      reach.fits(job, limit)
+        == (@fits(job, limit)
+          and edge_is_in_space(job, step.nosing, limit)
+          and every done in step.corners[..at] { edge_is_in_space(job, done, limit) })
+    }
+
+    reach = reach.with_edge(corner)
+  }
 
   reach
 }
@@ -176,17 +243,17 @@ fn Footprint.with_point(self, point: Point) -> Footprint {
   }
 }
 
-spec fn Footprint.covers(self, edge: Edge) -> Bool {
-  -@behind <= edge.inner.x <= @length
-    and -@behind <= edge.inner.y <= @width
-    and -@behind <= edge.outer.x <= @length
-    and -@behind <= edge.outer.y <= @width
+spec fn Footprint.fits(self, job: Job, limit: Limit) -> Bool {
+  match limit {
+    :length => @length <= job.length
+    :width => @width <= job.width
+    :overrun => @behind <= 0
+    else => true
+  }
 }
 
 pub fn footprint(steps: [Step]) -> Footprint {
-  claim every step in steps {
-    result.covers(step.nosing) and every corner in step.corners { result.covers(corner) }
-  }
+  claim every job: Job, limit: Limit { result.fits(job, limit) == keeps_space(job, steps, limit) }
 
   var reach = Footprint {}
   for step in steps { reach = reach.with_step(step) }
@@ -195,11 +262,8 @@ pub fn footprint(steps: [Step]) -> Footprint {
 }
 
 fn space_breaches(job: Job, steps: [Step]) -> List<Breach> {
-  claim if result.is_empty() {
-    every step in steps {
-      is_in_space(job, step.nosing) and every corner in step.corners { is_in_space(job, corner) }
-    }
-  }
+  claim every limit: Limit { names(result, limit) == not keeps_space(job, steps, limit) }
+  claim quotes_the_job(job, result)
 
   reach = footprint(steps)
   at_most(:length, reach.length, job.length)
@@ -208,9 +272,11 @@ fn space_breaches(job: Job, steps: [Step]) -> List<Breach> {
 }
 
 fn headroom_breaches(stair: Stair) -> List<Breach> {
-  claim if result.is_empty() {
-    every span in stair.pitch { headroom.is_clear(stair.job, span) }
+  claim every limit: Limit {
+    names(result, limit) == (limit is :headroom and not keeps(stair, :headroom))
   }
+
+  claim quotes_the_job(stair.job, result)
 
   room = headroom.least(stair.job, stair.pitch) else return []
   at_least(:headroom, room, stair.job.headroom)
