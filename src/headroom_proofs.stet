@@ -23,6 +23,16 @@ pub proof fn is_clear_between_the_sides(job: Job, span: Span, along: Share, acro
   stays_between(across, inner_y, outer_y, job.opening_width * along.whole)
 }
 
+pub proof fn is_clear_at_its_start(job: Job, span: Span) {
+  require is_clear(job, span)
+  claim has_headroom(job, span.start.inner.x, span.start.inner.y, span.low, 1)
+  claim has_headroom(job, span.start.outer.x, span.start.outer.y, span.low, 1)
+
+  spec start = Share { part: 0, whole: 1 }
+  prove is_clear_at(job, span, span.start.inner, span.end.inner, start)
+  prove is_clear_at(job, span, span.start.outer, span.end.outer, start)
+}
+
 proof fn stays_between(at: Share, a: Int, b: Int, most: Int) {
   require at.is_valid()
   claim if 0 <= a <= most and 0 <= b <= most { 0 <= at.between(a, b) <= most * at.whole }

@@ -3,7 +3,7 @@ import ./geometry { Edge, Point, squared_distance, squared_half_mm_between }
 import ./headroom
 import ./job { Job }
 import ./rise { StepCount }
-import ./stair { Stair, Step }
+import ./stair { Stair, Step, is_whole }
 
 pub type Limit =
   | min_riser
@@ -21,13 +21,40 @@ pub type Limit =
 pub data Breach { limit: Limit, actual: Int, allowed: Int }
 
 pub type Offer { pub readonly stair: Stair }
-  claim keeps_limits(@stair)
+  claim keeps_limits(@stair) and is_whole(@stair)
 
 pub fn approve(take stair: Stair) -> Offer? {
+  proved require is_whole(stair)
   claim (result is not none) == keeps_limits(old stair)
   claim if result is some(offer) { offer.stair == old stair }
 
   if breaches(stair).is_empty() { Offer { stair } } else { none }
+}
+
+// Whether someone as tall as the headroom limit can stand at this point, at this level.
+spec fn can_stand(job: Job, point: Point, level: Int) -> Bool {
+  is_below_opening = 0 <= point.x <= job.opening_length and 0 <= point.y <= job.opening_width
+  is_below_opening or job.lower_finish + level + job.headroom <= job.height - job.floor_depth
+}
+
+// The harm, said of the steps themselves and not of the pitch surface.
+pub proof fn nobody_hits_their_head(offer: Offer, at: Int) {
+  require 0 <= at < offer.stair.layout.count
+
+  spec job = offer.stair.job
+  spec step = offer.stair.steps[at]
+  spec level = rise.level(job, offer.stair.layout.count, at + 1)
+  claim can_stand(job, step.nosing.inner, level) and can_stand(job, step.nosing.outer, level)
+  claim every corner in step.corners {
+    can_stand(job, corner.inner, level) and can_stand(job, corner.outer, level)
+  }
+
+  prove keeps(offer.stair, :headroom)
+  prove every span in offer.stair.pitch {
+    can_stand(job, span.start.inner, span.low) and can_stand(job, span.start.outer, span.low)
+  } by {
+    headroom.is_clear_at_its_start(job, span)
+  }
 }
 
 pub spec fn keeps_limits(stair: Stair) -> Bool {

@@ -121,18 +121,68 @@ fn pivot_gap(job: Job, layout: Layout) -> Int {
   low
 }
 
+// Whether the pitch surface runs over the whole stair. The limits are checked on whatever steps and
+// spans a stair lists, so one that left some out would keep them too easily.
+pub spec fn is_whole(stair: Stair) -> Bool {
+  stair.steps.size == stair.layout.count
+    and has_no_gaps(stair.pitch)
+    and every at in 0..stair.layout.count {
+      passes_over(stair.pitch, stair.steps[at], rise.level(stair.job, stair.layout.count, at + 1))
+    }
+}
+
+spec fn has_no_gaps(pitch: [Span]) -> Bool {
+  every at in 1..pitch.size {
+    pitch[at].start == pitch[at - 1].end and pitch[at].low >= pitch[at - 1].high
+  }
+}
+
+// Whether the surface meets a step's nosing at the step's level, and is no lower at its corners.
+pub spec fn passes_over(pitch: [Span], step: Step, level: Int) -> Bool {
+  (any span in pitch { span.start == step.nosing and span.low == level })
+    and every corner in step.corners {
+      any span in pitch { span.start == corner and span.low >= level }
+    }
+}
+
 fn pitch_surface(job: Job, count: StepCount, approach: Edge, steps: [Step]) -> List<Span> {
+  require steps.size == count, steps[count - 1].corners.is_empty()
+  claim has_no_gaps(result)
+  claim every at in 0..count {
+    passes_over(result, steps[at], rise.level(job, count, at + 1))
+  }
+
   first = rise.level(job, count, 1)
   var spans: List<Span> = [
     Span { step: 0, start: approach, end: steps[0].nosing, low: 0, high: first },
   ]
   for number in 1..steps.size {
+    invariant has_no_gaps(spans) and spans.size > 0
+    invariant spans[spans.size - 1].end == steps[number - 1].nosing
+    invariant spans[spans.size - 1].high <= rise.level(job, count, number)
+    invariant every at in 0..number - 1 {
+      passes_over(spans, steps[at], rise.level(job, count, at + 1))
+    }
+
     step = steps[number - 1]
     var start = step.nosing, low = rise.level(job, count, number)
 
     // A landing is level. A wedge's corner is halfway up, rounded to the side of less headroom.
     high = if step.kind is :landing { low } else { rise.level(job, count, number + 1) }
-    for corner in step.corners {
+    spec level = low
+    for turned, corner in step.corners {
+      invariant has_no_gaps(spans) and spans.size > 0 and level <= low <= high
+      invariant spans[spans.size - 1].end == start and spans[spans.size - 1].high <= low
+      invariant every at in 0..number - 1 {
+        passes_over(spans, steps[at], rise.level(job, count, at + 1))
+      }
+
+      invariant (start == step.nosing and low == level)
+        or any span in spans { span.start == step.nosing and span.low == level }
+      invariant every done in step.corners[..turned] {
+        done == start or any span in spans { span.start == done and span.low >= level }
+      }
+
       halfway = (low + high).ceil_div(2)
       spans.push(Span { step: number, start, end: corner, low, high: halfway })
       start = corner
@@ -152,6 +202,7 @@ fn pitch_surface(job: Job, count: StepCount, approach: Edge, steps: [Step]) -> L
 pub fn lay_out(job: Job, layout: Layout) -> Stair {
   require layout.upper() >= 0
   claim result.job == job and result.layout == layout
+  claim is_whole(result)
 
   // The top riser is fixed to the opening's edge, so the top nosing juts out by the setback.
   gap = pivot_gap(job, layout)
