@@ -1,6 +1,6 @@
 // Chooses the stair: the first shape that fits, in its most comfortable layout that fits.
 import ./job { Job, Length }
-import ./limits { Breach, Offer }
+import ./limits { Breach, Limit, Offer }
 import ./rise { StepCount, max_steps }
 import ./stair { Fan, Layout, Shape, lay_out }
 
@@ -14,10 +14,27 @@ pub data Miss { shape: Shape?, count: StepCount, breaches: List<Breach> }
 
 pub data Refusal { misses: List<Miss> } where not misses.is_empty()
 
+// Whether a layout has the shallowest treads that are allowed, and no choice that its shape
+// ignores.
+spec fn is_compact(job: Job, shape: Shape, count: StepCount, layout: Layout) -> Bool {
+  (layout.shape, layout.count, layout.going) == (shape, count, job.min_going)
+    and layout.lower + layout.turn_treads() < count
+    and (shape is not :straight or layout.lower == 0)
+    and (shape.has_wedges or layout.fan is :three)
+}
+
 // Fails with the nearest miss of each shape. With `only`, no other shape is tried.
 pub fn design(job: Job, only: Shape? = none) -> Offer {
   // An offer keeps its own job's limits, so that has to be the job that was given.
   claim if succeeds { result.stair.job == job }
+  claim if succeeds and only is some(asked) { result.stair.layout.shape == asked }
+
+  // If a compact layout fits, there's a stair, and its shape is that one or a better one.
+  claim every layout: Layout {
+    if is_compact(job, only else layout.shape, layout.count, layout) and fits(job, layout) {
+      succeeds and Int(result.stair.layout.shape) <= Int(layout.shape)
+    }
+  }
 
   counts = allowed_counts(job)
   if counts.is_empty() { fail Refusal { misses: height_misses(job) } }
@@ -33,6 +50,10 @@ pub fn design(job: Job, only: Shape? = none) -> Offer {
 }
 
 fn allowed_counts(job: Job) -> List<StepCount> {
+  claim every count: StepCount {
+    if every limit: Limit { limits.keeps_height(job, count, limit) } { result.has(count) }
+  }
+
   var counts = List<StepCount>()
   for count in 1..=max_steps {
     if limits.height_breaches(job, count).is_empty() { counts.push(count) }
@@ -52,18 +73,43 @@ fn height_misses(job: Job) -> List<Miss> {
 
 // Every place and way that a shape can turn, with the shallowest treads that are allowed.
 fn compact_layouts(job: Job, shape: Shape, count: StepCount) -> List<Layout> {
+  claim every layout in result { layout.shape == shape }
+  claim every layout: Layout {
+    if is_compact(job, shape, count, layout) { result.has(layout) }
+  }
+
   var layouts = List<Layout>()
-  for fan in Fan.all {
+  for at, fan in Fan.all {
+    invariant every wanted: Layout {
+      if is_compact(job, shape, count, wanted) and Int(wanted.fan) < at { layouts.has(wanted) }
+    }
+
     if fan is not :three and not shape.has_wedges { continue }
     layout = Layout { shape, count, going: job.min_going, fan }
     most_below = if shape is :straight { 0 } else { layout.upper() }
-    for lower in 0..=most_below { layouts.push(Layout { ..layout, lower }) }
+    for lower in 0..most_below + 1 {
+      invariant every wanted: Layout {
+        if is_compact(job, shape, count, wanted)
+            and (Int(wanted.fan) < at or (wanted.fan == fan and wanted.lower < lower)) {
+          layouts.has(wanted)
+        }
+      }
+
+      layouts.push(Layout { ..layout, lower })
+    }
   }
 
   layouts
 }
 
-fn fits(job: Job, layout: Layout) -> Bool { limits.breaches(lay_out(job, layout)).is_empty() }
+fn fits(job: Job, layout: Layout) -> Bool {
+  claim result == limits.keeps_limits(lay_out(job, layout))
+  claim if result {
+    every limit: Limit { limits.keeps_height(job, layout.count, limit) }
+  }
+
+  limits.breaches(lay_out(job, layout)).is_empty()
+}
 
 fn ideal_going(job: Job, count: StepCount) -> Length {
   going = max(ideal_stride - 2 * job.total_rise() / count, job.min_going)
@@ -73,6 +119,8 @@ fn ideal_going(job: Job, count: StepCount) -> Length {
 // Deepens the treads of a layout that fits, as near to the ideal as still fits. Deeper treads only
 // push a stair outward and deepen its wedges, so once one going is too deep, all deeper ones are.
 fn deepened(job: Job, layout: Layout) -> Layout {
+  claim result.shape == layout.shape
+
   var low = layout.going, high = ideal_going(job, layout.count)
   while low < high {
     going = (low + high + 1) / 2
@@ -95,6 +143,15 @@ fn rank(job: Job, layout: Layout) -> (Int, Int, Int) {
 }
 
 fn most_comfortable(job: Job, shape: Shape, counts: [StepCount]) -> Layout? {
+  claim if result is some(layout) { layout.shape == shape }
+  claim every layout: Layout {
+    if is_compact(job, shape, layout.count, layout)
+        and counts.has(layout.count)
+        and fits(job, layout) {
+      result is not none
+    }
+  }
+
   counts
     .flat_map(count => compact_layouts(job, shape, count))
     .filter(layout => fits(job, layout))
