@@ -69,10 +69,11 @@ test "every mark is on the board, and the throat is left below the notches" (sam
       expect 0 <= nearest_mm(mark.inset) <= board.width
     }
 
-    // No wood is asked for beyond the throat, below the deepest notch or the toe.
+    // No wood is asked for beyond the throat, below the deepest notch or the toe. A notch that's a
+    // whole number deep, as at a pitch of 3 in 4, can be rounded up by a full millimeter.
     corners = board.marks.filter(mark => mark.name == "toe" or mark.name.starts_with("back"))
     for mark in corners { expect board.width - nearest_mm(mark.inset) >= sample.throat }
-    expect corners.any(mark => F64(board.width) - mark.inset < F64(sample.throat + 1))
+    expect corners.any(mark => F64(board.width) - mark.inset < F64(sample.throat + 1) + 1e-9)
   }
 }
 
