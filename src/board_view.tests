@@ -87,3 +87,19 @@ test "a wedge's outer board is drawn to scale, with its seats and its throat" (s
     }
   }
 }
+
+test "no board is drawn over another, and no label over the one before it" (sample: AnyStair) {
+  drawing = draw(sample.offer())
+  blanks = outlines(drawing, ["structure"])
+  for at in 1..blanks.size {
+    (corner, far) = (blanks[at][0], blanks[at - 1][2])
+    expect corner.x > far.x or corner.y > far.y
+  }
+
+  // Each board's labels are in a row, and have to be a line of text apart.
+  ends = reading.lines(drawing, "thin")
+  for at in 1..ends.size {
+    (before, label) = (ends[at - 1][2], ends[at][2])
+    if before.y == label.y { expect label.x - before.x > 3.2 }
+  }
+}

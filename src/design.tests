@@ -36,6 +36,21 @@ test "with no limit on the deepest or the lowest step, the stride is still the i
   expect design(job).stair.layout == Layout { shape: :straight, count: 15, going: 270 }
 }
 
+test "comfort and refusals go by the rise between the finished floors" {
+  // With its finishes, this rise is 15 x 175. Without them it would be 14 x 175.
+  job = Job { ..house(), height: 2450, lower_finish: 0, upper_finish: 175, opening_length: 4500 }
+  expect design(job).stair.layout == Layout { shape: :straight, count: 15, going: 280 }
+  expect misses(Job { ..job, min_riser: 180, max_riser: 185 }).map(miss => miss.count) == [14, 15]
+}
+
+test "a hundred steps are tried, and no more" {
+  tower = Job { ..house(), height: 19_995, length: 30_000, opening_length: 30_000 }
+  expect design(tower).stair.layout.count == 100
+  expect misses(Job { ..tower, height: 19_996 }).map(miss => miss.count) == [100]
+  expect misses(Job { ..tower, height: 19_994, min_riser: 200 }).map(miss => miss.count)
+    == [99, 100]
+}
+
 test "a tie in comfort goes to fewer wedges, and then to even flights" {
   // Four wedges fit as well, and would leave the flights with five treads each.
   even = Layout { shape: :quarter_wedges, count: 15, going: 270, lower: 5, fan: :four }

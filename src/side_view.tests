@@ -89,16 +89,20 @@ test "the floors, the ceiling and the headroom are drawn at their heights" (samp
   floors = outlines(drawing, ["structure"])
   finishes = outlines(drawing, ["finish"])
   expect floors.size == 2 + covers.size
-  expect ruler.finds_levels(finishes[0][1..3], [-F64(job.lower_finish), 0.0])
+  (lower, first_cut) = (-F64(job.lower_finish), F64(job.nosing + job.riser_board))
+  expect ruler.finds_levels(floors[0][..2], [lower, lower])
+  expect ruler.finds(finishes[0][1..3], [(first_cut, lower), (first_cut, 0.0)])
   for at in 1..floors.size {
     expect ruler.finds_levels(floors[at][1..3], [ceiling, subfloor])
     expect ruler.finds_levels(finishes[at][1..3], [subfloor, top])
   }
 
-  arrival = unrolled.nosings(stair)[stair.steps.size - 1] + F64(job.nosing + job.riser_board)
+  arrival = unrolled.nosings(stair)[stair.steps.size - 1] + first_cut
   expect ruler.finds(floors[1][..1], [(arrival, ceiling)])
   for at, cover in covers {
-    expect ruler.finds(floors[at + 2][1..2], [(cover.end, ceiling)])
+    // A ceiling that's over the start of the walk reaches as far back as the lower floor is shown.
+    start = cover.start - if cover.start == -F64(sample.going) { margin } else { 0.0 }
+    expect ruler.finds(floors[at + 2][..2], [(start, ceiling), (cover.end, ceiling)])
   }
 
   limit = unrolled.stretches(stair).flat_map(stretch => {

@@ -53,3 +53,29 @@ test "the wedges of a turn are within 3 mm of the same depth" (sample: AnyStair)
     }
   }
 }
+
+test "wedges that are exactly deep enough aren't made any larger" {
+  // With the inner side 50 from the pivot, the walking line is 500 from it, and a wedge is 250
+  // deep.
+  layout = Layout { shape: :quarter_wedges, fan: :four, count: 5, going: 250 }
+  expect lay_out(Job { ..house(), narrow_end: 0 }, layout).steps[0].nosing.outer.y == 950
+}
+
+test "the pitch surface climbs from nosing to nosing, except on a landing" (sample: AnyStair) {
+  stair = sample.stair()
+  expect stair.pitch[0].low == 0 and stair.pitch[0].high == stair.level(1)
+  expect mm_between(stair.pitch[0].start, stair.pitch[0].end) == F64(sample.going)
+  for at, step in stair.steps {
+    spans = stair.pitch.filter(span => span.step == at + 1)
+    low = stair.level(at + 1)
+    high = if step.kind is :landing | :upper_floor { low } else { stair.level(at + 2) }
+
+    // A corner is halfway up. Half a millimeter is rounded up, toward less headroom.
+    corners = step.corners.map(_ => (low + high + 1) / 2)
+    expect spans.map(span => span.low) == [low] + corners
+    expect spans.map(span => span.high) == corners + [high]
+  }
+
+  expect stair.pitch[stair.pitch.size - 1].end
+    == Edge { inner: Point { x: 0, y: sample.stair_width }, outer: Point { x: 0, y: 0 } }
+}
