@@ -46,18 +46,33 @@ written.
 - The step heights add up exactly to the total rise, and differ by at most a millimeter.
 - They still differ by at most a millimeter when they're worked out from the bare seats, with each
   floor's and tread's finish laid on top.
+- The check of a stair names every limit that it breaks and no other, each with the figure that you
+  gave. How far the stair missed by, and the refusal's words, are only tested.
+- If any layout of up to 100 steps fits with its treads at `--min-going`, you aren't refused, and
+  you get that shape or one that's earlier in the list. With `--shape`, only that shape counts. That
+  deeper treads never fit where those don't is only tested.
 
-**Checked on every run,** by a check that's proved to let nothing through: the stair that's offered
-keeps the limits on step height and depth, its treads are inside the space, and it has its headroom
-at every point along both sides of the line of its nosings. Placing those treads and that line is
-only tested.
+**Checked on every run,** by that proved check, for the stair that's offered:
+- It keeps the limits on step height and depth, and its treads are inside the space.
+- It has its headroom at every point of the line of its nosings, across its whole width. That line
+  is proved to have no gaps, to meet every nosing at its step's level, and to pass over every corner
+  of a turn.
 
-**Only tested:**
-- The search finds the first shape that fits, and its most comfortable layout. It's compared with
-  trying every layout.
-- A refusal names the right limits and figures.
-- No point between the two sides has less headroom.
-- The marks on the boards. On a flight, the printed marks put each seat within 0.71 mm of its place.
-- The drawings and the printed tables.
+The check takes the treads where they were placed on the plan, and placing them is only tested. So
+are the line's levels between the nosings, and its last stride down to the floor.
+
+**Only tested,** on generated stairs of every shape, with many rises and finishes:
+- The search finds the most comfortable layout, with its ties, or each shape's nearest miss. It's
+  compared with trying every layout.
+- The marks on the flights' and the wedges' boards, and the throat below them.
+- The printed tables, which are read back and checked against each other.
+- The drawings, which are measured at their stated scales, and the way that the plan turns.
+
+**Where the one-millimeter rule stops.** It holds for the Height and Level columns, and for Seat
+once the finishes are on. It doesn't hold for notches that are cut exactly to Along and In, which
+are also the figures on `boards.svg`. Each of those is rounded to a millimeter, which moves a
+notch's corner by up to 0.71 mm and its height by up to 1.42. On most stairs, two such notches
+differ by more than a millimeter. The most that's been seen is 2.9 mm, and it's tested to be under
+4. So mark a board by Along and In, and then check each seat against the Height beside them.
 
 It checks a layout, and not the strength of the wood or a building code.
