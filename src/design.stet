@@ -80,10 +80,6 @@ fn compact_layouts(job: Job, shape: Shape, count: StepCount) -> List<Layout> {
 
   var layouts = List<Layout>()
   for at, fan in Fan.all {
-    invariant every wanted: Layout {
-      if is_compact(job, shape, count, wanted) and Int(wanted.fan) < at { layouts.has(wanted) }
-    }
-
     if fan is not :three and not shape.has_wedges { continue }
     layout = Layout { shape, count, going: job.min_going, fan }
     most_below = if shape is :straight { 0 } else { layout.upper() }

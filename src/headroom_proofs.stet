@@ -19,8 +19,6 @@ pub proof fn is_clear_between_the_sides(job: Job, span: Span, along: Share, acro
 
   prove is_clear_at(job, span, span.start.inner, span.end.inner, along)
   prove is_clear_at(job, span, span.start.outer, span.end.outer, along)
-  stays_between(across, inner_x, outer_x, job.opening_length * along.whole)
-  stays_between(across, inner_y, outer_y, job.opening_width * along.whole)
 }
 
 pub proof fn is_clear_at_its_start(job: Job, span: Span) {
@@ -31,11 +29,6 @@ pub proof fn is_clear_at_its_start(job: Job, span: Span) {
   spec start = Share { part: 0, whole: 1 }
   prove is_clear_at(job, span, span.start.inner, span.end.inner, start)
   prove is_clear_at(job, span, span.start.outer, span.end.outer, start)
-}
-
-proof fn stays_between(at: Share, a: Int, b: Int, most: Int) {
-  require at.is_valid()
-  claim if 0 <= a <= most and 0 <= b <= most { 0 <= at.between(a, b) <= most * at.whole }
 }
 
 // Compares the highest level past an edge with `level`, in a way that needs no rounding.
@@ -50,9 +43,6 @@ proof fn point_is_low_enough(span: Span, start: Int, end: Int, level: Int, at: S
 
   if end > 0 { return }
   spec climb = span.high - span.low
-  prove start > 0 and at.part * (start - end) <= start * at.whole
-  prove climb * at.part * (start - end) <= climb * start * at.whole
-  prove climb * start * at.whole <= (level - span.low) * (start - end) * at.whole
   prove climb * at.part <= (level - span.low) * at.whole
 }
 

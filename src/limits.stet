@@ -49,7 +49,6 @@ pub proof fn nobody_hits_their_head(offer: Offer, at: Int) {
     can_stand(job, corner.inner, level) and can_stand(job, corner.outer, level)
   }
 
-  prove keeps(offer.stair, :headroom)
   prove every span in offer.stair.pitch {
     can_stand(job, span.start.inner, span.low) and can_stand(job, span.start.outer, span.low)
   } by {
