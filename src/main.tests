@@ -114,6 +114,17 @@ test "a refusal lists the nearest miss of every shape, and its figures are enoug
   })
 }
 
+test "a ceiling that ends over the first nosing above a landing is measured from it"
+    with scenarios {
+  with_tool(() => {
+    // That nosing is at 40 + 11 x 240, and its level is 580. The landing's is only 386.
+    low_landing = "--shape quarter-landing --width 1200 --opening-length 2680 --opening-width 900"
+    expect run_command("{house} {low_landing}") == refused(
+      "  quarter turn with a landing, 14 steps: headroom of 1855 is below --headroom 2000"
+    )
+  })
+}
+
 table Mistake      | options: Str      | message: Str {
   zero             | "--height 0"      | "--height: has to be from 1 to 100000 mm"
   negative         | "--tread -1"      | "--tread: has to be from 0 to 100000 mm"
