@@ -27,6 +27,30 @@ test "a landing is level, and its far corners count" {
   expect least_for(Job { ..house(), opening_length: 2689 }, half) == 2435 - 1262
 }
 
+type Stride = Int where 0 <= it <= 350
+
+// This goes by the steps alone, so it doesn't share a mistake in the pitch surface.
+test "a ceiling that ends within a going of a nosing is measured from its flight's slope" (
+  sample: AnyStair,
+  stride: Stride,
+) {
+  stair = sample.stair()
+  ahead = stride % sample.going
+  for number in stair.layout.count - stair.layout.upper()..=stair.layout.count {
+    opening_length = stair.steps[number - 1].nosing.outer.x + ahead
+    if opening_length == 0 { continue }
+
+    job = Job { ..stair.job, opening_length, opening_width: 100_000 }
+    room = least(job, stair.pitch) else panic("some of the stair is under the ceiling")
+    height = stair.level(number) - stair.level(number - 1)
+    tape = ceiling_of(job) - F64(stair.level(number) - height * ahead / sample.going)
+
+    // A wedge's outer side falls more gently than the flight does.
+    is_over_wedge = number > 1 and stair.steps[number - 2].kind is :wedge
+    expect if is_over_wedge { F64(room) <= tape } else { F64(room) == tape }
+  }
+}
+
 // Holds a tape over a grid of points that covers the whole width of the stair.
 fn measured(job: Job, pitch: [Span]) -> F64? {
   var rooms = List<F64>()

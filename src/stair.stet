@@ -131,9 +131,11 @@ pub spec fn is_whole(stair: Stair) -> Bool {
     }
 }
 
+// Whether the surface climbs from the lower floor without a break. A jump in its level would hide a
+// ceiling that ends just in front of the jump.
 spec fn has_no_gaps(pitch: [Span]) -> Bool {
-  every at in 1..pitch.size {
-    pitch[at].start == pitch[at - 1].end and pitch[at].low >= pitch[at - 1].high
+  pitch.size > 0 and pitch[0].low == 0 and every at in 1..pitch.size {
+    pitch[at].start == pitch[at - 1].end and pitch[at].low == pitch[at - 1].high
   }
 }
 
