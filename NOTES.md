@@ -33,8 +33,9 @@
 - A stair has at most 100 steps, and no length that's entered is above 100 m.
 - The last step is onto the upper floor. Its riser is fixed to the opening's edge.
 - Headroom is measured straight up from the line of the nosings, or from a landing, to the ceiling
-  outside the opening. That line carries on down to the floor, one going in front of the first step.
-  Nothing above the upper floor is checked.
+  outside the opening. That line carries on down to the floor or the landing, one going in front of
+  a flight's first step, or at the landing's far side if that's nearer. Nothing above the upper
+  floor is checked.
 - A measurement that isn't whole is rounded against the stair, so it never hides a broken limit.
 - A landing is as deep as the stair is wide. `--min-going` applies to it, but `--max-going` doesn't.
 - A quarter turn has three or four wedges. They're never shallower than the straight treads, or

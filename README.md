@@ -55,11 +55,11 @@ written.
 **Checked on every run,** by that proved check, for the stair that's offered:
 - It keeps the limits on step height and depth, and its treads are inside the space.
 - It has its headroom at every point of the line of its nosings, across its whole width. That line
-  is proved to have no gaps, to meet every nosing at its step's level, and to pass over every corner
-  of a turn.
+  is proved to climb from the lower floor with no gap or jump, to meet every nosing at its step's
+  level, and to pass over every corner of a turn.
 
 The check takes the treads where they were placed on the plan, and placing them is only tested. So
-are the line's levels between the nosings, and its last stride down to the floor.
+are the line's levels between the nosings, and the length of its stride down to a floor or landing.
 
 **Only tested,** on generated stairs of every shape, with many rises and finishes:
 - The search finds the most comfortable layout, with its ties, or each shape's nearest miss. It's

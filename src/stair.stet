@@ -147,7 +147,20 @@ pub spec fn passes_over(pitch: [Span], step: Step, level: Int) -> Bool {
     }
 }
 
-fn pitch_surface(job: Job, count: StepCount, approach: Edge, steps: [Step]) -> List<Span> {
+// Where the top flight's slope comes down to a landing. That's a going in front of its first
+// nosing, unless the landing ends sooner.
+fn foot_of_slope(job: Job, going: Length, nosing: Edge) -> Edge {
+  x = nosing.inner.x + min(going, job.stair_width)
+  Edge { inner: Point { ..nosing.inner, x }, outer: Point { ..nosing.outer, x } }
+}
+
+fn pitch_surface(
+  job: Job,
+  count: StepCount,
+  going: Length,
+  approach: Edge,
+  steps: [Step],
+) -> List<Span> {
   require steps.size == count, steps[count - 1].corners.is_empty()
   claim has_no_gaps(result)
   claim every at in 0..count {
@@ -161,7 +174,7 @@ fn pitch_surface(job: Job, count: StepCount, approach: Edge, steps: [Step]) -> L
   for number in 1..steps.size {
     invariant has_no_gaps(spans) and spans.size > 0
     invariant spans[spans.size - 1].end == steps[number - 1].nosing
-    invariant spans[spans.size - 1].high <= rise.level(job, count, number)
+    invariant spans[spans.size - 1].high == rise.level(job, count, number)
     invariant every at in 0..number - 1 {
       passes_over(spans, steps[at], rise.level(job, count, at + 1))
     }
@@ -170,11 +183,12 @@ fn pitch_surface(job: Job, count: StepCount, approach: Edge, steps: [Step]) -> L
     var start = step.nosing, low = rise.level(job, count, number)
 
     // A landing is level. A wedge's corner is halfway up, rounded to the side of less headroom.
-    high = if step.kind is :landing { low } else { rise.level(job, count, number + 1) }
+    next_level = rise.level(job, count, number + 1)
+    high = if step.kind is :landing { low } else { next_level }
     spec level = low
     for turned, corner in step.corners {
       invariant has_no_gaps(spans) and spans.size > 0 and level <= low <= high
-      invariant spans[spans.size - 1].end == start and spans[spans.size - 1].high <= low
+      invariant spans[spans.size - 1].end == start and spans[spans.size - 1].high == low
       invariant every at in 0..number - 1 {
         passes_over(spans, steps[at], rise.level(job, count, at + 1))
       }
@@ -191,7 +205,13 @@ fn pitch_surface(job: Job, count: StepCount, approach: Edge, steps: [Step]) -> L
       low = halfway
     }
 
-    spans.push(Span { step: number, start, end: steps[number].nosing, low, high })
+    if step.kind is :landing {
+      foot = foot_of_slope(job, going, steps[number].nosing)
+      spans.push(Span { step: number, start, end: foot, low, high: low })
+      start = foot
+    }
+
+    spans.push(Span { step: number, start, end: steps[number].nosing, low, high: next_level })
   }
 
   // The top nosing, as far as the opening's edge.
@@ -232,5 +252,10 @@ pub fn lay_out(job: Job, layout: Layout) -> Stair {
   top = pivot.square_edge(0, -layout.upper() * layout.going)
   steps.push(Step { kind: :upper_floor, nosing: top })
   approach = pivot.square_edge(lowest_leg, (layout.lower + 1) * layout.going)
-  Stair { job, layout, pitch: pitch_surface(job, layout.count, approach, steps), steps }
+  Stair {
+    job,
+    layout,
+    pitch: pitch_surface(job, layout.count, layout.going, approach, steps),
+    steps,
+  }
 }

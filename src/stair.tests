@@ -61,19 +61,26 @@ test "wedges that are exactly deep enough aren't made any larger" {
   expect lay_out(Job { ..house(), narrow_end: 0 }, layout).steps[0].nosing.outer.y == 950
 }
 
-test "the pitch surface climbs from nosing to nosing, except on a landing" (sample: AnyStair) {
+test "the pitch surface climbs from nosing to nosing, and is level around a landing" (
+  sample: AnyStair,
+) {
   stair = sample.stair()
   expect stair.pitch[0].low == 0 and stair.pitch[0].high == stair.level(1)
   expect mm_between(stair.pitch[0].start, stair.pitch[0].end) == F64(sample.going)
   for at, step in stair.steps {
     spans = stair.pitch.filter(span => span.step == at + 1)
     low = stair.level(at + 1)
-    high = if step.kind is :landing | :upper_floor { low } else { stair.level(at + 2) }
+    high = if step.kind is :upper_floor { low } else { stair.level(at + 2) }
 
     // A corner is halfway up. Half a millimeter is rounded up, toward less headroom.
-    corners = step.corners.map(_ => (low + high + 1) / 2)
-    expect spans.map(span => span.low) == [low] + corners
-    expect spans.map(span => span.high) == corners + [high]
+    var joints = step.corners.map(_ => (low + high + 1) / 2)
+    if step.kind is :landing {
+      joints = List.filled(step.corners.size + 1, low)
+      expect spans.last() is some(last) and mm_between(last.start, last.end) == F64(sample.going)
+    }
+
+    expect spans.map(span => span.low) == [low] + joints
+    expect spans.map(span => span.high) == joints + [high]
   }
 
   expect stair.pitch[stair.pitch.size - 1].end

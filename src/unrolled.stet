@@ -18,14 +18,22 @@ pub fn stretches(stair: Stair) -> List<Stretch> {
   found
 }
 
-// The walking line cuts across a wedge's corner, so the wedge's spans share its depth.
 fn walked(stair: Stair, span: Span) -> F64 {
-  if span.step == 0 or stair.steps[span.step - 1].kind is not :wedge {
-    return mm_between(span.start, span.end)
-  }
+  if span.step == 0 { return mm_between(span.start, span.end) }
 
-  wedge = stair.steps[span.step - 1]
-  mm_between(wedge.nosing, stair.steps[span.step].nosing) / F64(wedge.corners.size + 1)
+  step = stair.steps[span.step - 1]
+  pieces = F64(step.corners.size + 1)
+  match step.kind {
+    // The walking line cuts across a wedge's corner, so the wedge's spans share its depth.
+    :wedge => mm_between(step.nosing, stair.steps[span.step].nosing) / pieces
+
+    // A landing's level spans share what the stride up to the next step leaves of the walk.
+    :landing if span.low == span.high => {
+      width = stair.job.stair_width
+      F64(width * step.corners.size - min(stair.layout.going, width)) / pieces
+    }
+    else => mm_between(span.start, span.end)
+  }
 }
 
 // The distance of each step's nosing, from the bottom up.

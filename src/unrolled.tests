@@ -1,10 +1,22 @@
 import ./job { Job }
 import ./samples { AnyStair, ceiling_of, house }
-import ./stair { Layout, lay_out }
+import ./stair { Layout, Shape, lay_out }
 
 test "a landing is as long as the walk around it" {
   stair = lay_out(house(), Layout { shape: :half_landing, count: 4, going: 250, lower: 1 })
   expect nosings(stair) == [0.0, 250.0, 2050.0, 2300.0]
+}
+
+test "the slope above a narrow landing starts on it, and the walk never turns back" {
+  stair_width = each(100, 250, 400)
+  shape = each(Shape.quarter_landing, Shape.half_landing)
+  narrow = lay_out(Job { ..house(), stair_width }, Layout { shape, count: 3, going: 250 })
+  around = F64(stair_width * shape.quarters)
+  slope =
+    stretches(narrow).last_where(stretch => stretch.span.step == 1) else panic("there's a landing")
+  expect stretches(narrow).all(stretch => stretch.start <= stretch.end)
+  expect slope.span.start.outer.x == 290 + min(stair_width, 250)
+  expect (slope.end - around).abs() < 1e-6
 }
 
 test "the ceiling ends where the opening begins" {
