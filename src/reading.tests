@@ -23,6 +23,8 @@ pub fn figure(printed: Str, name: Str) -> Text? {
 
 pub fn number(cell: Str) -> Int { cell.to_int() else panic("{cell} is a whole number") }
 
+pub fn decimal(cell: Str) -> F64 { cell.to_float() else panic("{cell} is a number") }
+
 // The text between `before` and the next `after`.
 fn between(text: Str, before: Str, after: Str) -> Str {
   (_, some(rest)) = text.cut_text(before) else panic("{text} has {before}")

@@ -1,6 +1,6 @@
 import ./design { design }
 import ./job { Job }
-import ./reading { figure, number, tables }
+import ./reading { decimal, figure, number, tables }
 import ./samples { AnyStair, house }
 import ./stair { Layout, lay_out }
 
@@ -15,11 +15,11 @@ fn step_rows(printed: Str) -> List<StepRow> {
   })
 }
 
-data MarkRow { name: Text, along: Int, inset: Int, run: Int, height: Int }
+data MarkRow { name: Text, along: F64, inset: F64, run: Int, height: Int }
 
 fn mark_tables(printed: Str) -> List<List<MarkRow>> {
   tables(printed, ["Mark", "Along", "In", "Run", "Height"]).map(rows => rows.map(row => {
-    [along, inset, run, height] = row[1..].map(cell => number(cell)) else panic("it has four")
+    (along, inset, run, height) = (decimal(row[1]), decimal(row[2]), number(row[3]), number(row[4]))
     MarkRow { name: row[0], along, inset, run, height }
   }))
 }
@@ -61,6 +61,17 @@ test "a flight's printed Run and Height put each notch at its step's seat" (samp
     == List.filled_by(steps.size, at => at + 1).filter(step => steps[step - 1].tread == "straight")
 }
 
+test "the house's risers, cut to the printed marks, measure 180 or 181" {
+  [marks] = mark_tables(offer_text(design(house()))) else panic("there's one flight")
+
+  // From the second step on, a riser's cut runs from the back of one notch to the next tip.
+  for step in 2..=14 {
+    (back, tip) = (marks[2 * step - 2], marks[2 * step - 1])
+    measured = (tip.along - back.along).hypot(tip.inset - back.inset).round()
+    expect 180.0 <= measured <= 181.0
+  }
+}
+
 // Along and In are each rounded, which moves a mark by up to half of a millimeter's diagonal. A
 // step's height is between two marks, so two steps can differ by 1 + 4 x 0.71.
 test "steps cut exactly to the printed Along and In differ by less than 4 mm" (sample: AnyStair) {
@@ -72,8 +83,7 @@ test "steps cut exactly to the printed Along and In differ by less than 4 mm" (s
     for at, mark in marks {
       step = mark.name.strip_prefix("tip ") else continue
       below = marks[at - 1]
-      cut = F64(mark.along - below.along) * angle.sin()
-        - F64(mark.inset - below.inset) * angle.cos()
+      cut = (mark.along - below.along) * angle.sin() - (mark.inset - below.inset) * angle.cos()
       error = cut - F64(mark.height - below.height)
       expect error.abs() < 1.42
       heights[number(step) - 1] += error
