@@ -72,25 +72,24 @@ test "the house's risers, cut to the printed marks, measure 180 or 181" {
   }
 }
 
-// Along and In are each rounded, which moves a mark by up to half of a millimeter's diagonal. A
-// step's height is between two marks, so two steps can differ by 1 + 4 x 0.71.
-test "steps cut exactly to the printed Along and In differ by less than 4 mm" (sample: AnyStair) {
+// Run and Height are exact, as a test above shows. So measured to the millimeter, every step that's
+// cut has the height and the going that were checked against the limits.
+test "each cut between the printed Along and In is within 0.15 mm of its Run and Height" (
+  sample: AnyStair,
+) {
   printed = offer_text(sample.offer())
-  steps = step_rows(printed)
-  angle = (F64(sample.total_rise) / F64(steps.size)).atan2(F64(sample.going))
-  var heights = steps.map(step => F64(step.height))
+  angle = (F64(sample.total_rise) / F64(step_rows(printed).size)).atan2(F64(sample.going))
   for marks in mark_tables(printed) {
     for at, mark in marks {
-      step = mark.name.strip_prefix("tip ") else continue
-      below = marks[at - 1]
-      cut = (mark.along - below.along) * angle.sin() - (mark.inset - below.inset) * angle.cos()
-      error = cut - F64(mark.height - below.height)
-      expect error.abs() < 1.42
-      heights[number(step) - 1] += error
+      if mark.name is "toe" | "head" | "heel" { continue }
+      before = marks[at - 1]
+      (along, inset) = (mark.along - before.along, mark.inset - before.inset)
+      height = along * angle.sin() - inset * angle.cos()
+      run = along * angle.cos() + inset * angle.sin()
+      expect (height - F64(mark.height - before.height)).abs() < 0.15
+      expect (run - F64(mark.run - before.run)).abs() < 0.15
     }
   }
-
-  expect heights.all(a => heights.all(b => a - b < 4.0))
 }
 
 test "the wedge boards' table has each cut, at its step's bare seat" (sample: AnyStair) {
