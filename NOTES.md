@@ -10,9 +10,8 @@
   stair itself may cover.
 - **Where does the class measure a wedge's depth?** Here it's in a straight line from the middle of
   its nosing to the middle of the next.
-- **Does the one-millimeter rule cover a board that's cut exactly to Along and In?** Here it
-  doesn't, since those are rounded to whole millimeters (README.md says how far off that can be). It
-  covers the heights and the seats. Printing tenths would narrow the gap, but couldn't close it.
+- **Is a cut board judged to the nearest millimeter?** Here it is. Along and In are in tenths, so two
+  steps that are cut exactly to them measure within 1 mm, though they can differ by up to 1.3.
 
 ## Rules that must always hold
 1. The step heights add up exactly to the total rise.

@@ -68,11 +68,9 @@ are the line's levels between the nosings, and the length of its stride down to 
 - The printed tables, which are read back and checked against each other.
 - The drawings, which are measured at their stated scales, and the way that the plan turns.
 
-**Where the one-millimeter rule stops.** It holds for the Height and Level columns, and for Seat
-once the finishes are on. It doesn't hold for notches that are cut exactly to Along and In, which
-are also the figures on `boards.svg`. Each of those is rounded to a millimeter, which moves a
-notch's corner by up to 0.71 mm and its height by up to 1.42. On most stairs, two such notches
-differ by more than a millimeter. The most that's been seen is 2.9 mm, and it's tested to be under
-4. So mark a board by Along and In, and then check each seat against the Height beside them.
+**The one-millimeter rule on a cut board.** The rule is exact for the Height and Level columns, and
+for Seat once the finishes are on. Along and In, which are also the figures on `boards.svg`, are
+rounded to a tenth of a millimeter. Each cut between them is tested to be within 0.15 mm of its
+height or going, so the rule holds for steps that are measured to the nearest millimeter.
 
 It checks a layout, and not the strength of the wood or a building code.

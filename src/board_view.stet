@@ -1,5 +1,5 @@
 // Draws each side board as it lies on the bench, with its running measurements.
-import ./boards { Board, nearest_mm }
+import ./boards { Board, nearest_tenth }
 import ./limits { Offer }
 import ./report
 import ./sheet { Area, Sheet, Spot, View, scale_to_fit }
@@ -56,8 +56,8 @@ fn begin_row(edit page: Sheet, row: Int, rows: Int, heading: Str, wide: Int, dee
   view
 }
 
-fn mark_label(along: Int, inset: Int) -> Text {
-  if inset == 0 { "{along}" } else { "{along} / {inset}" }
+fn mark_label(along: F64, inset: F64) -> Text {
+  if inset == 0.0 { "{along}" } else { "{along} / {inset}" }
 }
 
 // Labels each mark below a board's edge at the paper's `y`. Crowded labels move to the right.
@@ -67,7 +67,7 @@ fn label_below(edit page: Sheet, y: F64, marks: [(Spot, Text)]) {
     end = Spot { x: max(at.x, free), y: y + 3.0 }
     page.circle("solid", at, 0.45)
     page.line("thin", [at, Spot { x: at.x, y: y + 1.0 }, end])
-    page.text("right", end.moved(0.0, 1.0), label, is_upright: true)
+    page.text("right small", end.moved(0.0, 1.0), label, is_upright: true)
     free = end.x + label_spacing
   }
 }
@@ -79,10 +79,10 @@ fn draw_flight(edit page: Sheet, view: View, board: Board) {
   var below = List<(Spot, Text)>()
   for mark in board.marks {
     at = view.at(mark.along, mark.inset)
-    label = mark_label(nearest_mm(mark.along), nearest_mm(mark.inset))
+    label = mark_label(nearest_tenth(mark.along), nearest_tenth(mark.inset))
     if mark.name.strip_prefix("tip ") is some(step) {
       page.circle("solid", at, 0.45)
-      page.text("left", at.moved(0.0, -2.0), label, is_upright: true)
+      page.text("left small", at.moved(0.0, -2.0), label, is_upright: true)
       page.text("small", at.moved(0.0, 3.5), step)
     } else {
       below.push((at, label))
@@ -118,7 +118,7 @@ fn draw_wedges(edit page: Sheet, view: View, stair: Stair, wedges: [WedgeBoard])
     var marks = List<(Spot, Text)>()
     for seat in board.seats {
       inset = top(board) - seat.height
-      marks.push((view.at(F64(left + seat.end), F64(inset)), mark_label(seat.end, inset)))
+      marks.push((view.at(F64(left + seat.end), F64(inset)), mark_label(F64(seat.end), F64(inset))))
       middle = view.at(F64(left) + F64(seat.start + seat.end) / 2.0, F64(inset))
       page.text("small", middle.moved(0.0, 1.9), "{seat.step}")
     }

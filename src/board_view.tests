@@ -1,11 +1,11 @@
 import ./design { design }
 import ./job { Job }
-import ./reading { Ruler, labels, number, outlines, rectangle, tables }
+import ./reading { Ruler, decimal, labels, number, outlines, rectangle, tables }
 import ./samples { AnyStair, house }
 
 test "each mark is labeled with its running measurement" {
   drawing = draw(design(Job { ..house(), height: 535, max_going: 240 }))
-  for label in ["0 / 132", "99", "291 / 144", "399", "591 / 144", "524 / 234", "136 / 234"] {
+  for label in ["0 / 132", "99", "291 / 144", "399", "591 / 144", "523.5 / 234", "136 / 234"] {
     expect drawing.contains(">{label}</text>")
   }
 }
@@ -29,8 +29,8 @@ fn row_scales(drawing: Str) -> List<Int> {
 }
 
 // The label is at the mark, or at the end of a thin line that leads from it.
-fn is_labeled(drawing: Str, mark: Spot, along: Int, inset: Int) -> Bool {
-  words = if inset == 0 { "{along}" } else { "{along} / {inset}" }
+fn is_labeled(drawing: Str, mark: Spot, along: F64, inset: F64) -> Bool {
+  words = if inset == 0.0 { "{along}" } else { "{along} / {inset}" }
   ends =
     [mark] + reading.lines(drawing, "thin").filter(line => line[0] == mark).map(line => line[2])
   labels(drawing).any(label => {
@@ -53,7 +53,7 @@ test "a flight's board is drawn to scale, with the marks that are printed" (samp
     expect ruler.finds(blank, rectangle(0.0, F64(board.length), 0.0, F64(board.width)))
     expect ruler.finds(outline, board.marks.map(mark => (mark.along, mark.inset)))
     for at, cells in printed[row] {
-      expect is_labeled(drawing, outline[at], number(cells[1]), number(cells[2]))
+      expect is_labeled(drawing, outline[at], decimal(cells[1]), decimal(cells[2]))
     }
   }
 }
@@ -78,7 +78,7 @@ test "a wedge's outer board is drawn to scale, with its seats and its throat" (s
       ends = drawn[at][2 + 2 * index..4 + 2 * index]
       inset = insets[index]
       expect ruler.finds(ends, [(F64(seat.start), F64(inset)), (F64(seat.end), F64(inset))])
-      expect is_labeled(drawing, ends[1], seat.end, inset)
+      expect is_labeled(drawing, ends[1], F64(seat.end), F64(inset))
       expect labels(drawing).any(label => {
         label.words == "{seat.step}"
           and ends[0].x <= label.at.x <= ends[1].x

@@ -81,4 +81,7 @@ fn underside(slope: Slope, head_run: F64, bottom_edge: F64) -> List<Mark> {
 
 fn round_up(length: F64) -> Int { length.ceil().to_int() else panic("a length is finite") }
 
+// How `along` and `inset` are shown. In whole millimeters, they'd make the steps uneven.
+pub fn nearest_tenth(length: F64) -> F64 { length.round_to(1) }
+
 pub fn nearest_mm(length: F64) -> Int { length.round().to_int() else panic("a length is finite") }

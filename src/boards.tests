@@ -51,12 +51,12 @@ test "a board that's cut to the printed marks puts each tread in its place" (sam
     for step in board.first_step..=board.last_step {
       for end, name in ["tip {step}", "back {step}"] {
         mark = board.marks.first_where(each => each.name == name) else panic("it's marked")
-        along = mark.along.round()
-        inset = mark.inset.round() - board.marks[0].inset
+        along = nearest_tenth(mark.along)
+        inset = nearest_tenth(mark.inset) - board.marks[0].inset
         run = along * angle.cos() + inset * angle.sin()
         finished = F64(base) + along * angle.sin() - inset * angle.cos() + F64(job.tread)
-        expect (run - F64((step - board.first_step + end) * sample.going)).abs() < 0.71
-        expect (finished - F64(stair.level(step))).abs() < 0.71
+        expect (run - F64((step - board.first_step + end) * sample.going)).abs() < 0.071
+        expect (finished - F64(stair.level(step))).abs() < 0.071
       }
     }
   }

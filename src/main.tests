@@ -49,14 +49,14 @@ test "it prints the marks for the side boards" with scenarios {
       Flight: two boards of at least 591 x 234, standing on the lower subfloor.
       Measure Along from the board's lower end, and In from its top edge. Join the marks in order.
       Run and Height are level and plumb from the toe, for checking the board once it's cut.
-      Mark    Along   In  Run  Height
-      toe         0  132    0       0
-      tip 1      99    0    0     165
-      back 1    291  144  240     165
-      tip 2     399    0  240     345
-      back 2    591  144  480     345
-      head      524  234  480     233
-      heel      136  234  170       0
+      Mark    Along     In  Run  Height
+      toe       0.0  132.0    0       0
+      tip 1    99.0    0.0    0     165
+      back 1  291.0  144.0  240     165
+      tip 2   399.0    0.0  240     345
+      back 2  591.0  144.0  480     345
+      head    523.5  234.0  480     233
+      heel    136.0  234.0  170       0
 
       """)
   })

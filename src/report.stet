@@ -1,6 +1,6 @@
 // Puts a stair, or the reasons that there's none, into words.
 import unicode
-import ./boards { Board, nearest_mm }
+import ./boards { Board, nearest_mm, nearest_tenth }
 import ./design { Miss, Refusal }
 import ./headroom
 import ./limits { Breach, Offer }
@@ -95,8 +95,9 @@ pub fn board_heading(board: Board) -> Text {
 fn board_table(board: Board) -> Text {
   var rows: List<List<Text>> = [["Mark", "Along", "In", "Run", "Height"]]
   for mark in board.marks {
-    lengths = [mark.along, mark.inset, mark.run, mark.height]
-    rows.push([mark.name] + lengths.map(length => "{nearest_mm(length)}"))
+    lying = [mark.along, mark.inset].map(length => nearest_tenth(length).to_fixed(1))
+    standing = [mark.run, mark.height].map(length => "{nearest_mm(length)}")
+    rows.push([mark.name] + lying + standing)
   }
 
   """
