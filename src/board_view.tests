@@ -16,6 +16,22 @@ test "a half turn has two flights and three outer boards for its wedges" {
   expect drawing.contains(">Outer 1: 960 x 271</text>") and drawing.contains(">505 / 181</text>")
 }
 
+test "the board under a first step that's a wedge stops at the subfloor" {
+  // The steps are 170 high and the treads 40 thick, so the board's seats are at 130 and 300.
+  job = Job {
+    ..house(),
+    length: 5000,
+    width: 1000,
+    opening_length: 5000,
+    max_riser: 170,
+    lower_finish: 0,
+    tread: 40,
+    throat: 140,
+  }
+
+  expect draw(design(job, :quarter_wedges)).contains(">Outer 1: 946 x 300</text>")
+}
+
 test "a single step says that there's nothing to cut" {
   expect draw(design(Job { ..house(), height: 180, floor_depth: 100 }))
     .contains("no notched boards")
