@@ -104,6 +104,21 @@ test "a wedge's outer board is drawn to scale, with its seats and its throat" (s
   }
 }
 
+test "no board reaches below the subfloor when its seats are at their heights" (sample: AnyStair) {
+  offer = sample.offer()
+  for board in boards.flight_boards(offer.stair) {
+    expect board.marks.all(mark => mark.height >= 0.0)
+  }
+
+  words = labels(draw(offer)).map(label => label.words)
+  for board in wedge_boards.wedge_boards(offer.stair) {
+    if board.side is :inner { continue }
+    size = words.first_where(label => label.starts_with("{board.title}: ")) else panic("it's drawn")
+    deep = number(size.cut_last(' ').1 else panic("it has a depth"))
+    expect board.seats.any(seat => seat.height >= deep)
+  }
+}
+
 test "no board is drawn over another, and no label over the one before it" (sample: AnyStair) {
   drawing = draw(sample.offer())
   blanks = outlines(drawing, ["structure"])
