@@ -41,6 +41,7 @@
   narrower at the inner side than `--narrow-end`, which is 50 mm unless it's given.
 - A step has to be higher than `--tread` is thick.
 - The upper flight's boards stand on the turn's frame, which has to carry on below their feet.
+- A wedge board stops at the lower subfloor, even if that leaves less than `--throat` below a seat.
 - Each part of a wedge board carries the highest wedge whose riser has crossed it. So a wedge can
   have no seat on the inner side, if the risers are set back by more than its narrow end.
 - A refusal leaves any sheets from an earlier run as they were.

@@ -96,9 +96,9 @@ fn length(board: WedgeBoard) -> Int { board.seats[board.seats.size - 1].end }
 
 fn top(board: WedgeBoard) -> Int { board.seats[board.seats.size - 1].height }
 
-// Enough to leave the throat below the lowest seat.
+// Enough to leave the throat below the lowest seat, unless the board meets the subfloor first.
 fn depth(stair: Stair, board: WedgeBoard) -> Int {
-  top(board) - board.seats[0].height + stair.job.throat
+  top(board) - max(board.seats[0].height - stair.job.throat, 0)
 }
 
 fn draw_wedges(edit page: Sheet, view: View, stair: Stair, wedges: [WedgeBoard]) {

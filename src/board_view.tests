@@ -85,7 +85,7 @@ test "a wedge's outer board is drawn to scale, with its seats and its throat" (s
     ruler = Ruler { origin: blanks[at][0], scale: row_scales(drawing).last() else 0 }
     last = board.seats[board.seats.size - 1]
     insets = board.seats.map(seat => offer.stair.level(last.step) - offer.stair.level(seat.step))
-    (long, deep) = (F64(last.end), F64(insets[0] + sample.throat))
+    (long, deep) = (F64(last.end), F64(insets[0] + min(sample.throat, board.seats[0].height)))
     expect drawing.contains(">{board.title}: {long} x {deep}</text>")
     expect ruler.finds(blanks[at], rectangle(0.0, long, 0.0, deep))
     expect ruler.finds(drawn[at][..2], [(long, deep), (0.0, deep)])
