@@ -1,5 +1,5 @@
 // These tests run the real main on a simulated machine.
-import server/scenarios { CommandResult, read_file, run_command, write_file }
+import server/scenarios { CommandResult, read_file, remove_file, run_command, write_file }
 import ./reading { left_turns }
 import ./samples
 
@@ -210,5 +210,29 @@ test "sheets that can't be saved are reported" with scenarios {
     write_file("sheets", "in the way")
     printed = run_command("{house} --out sheets")
     expect printed.exit_code == 3 and printed.stdout == "" and printed.stderr.contains("sheets")
+  })
+}
+
+const sheets: List<Text> = drawings + ["marks.txt"]
+
+// The different total rises that the saved sheets state.
+fn saved_rises() -> Set<Text> {
+  var rises = Set<Text>()
+  for name in sheets {
+    saved = read_file("sheets/{name}") else continue
+    (before, some(_)) = saved.cut_text(" between the finished floors") else continue
+    rises.add(before.last_bytes(4))
+  }
+
+  rises
+}
+
+test "a save that fails partway doesn't leave the sheets of two stairs" with scenarios {
+  with_tool(() => {
+    expect run_command("{house} --out sheets").exit_code == 0
+    remove_file("sheets/side.svg")
+    write_file("sheets/side.svg/in-the-way", "")
+    expect run_command("{house} --out sheets --height 2000").exit_code == 3
+    expect saved_rises().size <= 1
   })
 }
