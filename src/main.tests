@@ -1,5 +1,7 @@
 // These tests run the real main on a simulated machine.
-import server/scenarios { CommandResult, read_file, remove_file, run_command, write_file }
+import server/scenarios {
+  CommandResult, check_concurrent, read_file, remove_file, run_command, write_file,
+}
 import ./reading { left_turns }
 import ./samples
 
@@ -234,5 +236,28 @@ test "a save that fails partway doesn't leave the sheets of two stairs" with sce
     write_file("sheets/side.svg/in-the-way", "")
     expect run_command("{house} --out sheets --height 2000").exit_code == 3
     expect saved_rises().size <= 1
+  })
+}
+
+test "whatever stops a save, the sheets are of one stair, and another run mends them"
+    with scenarios {
+  set_time_limit(120s)
+  with_tool(() => {
+    expect run_command("{house} --out sheets --height 1200").exit_code == 0
+    again = "{house} --out sheets --height 1000"
+    ended = simulate(() => run_command(again))
+    expect saved_rises().size <= 1
+
+    if ended.exit_code != 0 { expect run_command(again).exit_code == 0 }
+    for name in sheets {
+      expect read_file("sheets/{name}") is some(saved) and saved.contains("1005 between")
+    }
+  })
+}
+
+test "two runs that save to one folder don't mix their sheets" with scenarios {
+  set_time_limit(120s)
+  with_tool(() => {
+    check_concurrent("{house} --out sheets --height 1200", "{house} --out sheets --height 1000")
   })
 }
