@@ -45,3 +45,5 @@
 - Each part of a wedge board carries the highest wedge whose riser has crossed it. So a wedge can
   have no seat on the inner side, if the risers are set back by more than its narrow end.
 - A refusal leaves any sheets from an earlier run as they were.
+- A run that fails or is killed while saving can leave empty sheets, but never those of two stairs.
+  Runs that save to the same folder take turns.

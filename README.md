@@ -68,6 +68,9 @@ are the line's levels between the nosings, and the length of its stride down to 
 - The printed tables, which are read back and checked against each other.
 - The drawings, which are measured at their stated scales, and the way that the plan turns.
 
+It's also only tested that a full disk, a kill, a power cut or a second run never leaves the sheets
+of two stairs in one folder. An interrupted run can leave empty ones, so run it again.
+
 **The one-millimeter rule on a cut board.** The rule is exact for the Height and Level columns, and
 for Seat once the finishes are on. Along and In, which are also the figures on `boards.svg`, are
 rounded to a tenth of a millimeter. Each cut between them is tested to be within 0.15 mm of its

@@ -28,11 +28,20 @@ const no_stair: u8 = 1
 const output_lost: u8 = 3
 
 fn save_sheets(folder: Path, offer: Offer, hand: Hand) {
+  files: List<(Path, Text)> = [
+    ("{folder}/marks.txt", report.offer_text(offer)),
+    ("{folder}/plan.svg", plan_view.draw(offer, hand)),
+    ("{folder}/side.svg", side_view.draw(offer)),
+    ("{folder}/boards.svg", board_view.draw(offer)),
+  ]
+
   io.make_folders(folder)
-  io.save("{folder}/marks.txt", report.offer_text(offer))
-  io.save("{folder}/plan.svg", plan_view.draw(offer, hand))
-  io.save("{folder}/side.svg", side_view.draw(offer))
-  io.save("{folder}/boards.svg", board_view.draw(offer))
+  _lock = io.lock("{folder}/")
+
+  // A run that's cut short mustn't leave its sheets beside an earlier stair's. Those are emptied
+  // and not removed, which would lose their links and permissions.
+  for (path, _) in files { io.save(path, "") }
+  for (path, contents) in files { io.save(path, contents) }
 }
 
 fn main() -> u8 {
