@@ -7,9 +7,17 @@
 - **Where is the opening?** The spec doesn't say. Here the space and the opening are rectangles
   that share a corner, and the stair arrives in that corner.
 - **Does the space include room to step off the stair?** Here it doesn't. It's the floor that the
-  stair itself may cover.
+  stair itself may cover. So a turning stair's first step can face the very edge of the space, and
+  couldn't be reached if that's a wall. The alternative is to keep a stair's width clear there.
 - **Where does the class measure a wedge's depth?** Here it's in a straight line from the middle of
-  its nosing to the middle of the next.
+  its nosing to the middle of the next, and its narrow end is measured at the inner side. Measured
+  square to the nosing, one of four wedges that are 250 and 50 here is only 177 and 35.
+- **Should a stair be refused if a wedge has no seat on the inner side?** Here it's offered, with no
+  warning. In README.md's example, `--shape half-wedges --narrow-end 15` leaves four of six with none.
+- **Should the sheets give the turn's frame?** Here they only sketch it. The wedge boards end where
+  the upper flight's boards begin, so something else has to carry those.
+- **Should a refusal clear an earlier run's sheets?** Here it leaves them as they were, so `--out`
+  can hold a stair that breaks the limits just given.
 - **Is a cut board judged to the nearest millimeter?** Here it is. Along and In are in tenths, so two
   steps that are cut exactly to them measure within 1 mm, though they can differ by up to 1.3.
 
@@ -43,7 +51,8 @@
 - The upper flight's boards stand on the turn's frame, which has to carry on below their feet.
 - A wedge board stops at the lower subfloor, even if that leaves less than `--throat` below a seat.
 - Each part of a wedge board carries the highest wedge whose riser has crossed it. So a wedge can
-  have no seat on the inner side, if the risers are set back by more than its narrow end.
-- A refusal leaves any sheets from an earlier run as they were.
+  have no seat on the inner side, if the risers are set back by more than its narrow end, or if it
+  comes to a point.
+- A flight's board is sized by rounding up, which can add a millimeter to a size that's exactly whole.
 - A run that fails or is killed while saving can leave empty sheets, but never those of two stairs.
   Runs that save to the same folder take turns.

@@ -60,6 +60,7 @@ written.
 
 The check takes the treads where they were placed on the plan, and placing them is only tested. So
 are the line's levels between the nosings, and the length of its stride down to a floor or landing.
+It takes a landing to be as deep as `--stair-width`, and doesn't hold it to `--max-going`.
 
 **Only tested,** on generated stairs of every shape, with many rises and finishes:
 - The search finds the most comfortable layout, with its ties, or each shape's nearest miss. It's
