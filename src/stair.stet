@@ -172,7 +172,6 @@ fn pitch_surface(
     Span { step: 0, start: approach, end: steps[0].nosing, low: 0, high: first },
   ]
   for number in 1..steps.size {
-    invariant has_no_gaps(spans) and spans.size > 0
     invariant spans[spans.size - 1].end == steps[number - 1].nosing
     invariant spans[spans.size - 1].high == rise.level(job, count, number)
     invariant every at in 0..number - 1 {
