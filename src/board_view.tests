@@ -13,7 +13,7 @@ test "each mark is labeled with its running measurement" {
 test "a half turn has two flights and three outer boards for its wedges" {
   drawing = draw(design(Job { ..house(), length: 2000, width: 2000 }))
   expect (drawing.count("class='wood'"), drawing.count("class='turn'")) == (2, 3)
-  expect drawing.contains(">Outer 1: 960 x 271</text>") and drawing.contains(">505 / 181</text>")
+  expect drawing.contains(">Outer 1: 946 x 283</text>") and drawing.contains(">575 / 193</text>")
 }
 
 test "the board under a first step that's a wedge stops at the subfloor" {
@@ -29,7 +29,7 @@ test "the board under a first step that's a wedge stops at the subfloor" {
     throat: 140,
   }
 
-  expect draw(design(job, :quarter_wedges)).contains(">Outer 1: 946 x 300</text>")
+  expect draw(design(job, :quarter_wedges)).contains(">Outer 1: 959 x 300</text>")
 }
 
 test "a single step says that there's nothing to cut" {

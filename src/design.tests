@@ -1,5 +1,5 @@
 import ./headroom
-import ./samples { AnyStair, house }
+import ./samples { AnyStair, house, wedge_depth }
 
 fn in_space(length: Length, width: Length) -> Layout {
   design(Job { ..house(), length, width }).stair.layout
@@ -99,7 +99,7 @@ test "a layout that only just fits also fits with shallower treads" (
   var deepest: Int = sample.going
   for at, step in stair.steps {
     if step.kind is not :wedge { continue }
-    deepest = max(deepest, limits.depth_range(stair.job, step, stair.steps[at + 1].nosing).1)
+    deepest = max(deepest, limits.depth_range(stair, step, stair.steps[at + 1].nosing).1)
   }
 
   going = max(sample.going - less, stair.job.setback() + 1)
@@ -154,6 +154,13 @@ fn Site.job(self) -> Job {
     nosing: @nosing,
     headroom: @headroom,
   }
+}
+
+test "no wedge that's offered breaks the limits on depth where people walk" (site: Site) {
+  // There's plenty of room, so that it's the limits on depth that decide.
+  job = Job { ..site.job(), length: 9000, width: 9000, opening_length: 9000, opening_width: 9000 }
+  offer = design(job, each(Shape.quarter_wedges, Shape.half_wedges)) catch _ { return }
+  expect F64(site.min_going) <= wedge_depth(offer.stair) <= F64(site.min_going + site.slack)
 }
 
 // Every layout whose steps are from 150 to 200 high, with every going up to `deepest`.

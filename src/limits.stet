@@ -64,7 +64,7 @@ pub spec fn keeps_limits(stair: Stair) -> Bool {
 pub spec fn keeps(stair: Stair, limit: Limit) -> Bool {
   match limit {
     :min_riser | :max_riser | :tread => keeps_height(stair.job, stair.layout.count, limit)
-    :min_going | :max_going | :narrow_end => keeps_depth(stair.job, stair.steps, limit)
+    :min_going | :max_going | :narrow_end => keeps_depth(stair, limit)
     :length | :overrun | :width => keeps_space(stair.job, stair.steps, limit)
     :headroom => every span in stair.pitch { headroom.is_clear(stair.job, span) }
   }
@@ -82,11 +82,12 @@ pub spec fn keeps_height(job: Job, count: StepCount, limit: Limit) -> Bool {
   }
 }
 
-spec fn keeps_depth(job: Job, steps: [Step], limit: Limit) -> Bool {
+spec fn keeps_depth(stair: Stair, limit: Limit) -> Bool {
+  Stair { job, steps, .. } = stair
   every at in 1..steps.size {
     match limit {
-      :min_going => is_deep_enough(job, steps[at - 1], steps[at].nosing)
-      :max_going => is_shallow_enough(job, steps[at - 1], steps[at].nosing)
+      :min_going => is_deep_enough(stair, steps[at - 1], steps[at].nosing)
+      :max_going => is_shallow_enough(stair, steps[at - 1], steps[at].nosing)
       :narrow_end => is_wide_at_narrow_end(job, steps[at - 1], steps[at].nosing)
       else => true
     }
@@ -104,13 +105,21 @@ spec fn doubled_depth_squared(front: Edge, back: Edge) -> Int {
   x * x + y * y
 }
 
-spec fn is_deep_enough(job: Job, step: Step, back: Edge) -> Bool {
+// Whether the wedges are at least this deep on the walking line. They never equal a whole length.
+spec fn wedges_reach(stair: Stair, length: Int) -> Bool {
+  stair.layout.fan.depth(stair.pivot.walking_diameter()) >= length
+}
+
+spec fn is_deep_enough(stair: Stair, step: Step, back: Edge) -> Bool {
+  job = stair.job
   if step.kind is :landing { return job.stair_width >= job.min_going }
+  if step.kind is :wedge { return wedges_reach(stair, job.min_going) }
   doubled_depth_squared(step.nosing, back) >= 4 * job.min_going * job.min_going
 }
 
-spec fn is_shallow_enough(job: Job, step: Step, back: Edge) -> Bool {
-  most = job.max_going else return true
+spec fn is_shallow_enough(stair: Stair, step: Step, back: Edge) -> Bool {
+  most = stair.job.max_going else return true
+  if step.kind is :wedge { return not wedges_reach(stair, most) }
   step.kind is :landing or doubled_depth_squared(step.nosing, back) <= 4 * most * most
 }
 
@@ -164,7 +173,7 @@ pub fn breaches(stair: Stair) -> List<Breach> {
   claim quotes_the_job(stair.job, result)
 
   height_breaches(stair.job, stair.layout.count)
-    + depth_breaches(stair.job, stair.steps)
+    + depth_breaches(stair)
     + space_breaches(stair.job, stair.steps)
     + headroom_breaches(stair)
 }
@@ -189,13 +198,19 @@ pub fn height_breaches(job: Job, count: StepCount) -> List<Breach> {
     + at_least(:tread, lowest, job.tread + 1)
 }
 
-// A tread's depth, rounded down and then up. A landing is as deep as the stair is wide.
-pub fn depth_range(job: Job, step: Step, back: Edge) -> (Int, Int) {
-  claim (result.0 >= job.min_going) == is_deep_enough(job, step, back)
-  claim (step.kind is :landing or result.1 <= (job.max_going else result.1))
-    == is_shallow_enough(job, step, back)
+// A tread's depth, rounded down and then up. A landing is as deep as the stair is wide, and a wedge
+// is measured on the walking line.
+pub fn depth_range(stair: Stair, step: Step, back: Edge) -> (Int, Int) {
+  claim (result.0 >= stair.job.min_going) == is_deep_enough(stair, step, back)
+  claim (step.kind is :landing or result.1 <= (stair.job.max_going else result.1))
+    == is_shallow_enough(stair, step, back)
 
-  if step.kind is :landing { return (job.stair_width, job.stair_width) }
+  if step.kind is :landing { return (stair.job.stair_width, stair.job.stair_width) }
+  if step.kind is :wedge {
+    chord = stair.layout.fan.depth(stair.pivot.walking_diameter())
+    return (chord, chord + 1)
+  }
+
   squared = squared_half_mm_between(step.nosing, back)
   down = squared.isqrt() / 2
   (down, if 4 * down * down == squared { down } else { down + 1 })
@@ -206,22 +221,25 @@ pub fn narrow_end(step: Step, back: Edge) -> Int {
   squared_distance(step.nosing.inner, back.inner).isqrt()
 }
 
-fn depth_breaches(job: Job, steps: [Step]) -> List<Breach> {
-  claim every limit: Limit { names(result, limit) == not keeps_depth(job, steps, limit) }
-  claim quotes_the_job(job, result)
+fn depth_breaches(stair: Stair) -> List<Breach> {
+  claim every limit: Limit { names(result, limit) == not keeps_depth(stair, limit) }
+  claim quotes_the_job(stair.job, result)
 
+  Stair { job, steps, .. } = stair
   var shallowest: Int = job.min_going, deepest = 0, narrowest: Int = job.narrow_end
   for at in 1..steps.size {
     invariant (shallowest >= job.min_going)
-      == every done in 1..at { is_deep_enough(job, steps[done - 1], steps[done].nosing) }
-    invariant (deepest <= (job.max_going else deepest))
-      == every done in 1..at { is_shallow_enough(job, steps[done - 1], steps[done].nosing) }
+      == every done in 1..at { is_deep_enough(stair, steps[done - 1], steps[done].nosing) }
+    invariant (deepest <= (job.max_going else deepest)) == every done in 1..at {
+      is_shallow_enough(stair, steps[done - 1], steps[done].nosing)
+    }
+
     invariant (narrowest >= job.narrow_end) == every done in 1..at {
       is_wide_at_narrow_end(job, steps[done - 1], steps[done].nosing)
     }
 
     step = steps[at - 1]
-    (down, up) = depth_range(job, step, steps[at].nosing)
+    (down, up) = depth_range(stair, step, steps[at].nosing)
     shallowest = min(shallowest, down)
     if step.kind is not :landing { deepest = max(deepest, up) }
     if step.kind is :wedge {

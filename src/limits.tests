@@ -46,9 +46,17 @@ test "a half turn's lower flight has to end inside the space" {
 test "wedges keep the limits on depth, but a landing may be deeper" {
   expect broken(house(), wedges) == []
 
-  // The first wedge is 50 mm deep at one end and 578 at the other, so it's 314 in the middle.
-  expect broken(Job { ..house(), max_going: 300 }, wedges) == [(:max_going, 314, 300)]
+  // With a gap of 86, they're 277.45 deep.
+  expect broken(Job { ..house(), max_going: 278 }, wedges) == []
+  expect broken(Job { ..house(), max_going: 277 }, wedges) == [(:max_going, 278, 277)]
   expect broken(house(), Layout { ..wedges, shape: :quarter_landing, lower: 4 }) == []
+}
+
+test "a wedge that's too shallow is caught, even though no such going is tried" {
+  only_wedges = Layout { ..wedges, count: 4, lower: 0 }
+  low = Job { ..house(), height: 700 }
+  expect broken(Job { ..low, min_going: 277 }, only_wedges) == []
+  expect broken(Job { ..low, min_going: 278 }, only_wedges) == [(:min_going, 277, 278)]
 }
 
 test "a landing can't be shallower than a tread may be" {

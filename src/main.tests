@@ -2,7 +2,7 @@
 import server/scenarios {
   CommandResult, check_concurrent, read_file, remove_file, run_command, write_file,
 }
-import ./reading { left_turns }
+import ./reading { figure, left_turns }
 import ./samples
 
 // A later option replaces an earlier one, so a test adds only what it changes.
@@ -81,8 +81,9 @@ test "a refusal names each limit that was broken, and prints no stair" with scen
 
 test "a refusal names the option that was given for each limit" with scenarios {
   with_tool(() => {
-    expect run_command("{house} --shape quarter-wedges --max-going 274")
-      == refused("  quarter turn with wedges, 14 steps: a step 275 deep is above --max-going 274")
+    // The shallowest wedges that keep --min-going are 240.35 deep.
+    expect run_command("{house} --shape quarter-wedges --max-going 240")
+      == refused("  quarter turn with wedges, 14 steps: a step 241 deep is above --max-going 240")
     expect run_command("{house} --shape quarter-landing --stair-width 239") == refused(
       "  quarter turn with a landing, 14 steps: a step 239 deep is below --min-going 240"
     )
@@ -124,6 +125,24 @@ test "a ceiling that ends over the first nosing above a landing is measured from
     expect run_command("{house} {low_landing}") == refused(
       "  quarter turn with a landing, 14 steps: headroom of 1855 is below --headroom 2000"
     )
+  })
+}
+
+test "wedges that would be 176 deep underfoot give way to ones that keep --min-going"
+    with scenarios {
+  with_tool(() => {
+    tight = "--length 2300 --width 2100 --opening-length 2300 --opening-width 2100"
+    printed = run_command("{house} {tight}").stdout
+    expect figure(printed, "Stair") == "half turn with wedges, 900 wide"
+    expect figure(printed, "Wedges") == "6, 277 deep, 50 at the narrow end"
+  })
+}
+
+test "a wide stair's wedges are too deep on the walking line" with scenarios {
+  with_tool(() => {
+    roomy = "--length 4000 --width 4000 --opening-length 4000 --opening-width 4000"
+    expect run_command("{house} {roomy} --stair-width 1500 --shape quarter-wedges")
+      == refused("  quarter turn with wedges, 14 steps: a step 340 deep is above --max-going 320")
   })
 }
 

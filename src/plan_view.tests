@@ -14,8 +14,8 @@ test "the first tread is drawn to scale, and a right turn is the mirror image" {
 
 test "every tread of a turning stair is drawn and numbered" {
   plan = draw(design(Job { ..house(), length: 2000, width: 2000 }), :left)
-  expect (plan.count("class='wood'"), plan.count("class='turn'")) == (6, 8)
-  for step in 1..=15 { expect plan.count(">{step}</text>") == 1 }
+  expect (plan.count("class='wood'"), plan.count("class='turn'")) == (7, 6)
+  for step in 1..=14 { expect plan.count(">{step}</text>") == 1 }
 }
 
 fn place(point: Point) -> (F64, F64) { (F64(point.x), F64(point.y)) }

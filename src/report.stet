@@ -51,7 +51,7 @@ fn wedge_sizes(stair: Stair) -> Text {
   var depths = List<Int>(), ends = List<Int>()
   for at, step in stair.steps {
     if step.kind is not :wedge { continue }
-    depths.push(limits.depth_range(stair.job, step, stair.steps[at + 1].nosing).0)
+    depths.push(limits.depth_range(stair, step, stair.steps[at + 1].nosing).0)
     ends.push(limits.narrow_end(step, stair.steps[at + 1].nosing))
   }
 

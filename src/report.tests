@@ -127,11 +127,9 @@ test "the summary gives a landing's size, and a going only if there's a straight
 }
 
 test "the summary rounds a wedge's sizes down" {
-  // The first and last wedges are 50 deep at one end and 578 at the other. The middle one spans the
-  // corner, and is 36 x 36 at one end and 408 x 408 at the other, so it's 50.9 and 313.96.
+  // The middle wedge spans the corner, so its end is 36 x 36, or 50.9. All three are 277.45 deep.
   layout = Layout { shape: :quarter_wedges, count: 15, going: 250, lower: 2 }
-  expect summary(lay_out(house(), layout))
-    .has(("Wedges", "3, 313 to 314 deep, 50 at the narrow end"))
+  expect summary(lay_out(house(), layout)).has(("Wedges", "3, 277 deep, 50 at the narrow end"))
 }
 
 test "the summary gives the least headroom, and the limit" {

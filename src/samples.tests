@@ -1,4 +1,5 @@
 // Jobs and stairs that the tests share.
+import ./geometry { Point }
 import ./headroom
 import ./job { Job }
 import ./limits { Offer }
@@ -116,3 +117,22 @@ pub fn AnyStair.offer(self) -> Offer {
 
 // The ceiling's height above the finished lower floor, worked out apart from the program.
 pub fn ceiling_of(job: Job) -> F64 { F64(job.height - job.floor_depth - job.lower_finish) }
+
+// The center of the walking line's arc and its radius, found from the steps alone. The nosing above
+// the wedges aims at the center, and the turn's outer side is as far from it all the way around.
+pub fn walking_arc(stair: Stair) -> (Point, F64) {
+  first = stair.steps.first_where(step => step.kind is :wedge) else panic("there's a wedge")
+  last = stair.steps.find_last_where(step => step.kind is :wedge) else panic("there's a wedge")
+  out = first.nosing.outer.y / stair.layout.shape.quarters
+  center = Point { x: stair.steps[last + 1].nosing.outer.x, y: out }
+  (center, F64(out) - F64(stair.job.stair_width) / 2.0)
+}
+
+pub fn wedge_angle(fan: Fan) -> F64 {
+  (if fan is :three { 30.0 } else { 22.5 }).to_radians()
+}
+
+// A wedge's depth on an arc of this radius, worked out apart from the program.
+pub fn chord(fan: Fan, radius: F64) -> F64 { 2.0 * radius * (wedge_angle(fan) / 2.0).sin() }
+
+pub fn wedge_depth(stair: Stair) -> F64 { chord(stair.layout.fan, walking_arc(stair).1) }

@@ -1,5 +1,5 @@
 // Places every step of a stair on the floor plan. Whether it keeps the limits is decided elsewhere.
-import ./geometry { Edge, Point, squared_distance, squared_half_mm_between }
+import ./geometry { Edge, Point, squared_distance }
 import ./job { Job, Length }
 import ./rise { StepCount }
 
@@ -12,12 +12,22 @@ pub table Shape   | quarters: Int | has_wedges: Bool | title: Str {
   half_wedges     | 2             | true             | "half turn with wedges"
 }
 
-// How many wedges make a quarter turn. `share` says how far along a side the first one reaches, in
-// thousandths of the way to the corner. It gives them all the same depth.
-pub table Fan | wedges: Int | share: Int {
-  three       | 3           | 586
-  four        | 4           | 500
+// Twelve places are enough to round every wedge's sizes as their exact values would be rounded.
+const trillion = 1_000_000_000_000
+
+// How many wedges of equal angles make a quarter turn. The tangent of that angle and the sine of
+// half of it are in trillionths, rounded down.
+pub table Fan | wedges: Int | tangent: Int    | half_sine: Int {
+  three       | 3           | 577_350_269_189 | 258_819_045_102
+  four        | 4           | 414_213_562_373 | 195_090_322_016
 }
+
+// How far the first wedge reaches along a side that's `out` from the pivot, to the nearest
+// millimeter.
+fn Fan.reach(self, out: Int) -> Int { (out * @tangent + trillion / 2) / trillion }
+
+// A wedge's chord on a walking line of this diameter, rounded down. It's never exactly whole.
+pub fn Fan.depth(self, diameter: Int) -> Int { diameter * @half_sine / trillion }
 
 // The choices that fix a stair.
 pub data Layout {
@@ -48,6 +58,7 @@ pub data Span { step: Int, start: Edge, end: Edge, low: Int, high: Int } where l
 pub data Stair {
   job: Job,
   layout: Layout,
+  pivot: Pivot,
   steps: List<Step>,  // from the bottom up, so step number n is at index n - 1
   pitch: List<Span>,  // from the lower floor, one going in front of the first nosing, to the top
 }
@@ -59,7 +70,10 @@ pub fn Stair.seat_height(self, step: Int) -> Int { rise.seat_height(@job, @layou
 pub fn Stair.step_heights(self) -> List<Int> { rise.step_heights(@job, @layout.count) }
 
 // The point that a stair turns around, with the distances from it to the stair's two sides.
-type Pivot { at: Point, inner: Int, outer: Int }
+pub data Pivot { at: Point, inner: Int, outer: Int }
+
+// The walking line rounds the wedges midway between the sides. Unlike its radius, this is whole.
+pub fn Pivot.walking_diameter(self) -> Int { @inner + @outer }
 
 // An edge on the leg that's `leg` quarter turns below the top flight. Its ends are the given
 // distances down that leg, counted from beside the pivot.
@@ -83,9 +97,8 @@ fn Pivot.corner(self, leg: Int) -> Edge { @edge(leg, @inner, @outer) }
 
 // The wedges that climb from leg `leg + 1` to `leg`. Their nosings all point at the pivot.
 fn Pivot.wedges(self, leg: Int, fan: Fan) -> List<Step> {
-  // One end rounds down and the other up, which keeps the middle in its place.
-  inner = @inner * fan.share / 1000
-  outer = (@outer * fan.share).ceil_div(1000)
+  inner = fan.reach(@inner)
+  outer = fan.reach(@outer)
   first = Step { kind: :wedge, nosing: @square_edge(leg + 1, 0) }
   second = Step { kind: :wedge, nosing: @edge(leg + 1, -inner, -outer) }
   last = Step { kind: :wedge, nosing: @edge(leg, inner, outer) }
@@ -99,11 +112,11 @@ fn Pivot.wedges(self, leg: Int, fan: Fan) -> List<Step> {
 // that the stride doesn't shorten in the turn, and deep enough at their narrow ends.
 fn wedges_are_deep_enough(job: Job, layout: Layout, gap: Int) -> Bool {
   pivot = Pivot { at: Point { x: 0, y: 0 }, inner: gap, outer: gap + job.stair_width }
+  if layout.fan.depth(pivot.walking_diameter()) < layout.going { return false }
+
   nosings = pivot.wedges(0, layout.fan).map(step => step.nosing) + [pivot.square_edge(0, 0)]
   every at in 1..nosings.size {
-    squared_half_mm_between(nosings[at - 1], nosings[at]) >= 4 * layout.going * layout.going
-      and squared_distance(nosings[at - 1].inner, nosings[at].inner)
-        >= job.narrow_end * job.narrow_end
+    squared_distance(nosings[at - 1].inner, nosings[at].inner) >= job.narrow_end * job.narrow_end
   }
 }
 
@@ -111,8 +124,8 @@ fn wedges_are_deep_enough(job: Job, layout: Layout, gap: Int) -> Bool {
 fn pivot_gap(job: Job, layout: Layout) -> Int {
   if not layout.shape.has_wedges { return 0 }
 
-  // A wedge's depth is at least half of its distance from the pivot.
-  var low = 0, high = 2 * max(layout.going, job.narrow_end) + 2
+  // A wedge's depth is over a third of its distance from the pivot.
+  var low = 0, high = 3 * max(layout.going, job.narrow_end)
   while low < high {
     middle = (low + high) / 2
     if wedges_are_deep_enough(job, layout, middle) { high = middle } else { low = middle + 1 }
@@ -254,6 +267,7 @@ pub fn lay_out(job: Job, layout: Layout) -> Stair {
   Stair {
     job,
     layout,
+    pivot,
     pitch: pitch_surface(job, layout.count, layout.going, approach, steps),
     steps,
   }

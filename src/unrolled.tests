@@ -1,5 +1,5 @@
 import ./job { Job }
-import ./samples { AnyStair, ceiling_of, house }
+import ./samples { AnyStair, ceiling_of, house, wedge_depth }
 import ./stair { Layout, Shape, lay_out }
 
 test "a landing is as long as the walk around it" {
@@ -38,8 +38,12 @@ test "a straight tread or a wedge is unrolled to its depth" (sample: AnyStair) {
   found = nosings(stair)
   expect found.size == stair.steps.size and found[0] == 0.0
   for at in 1..found.size {
-    if stair.steps[at - 1].kind is :landing { continue }
-    depth = mm_between(stair.steps[at - 1].nosing, stair.steps[at].nosing)
+    depth = match stair.steps[at - 1].kind {
+      :landing => continue
+      :wedge => wedge_depth(stair)
+      else => mm_between(stair.steps[at - 1].nosing, stair.steps[at].nosing)
+    }
+
     expect (found[at] - found[at - 1] - depth).abs() < 1e-6
   }
 }

@@ -10,26 +10,29 @@ fn cuts(job: Job, layout: Layout = turn) -> List<List<(Int, Int, Int)>> {
 }
 
 test "with no setback, the cuts are below the nosings" {
+  // The sides are 191 and 1091 from the pivot, so 22.5° reaches 79 and 452 along them.
   expect cuts(Job { ..house(), nosing: 0, riser_board: 0 }) == [
-    [(3, 0, 500), (4, 500, 1000)],
-    [(5, 0, 500), (6, 500, 1000)],
-    [(3, 0, 50), (4, 50, 100)],
-    [(5, 0, 50), (6, 50, 100)],
+    [(3, 0, 452), (4, 452, 1091)],
+    [(5, 0, 639), (6, 639, 1091)],
+    [(3, 0, 79), (4, 79, 191)],
+    [(5, 0, 112), (6, 112, 191)],
   ]
 }
 
 test "a slanting riser is set back further along the board" {
-  // The setback of 40 becomes 45 for a riser that slants by 1 in 2, and 57 for the diagonal one.
+  // The setback of 40 becomes 43 for a riser that slants by 22.5°, and 57 for the diagonal one.
   expect cuts(house())[..2]
-    == [[(3, 0, 505), (4, 505, 960)], [(4, 0, 57), (5, 57, 545), (6, 545, 1040)]]
+    == [[(3, 0, 455), (4, 455, 1051)], [(4, 0, 57), (5, 57, 682), (6, 682, 1131)]]
 }
 
 test "a riser that misses the inner side doesn't cost the wedges above it their seats" {
-  // The side is 30 from the pivot and the setback is 40, so step 7's riser runs alongside the last
-  // board. The diagonal risers cross at 57, and the ones after them at 15 + 45.
-  job = Job { ..house(), stair_width: 1050, narrow_end: 15 }
-  expect cuts(job, Layout { ..turn, shape: :half_wedges })[3..]
-    == [[(3, 0, 57), (5, 57, 60)], [(6, 0, 57), (9, 57, 60), (10, 60, 70)]]
+  // The side is 36 from the pivot and the setback is 40, so step 7's riser runs alongside the last
+  // board. The diagonal risers cross at 57, the ones before them at 54, and the next at 21 + 43.
+  job = Job { ..house(), stair_width: 1250, narrow_end: 15 }
+  expect cuts(job, Layout { ..turn, shape: :half_wedges })[3..] == [
+    [(3, 0, 54), (4, 54, 57), (5, 57, 64), (6, 64, 72)],
+    [(6, 0, 54), (8, 54, 57), (9, 57, 64), (10, 64, 76)],
+  ]
 }
 
 test "each wedge, and nothing else, is carried on both sides at its height" (sample: AnyStair) {
