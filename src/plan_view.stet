@@ -8,6 +8,9 @@ import ./stair { Stair }
 // The way that someone turns as they climb. One plan is the other's mirror image.
 pub type Hand = left | right
 
+// How many straight pieces draw the arc over one wedge. They stray by less than the line's width.
+const arc_pieces = 15
+
 fn spot(view: View, point: Point) -> Spot { view.at(F64(point.x), F64(point.y)) }
 
 fn corner(view: View, x: Int, y: Int) -> Spot { spot(view, Point { x, y }) }
@@ -30,6 +33,7 @@ pub fn draw(offer: Offer, hand: Hand) -> Text {
   draw_steps(edit page, view, offer.stair)
   page.shape("opening", view.rectangle(0.0, F64(job.opening_length), 0.0, F64(job.opening_width)))
   draw_walking_line(edit page, view, offer.stair)
+  if offer.stair.layout.shape.has_wedges { draw_pivot(edit page, view, offer.stair) }
   draw_dimensions(edit page, view, offer.stair, hand)
   page.finish("Plan", "1:{view.scale}", report.summary(offer.stair))
 }
@@ -65,10 +69,29 @@ fn draw_steps(edit page: Sheet, view: View, stair: Stair) {
   }
 }
 
-// The line along which a step's depth is measured. It cuts across a wedge's corner.
+fn walking_radius(stair: Stair) -> F64 { F64(stair.pivot.walking_diameter()) / 2.0 }
+
+// The spot on the walking line's arc that's this many wedges below the top flight.
+fn on_arc(view: View, stair: Stair, wedges: F64) -> Spot {
+  angle = wedges * stair.layout.fan.angle()
+  radius = walking_radius(stair)
+  center = stair.pivot.at
+  view.at(F64(center.x) + radius * angle.sin(), F64(center.y) - radius * angle.cos())
+}
+
+// The line along which a step's depth is measured. It rounds the wedges as an arc about the pivot.
 fn draw_walking_line(edit page: Sheet, view: View, stair: Stair) {
   var path = List<Spot>()
-  for step in stair.steps {
+  last_wedge = stair.layout.lower + stair.layout.turn_treads()
+  for at, step in stair.steps {
+    if step.kind is :wedge {
+      for piece in 0..arc_pieces {
+        path.push(on_arc(view, stair, F64(last_wedge - at) - F64(piece) / F64(arc_pieces)))
+      }
+
+      continue
+    }
+
     path.push(across(view, step.nosing, 0.5))
     if step.kind is :landing {
       path.append(step.corners.map(edge => across(view, edge, 0.5)))
@@ -80,6 +103,17 @@ fn draw_walking_line(edit page: Sheet, view: View, stair: Stair) {
   page.circle("solid", path[0], 1.0)
   page.shape("solid", [tip.moved(-1.0, 0.0), tip.moved(2.5, 1.3), tip.moved(2.5, -1.3)])
   page.text("right", tip.moved(-2.0, 0.0), "UP")
+}
+
+// Gives what a student needs to strike the arc.
+fn draw_pivot(edit page: Sheet, view: View, stair: Stair) {
+  center = spot(view, stair.pivot.at)
+  page.line("pivot", [center.moved(-1.2, -1.2), center.moved(1.2, 1.2)])
+  page.line("pivot", [center.moved(-1.2, 1.2), center.moved(1.2, -1.2)])
+  page.note(
+    "The UP line rounds the wedges at radius {walking_radius(stair)} from the pivot. That's the "
+      + "cross, {stair.pivot.inner} from the inner side."
+  )
 }
 
 // The stair's and the opening's dimensions are beside the wall and the head of the stair, and the

@@ -1,7 +1,7 @@
 import ./design { design }
 import ./job { Job }
 import ./reading { Ruler, dimensions, labels, lines, outlines, rectangle }
-import ./samples { AnyStair, house }
+import ./samples { AnyStair, house, walking_arc, wedge_angle }
 
 test "the first tread is drawn to scale, and a right turn is the mirror image" {
   // At 1:20, the space of 4500 x 3000 is centered on (210, 132.5), so its corner is at
@@ -89,17 +89,66 @@ test "the space and the opening are drawn, and dimensioned" (sample: AnyStair, h
   }
 }
 
+fn middle_of(edge: Edge) -> (F64, F64) {
+  (F64(edge.inner.x + edge.outer.x) / 2.0, F64(edge.inner.y + edge.outer.y) / 2.0)
+}
+
 test "the walking line climbs over each tread in turn" (sample: AnyStair, hand: Hand) {
   offer = sample.offer()
   plan = draw(offer, hand)
   [path] = lines(plan, "walk") else panic("there's one walking line")
-  crossed = offer.stair.steps.flat_map(step => {
-    [step.nosing] + step.corners.filter(_ => step.kind is :landing)
-  })
+  var expected = List<(F64, F64)>(), angle = F64(90 * sample.shape.quarters).to_radians()
+  for step in offer.stair.steps {
+    if step.kind is not :wedge {
+      expected.append(([step.nosing] + step.corners).map(middle_of))
+      continue
+    }
 
-  middles = crossed.map(edge => {
-    (F64(edge.inner.x + edge.outer.x) / 2.0, F64(edge.inner.y + edge.outer.y) / 2.0)
-  })
+    (center, radius) = walking_arc(offer.stair)
+    for _ in 0..arc_pieces {
+      expected.push((F64(center.x) + radius * angle.sin(), F64(center.y) - radius * angle.cos()))
+      angle -= wedge_angle(sample.fan) / F64(arc_pieces)
+    }
+  }
 
-  expect plan_ruler(plan, hand).finds(path[..path.size - 1], middles)
+  expect plan_ruler(plan, hand).finds(path[..path.size - 1], expected)
+}
+
+fn stated_radius(plan: Str) -> F64? {
+  after = try plan.cut_text(" radius ").1
+  reading.decimal(after.cut(' ').0)
+}
+
+test "the plan gives the walking line's radius, to the half millimeter" {
+  expect draw(design(house(), :quarter_wedges), :left).contains("86 from the inner side")
+  for (stair_width, radius) in [(900, 536.0), (901, 536.5)] {
+    plan = draw(design(Job { ..house(), stair_width }, :quarter_wedges), :left)
+    expect stated_radius(plan) == radius
+  }
+}
+
+fn halfway(a: Spot, b: Spot) -> Spot { Spot { x: (a.x + b.x) / 2.0, y: (a.y + b.y) / 2.0 } }
+
+test "a compass on the cross, set to the stated radius, follows the UP line" (
+  sample: AnyStair,
+  hand: Hand,
+) {
+  offer = sample.offer()
+  plan = draw(offer, hand)
+  if not sample.shape.has_wedges {
+    expect stated_radius(plan) is none and lines(plan, "pivot").is_empty()
+    return
+  }
+
+  radius = (stated_radius(plan) else panic("it's stated")) / F64(reading.stated_scale(plan))
+  [[start, end], _] = lines(plan, "pivot") else panic("there's one cross")
+  center = halfway(start, end)
+  layout = offer.stair.layout
+  arc = lines(plan, "walk")[0][layout.lower..layout.lower + layout.turn_treads() * arc_pieces + 1]
+  for at in 1..arc.size {
+    for on in [arc[at - 1], halfway(arc[at - 1], arc[at]), arc[at]] {
+      // That's a quarter of the line's width on the paper.
+      expect ((on.x - center.x).hypot(on.y - center.y) - radius).abs() < 0.05
+    }
+  }
 }

@@ -22,6 +22,9 @@ pub table Fan | wedges: Int | tangent: Int    | half_sine: Int {
   four        | 4           | 414_213_562_373 | 195_090_322_016
 }
 
+// A wedge's angle in radians, for drawing.
+pub fn Fan.angle(self) -> F64 { 90.0.to_radians() / F64(@wedges) }
+
 // How far the first wedge reaches along a side that's `out` from the pivot, to the nearest
 // millimeter.
 fn Fan.reach(self, out: Int) -> Int { (out * @tangent + trillion / 2) / trillion }

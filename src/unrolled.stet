@@ -25,10 +25,7 @@ fn walked(stair: Stair, span: Span) -> F64 {
   pieces = F64(step.corners.size + 1)
   match step.kind {
     // A wedge's spans share its depth, which is the chord of the walking line's arc.
-    :wedge => {
-      angle = 90.0.to_radians() / F64(stair.layout.fan.wedges)
-      F64(stair.pivot.walking_diameter()) * (angle / 2.0).sin() / pieces
-    }
+    :wedge => F64(stair.pivot.walking_diameter()) * (stair.layout.fan.angle() / 2.0).sin() / pieces
 
     // A landing's level spans share what the stride up to the next step leaves of the walk.
     :landing if span.low == span.high => {
