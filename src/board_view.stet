@@ -40,6 +40,11 @@ pub fn draw(offer: Offer) -> Text {
     )
   }
 
+  // These go to the right of the note.
+  for line, warning in report.seat_warnings(stair) {
+    page.text("right alert-label", Spot { x: 404.0, y: 249.5 + 4.5 * F64(line) }, warning)
+  }
+
   page.finish("Side boards", "as shown", report.summary(stair))
 }
 

@@ -37,6 +37,21 @@ test "a single step says that there's nothing to cut" {
     .contains("no notched boards")
 }
 
+fn warnings(job: Job) -> List<reading.Label> {
+  labels(draw(design(job, :half_wedges)))
+    .filter(label => label.words.starts_with(reading.warning_start))
+}
+
+test "the wedges with no seat are named, on a line for each side that has any" {
+  expect warnings(house()).is_empty()
+  expect warnings(Job { ..house(), stair_width: 1000, narrow_end: 15 }).map(label => label.words)
+    == ["Steps with no inner seat, which need other support there: 6, 7, 8, 9"]
+
+  [outer, inner] = warnings(samples.sliver()) else panic("both sides lose seats")
+  expect outer.words.contains("outer") and inner.words.contains("inner")
+  expect outer.at.y + 3.2 < inner.at.y < 255.0
+}
+
 // The scale that ends each row's heading, as in "(1:20)".
 fn row_scales(drawing: Str) -> List<Int> {
   labels(drawing)

@@ -1,12 +1,16 @@
 // Reads the program's output back as a student would, so that tests can check what's on the page.
 import ./sheet { Spot }
 
+// How a line about missing seats begins. Those come straight after a table.
+pub const warning_start = "Steps with no "
+
 // The rows of each printed table whose header is `header`. Cells are two or more spaces apart.
 pub fn tables(printed: Str, header: [Text]) -> List<List<List<Text>>> {
   printed.split_text("\n\n").list().filter_map(section => {
     rows = section.lines().map(cells)
     start = try rows.find_where(row => row == header)
-    copy rows[start + 1..]
+    end = rows.find_where(row => row[0].starts_with(warning_start)) else rows.size
+    copy rows[start + 1..end]
   })
 }
 

@@ -6,7 +6,7 @@ import ./headroom
 import ./limits { Breach, Offer }
 import ./rise { max_steps }
 import ./stair { Stair }
-import ./wedge_boards
+import ./wedge_boards { Side }
 
 // The stair's main figures, each with its name.
 pub fn summary(stair: Stair) -> List<(Text, Text)> {
@@ -109,6 +109,19 @@ fn board_table(board: Board) -> Text {
     """
 }
 
+// A line for each side of the turn that leaves any wedge with no seat.
+pub fn seat_warnings(stair: Stair) -> List<Text> {
+  found = wedge_boards.wedge_boards(stair)
+  var lines = List<Text>()
+  for side in Side.all {
+    steps = wedge_boards.unseated(stair, found, side).map(step => "{step}").join(", ")
+    if steps.is_empty() { continue }
+    lines.push("Steps with no {side.name} seat, which need other support there: {steps}")
+  }
+
+  lines
+}
+
 fn wedge_table(stair: Stair) -> Text {
   var rows: List<List<Text>> = [["Board", "Step", "From", "To", "Seat"]]
   for board in wedge_boards.wedge_boards(stair) {
@@ -117,12 +130,13 @@ fn wedge_table(stair: Stair) -> Text {
     }
   }
 
+  warnings = seat_warnings(stair).map(line => "{line}\n").join("")
   """
     WEDGE BOARDS
     These stand level along the two sides of the turn, and are numbered from the bottom up.
     Measure From and To from a board's lower end, on the face that's at the side of the stair.
     The inner ones are short, and can be cut as the faces of a post.
-    {columns(rows, 1)}
+    {columns(rows, 1)}{warnings}
     """
 }
 

@@ -104,6 +104,48 @@ test "the wedge boards' table has each cut, at its step's bare seat" (sample: An
   expect found == if sample.shape is :quarter_wedges | :half_wedges { [expected] } else { [] }
 }
 
+fn expect_seated_or_named(offer: Offer) {
+  printed = offer_text(offer)
+  seats = tables(printed, ["Board", "Step", "From", "To", "Seat"]).flat_map(rows => rows)
+  steps = step_rows(printed)
+  for side in ["Outer", "Inner"] {
+    start = "Steps with no {side.lower_ascii()} seat, which need other support there: "
+    named = printed.lines()
+      .filter_map(line => line.strip_prefix(start))
+      .flat_map(list => list.split_text(", ").map(number))
+    seated = seats.filter(row => row[0].starts_with(side)).map(row => number(row[1]))
+    expect named.is_sorted()
+    for at, row in steps {
+      is_missing = row.tread == "wedge" and not seated.has(at + 1)
+      expect named.count(step => step == at + 1) == if is_missing { 1 } else { 0 }
+    }
+  }
+}
+
+test "on each side, a wedge has a row or is named as having none, and not both" (sample: AnyStair) {
+  expect_seated_or_named(sample.offer())
+
+  // A wide stair with narrow ends has its inner side near the pivot, where seats are lost.
+  expect_seated_or_named(
+    AnyStair { ..sample, stair_width: 1300, narrow_end: sample.narrow_end / 10 }.offer()
+  )
+}
+
+test "one wedge with no seat gets the same words" {
+  layout = Layout { shape: :half_wedges, fan: :four, count: 15, going: 250, lower: 2 }
+  expect seat_warnings(lay_out(Job { ..house(), stair_width: 1250, narrow_end: 15 }, layout))
+    == ["Steps with no inner seat, which need other support there: 7"]
+}
+
+test "wedges with no outer seat are named first" {
+  offer = design(samples.sliver(), :half_wedges)
+  expect_seated_or_named(offer)
+  expect offer_text(offer).lines().last_items(2) == [
+    "Steps with no outer seat, which need other support there: 4, 5, 6, 7, 8",
+    "Steps with no inner seat, which need other support there: 4, 5, 6, 7, 8",
+  ]
+}
+
 test "a board's heading gives its size, and what it stands on" {
   layout = Layout { shape: :quarter_wedges, fan: :four, count: 8, going: 279, lower: 2 }
   offer = limits.approve(lay_out(Job { ..house(), height: 1400, throat: 100 }, layout))

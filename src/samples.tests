@@ -28,6 +28,19 @@ pub fn house() -> Job {
   }
 }
 
+// A job so small that its half turn with wedges loses seats on the outer side too.
+pub fn sliver() -> Job {
+  Job {
+    ..house(),
+    stair_width: 1,
+    min_going: 3,
+    max_going: 9,
+    narrow_end: 0,
+    nosing: 2,
+    riser_board: 0,
+  }
+}
+
 type Going = Int where 200 <= it <= 350
 type StairWidth = Int where 500 <= it <= 1300
 type Treads = Int where 0 <= it <= 9

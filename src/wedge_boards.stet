@@ -59,6 +59,37 @@ pub fn wedge_boards(stair: Stair) -> List<WedgeBoard> {
   Side.all.flat_map(side => boards_on(stair, side))
 }
 
+spec fn has_seat(found: [WedgeBoard], side: Side, step: Int) -> Bool {
+  any board in found {
+    board.side == side and any seat in board.seats { seat.step == step }
+  }
+}
+
+// The numbers of the wedges that none of these boards carries on one side, from the bottom up.
+pub fn unseated(stair: Stair, found: [WedgeBoard], side: Side) -> List<Int> {
+  // Every wedge has a seat or is listed, and never both. Nothing else is listed.
+  claim every at in 0..stair.steps.size {
+    if stair.steps[at].kind is :wedge { result.has(at + 1) != has_seat(found, side, at + 1) }
+  }
+
+  claim every step in result {
+    1 <= step <= stair.steps.size and stair.steps[step - 1].kind is :wedge
+  }
+
+  var steps = List<Int>()
+  for at, step in stair.steps {
+    if step.kind is :wedge and not found.any(board => board.carries(side, at + 1)) {
+      steps.push(at + 1)
+    }
+  }
+
+  steps
+}
+
+fn WedgeBoard.carries(self, side: Side, step: Int) -> Bool {
+  @side == side and @seats.any(seat => seat.step == step)
+}
+
 fn boards_on(stair: Stair, side: Side) -> List<WedgeBoard> {
   setback = stair.job.setback()
   last_wedge = stair.layout.lower + stair.layout.turn_treads()
