@@ -48,6 +48,10 @@ fn main() -> u8 {
   options = cli.read<Options>("stairs") catch e { return cli.report(e) }
   offer = design.design(options.job, options.shape) catch refusal {
     io.print_error("stairs: {report.refusal_text(refusal)}")
+    if options.out is some(folder) {
+      io.print_error("Nothing was saved, so any sheets in {folder.text()} are from an earlier run.")
+    }
+
     return no_stair
   }
 

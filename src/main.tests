@@ -226,6 +226,16 @@ test "a refusal leaves an earlier run's sheets as they were" with scenarios {
   })
 }
 
+test "a refusal with --out ends by naming that folder as it was given" with scenarios {
+  folder = each("sheets", "./class//one/", "Zoë's stairs")
+  with_tool(() => {
+    expect run_command("{house} --shape straight --length 3000 --out \"{folder}\"") == refused(
+      "  straight stair, 14 steps: a length of 3160 is above --length 3000\n"
+        + "Nothing was saved, so any sheets in {folder} are from an earlier run."
+    )
+  })
+}
+
 test "sheets that can't be saved are reported" with scenarios {
   with_tool(() => {
     write_file("sheets", "in the way")

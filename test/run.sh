@@ -45,6 +45,7 @@ for drawing in plan side boards; do expect_text "sheets/$drawing.svg" "</svg>"; 
 
 expect_exit 1 $house --opening-width 899 --out refused
 expect_text err "--headroom 2000"
+expect_text err "Nothing was saved, so any sheets in refused are from an earlier run."
 [ ! -s out ]
 [ ! -e refused ]
 
