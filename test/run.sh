@@ -43,6 +43,22 @@ expect_even_steps 2705
 cmp out sheets/marks.txt
 for drawing in plan side boards; do expect_text "sheets/$drawing.svg" "</svg>"; done
 
+# Checks that the house, with more options, prints the owner's worked answer in expected/$1.txt.
+expect_answer() {
+  answer="$(dirname "$0")/expected/$1.txt"
+  shift
+  expect_exit 0 $house "$@" --out sheets
+  diff "$answer" out
+  cmp out sheets/marks.txt
+}
+
+expect_answer landing
+expect_answer tight --length 2300 --width 2100 --opening-length 2300 --opening-width 2100
+expect_answer three-wedges --shape quarter-wedges
+expect_answer four-wedges --length 2200 --width 2300 --opening-length 2200 --opening-width 2300
+expect_answer no-inner-seats --shape half-wedges --stair-width 1000 --narrow-end 15
+expect_answer pointed --shape quarter-wedges --stair-width 1100 --narrow-end 0 --opening-width 2600
+
 expect_exit 1 $house --opening-width 899 --out refused
 expect_text err "--headroom 2000"
 expect_text err "Nothing was saved, so any sheets in refused are from an earlier run."
