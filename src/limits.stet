@@ -3,7 +3,7 @@ import ./geometry { Edge, Point, squared_distance, squared_half_mm_between }
 import ./headroom
 import ./job { Job }
 import ./rise { StepCount }
-import ./stair { Stair, Step, is_whole }
+import ./stair { Stair, Step, chord_reaches, is_whole }
 
 pub type Limit =
   | min_riser
@@ -107,7 +107,7 @@ spec fn doubled_depth_squared(front: Edge, back: Edge) -> Int {
 
 // Whether the wedges are at least this deep on the walking line. They never equal a whole length.
 spec fn wedges_reach(stair: Stair, length: Int) -> Bool {
-  stair.layout.fan.depth(stair.pivot.walking_diameter()) >= length
+  chord_reaches(stair.layout.fan, stair.pivot.inner + stair.pivot.outer, length)
 }
 
 spec fn is_deep_enough(stair: Stair, step: Step, back: Edge) -> Bool {

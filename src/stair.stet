@@ -1,4 +1,6 @@
 // Places every step of a stair on the floor plan. Whether it keeps the limits is decided elsewhere.
+part stair_proofs
+
 import ./geometry { Edge, Point, squared_distance }
 import ./job { Job, Length }
 import ./rise { StepCount }
@@ -29,8 +31,17 @@ pub fn Fan.angle(self) -> F64 { 90.0.to_radians() / F64(@wedges) }
 // millimeter.
 fn Fan.reach(self, out: Int) -> Int { (out * @tangent + trillion / 2) / trillion }
 
+// The widest stair is 100 m, and no gap is tried that's over three times that.
+pub type Diameter = Int where 1 <= it <= 700_000
+
 // A wedge's chord on a walking line of this diameter, rounded down. It's never exactly whole.
-pub fn Fan.depth(self, diameter: Int) -> Int { diameter * @half_sine / trillion }
+pub fn Fan.depth(self, diameter: Diameter) -> Int {
+  claim every length: Length { (result >= length) == chord_reaches(self, diameter, length) } by {
+    depth_is_exact(self, diameter, length)
+  }
+
+  diameter * @half_sine / trillion
+}
 
 // The choices that fix a stair.
 pub data Layout {
