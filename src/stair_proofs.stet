@@ -31,8 +31,6 @@ pub spec fn chord_reaches(fan: Fan, diameter: Int, length: Int) -> Bool {
 proof fn doubling_keeps_the_order(a: Cosine, b: Cosine) {
   require a.part >= 0, a.whole > 0, b.whole > 0, a.is_at_most(b)
   claim b.part >= 0 and a.of_twice_the_angle().is_at_most(b.of_twice_the_angle())
-
-  product_grows(a.part * b.whole, a.part * b.whole, b.part * a.whole, b.part * a.whole)
 }
 
 // A chord that's a smaller share of its diameter is across a smaller angle.
@@ -41,7 +39,6 @@ proof fn reaches_a_smaller_share(fan: Fan, diameter: Int, length: Int, other: In
   require chord_reaches(fan, diameter, length)
   claim chord_reaches(fan, other, shorter)
 
-  product_grows(shorter * diameter, shorter * diameter, length * other, length * other)
   spec a = across(diameter, length)
   spec b = across(other, shorter)
   doubling_keeps_the_order(a, b)
