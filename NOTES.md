@@ -53,7 +53,8 @@
 - A wedge board stops at the lower subfloor, even if that leaves less than `--throat` below a seat.
 - Each part of a wedge board carries the highest wedge whose riser has crossed it. So a wedge can
   have no seat on the inner side, if the risers are set back by more than its narrow end, or if it
-  comes to a point. Such a stair is still offered.
+  comes to a point. A stair that's only a millimeter or two wide can lose outer seats too, since
+  rounding turns its nosings. Either stair is still offered.
 - The wedges with no seat on a side are listed from the bottom up, straight after the WEDGE BOARDS
   table and on `boards.svg`. The outer side's line comes first, and a side that has none has no line.
 - A flight's board is sized by rounding up, which can add a millimeter to a size that's exactly whole.

@@ -32,11 +32,16 @@ The space and the ceiling opening are measured from the corner where the stair a
 It takes the first shape that fits: `straight`, `quarter-landing`, `half-landing`, `quarter-wedges`
 or `half-wedges`. `--shape` asks for one of them, and `--turn right` mirrors the plan.
 
+A wedge's depth is measured where people walk: on an arc about the pivot that the nosings aim at,
+which joins the middles of the two flights. The plan marks the pivot, and gives the arc's radius. If
+a wedge has no seat on one side, a line below the WEDGE BOARDS table and on `boards.svg` says so.
+
 If nothing fits, it saves nothing, and names the limits that each shape's nearest miss broke. Adding
 `--shape straight` to the command above gives:
 
     stairs: no stair keeps every limit. These came nearest:
       straight stair, 14 steps: a length of 3160 is above --length 3000
+    Nothing was saved, so any sheets in tmp/sheets are from an earlier run.
 
 It exits with 0 for a stair, 1 for none, 2 for a wrong option, and 3 if the output couldn't be
 written.
@@ -48,6 +53,9 @@ written.
   floor's and tread's finish laid on top.
 - The check of a stair names every limit that it breaks and no other, each with the figure that you
   gave. How far the stair missed by, and the refusal's words, are only tested.
+- That check holds a wedge's exact chord on the walking line to your limits, with no rounding error.
+- On each side, the list of wedges with no seat has just those that no board there carries. Printing
+  that list, and its order, are only tested.
 - If any layout of up to 100 steps fits with its treads at `--min-going`, you aren't refused, and
   you get that shape or one that's earlier in the list. With `--shape`, only that shape counts. That
   deeper treads never fit where those don't is only tested.
@@ -58,9 +66,10 @@ written.
   is proved to climb from the lower floor with no gap or jump, to meet every nosing at its step's
   level, and to pass over every corner of a turn.
 
-The check takes the treads where they were placed on the plan, and placing them is only tested. So
-are the line's levels between the nosings, and the length of its stride down to a floor or landing.
-It takes a landing to be as deep as `--stair-width`, and doesn't hold it to `--max-going`.
+The check takes the treads and the pivot where they were placed on the plan. Placing them is only
+tested, including the wedges' angles and the walking line's radius. So are the levels of the line
+between the nosings, and the length of its stride down to a floor or landing.
+The check takes a landing to be as deep as `--stair-width`, and doesn't hold it to `--max-going`.
 
 **Only tested,** on generated stairs of every shape, with many rises and finishes:
 - The search finds the most comfortable layout, with its ties, or each shape's nearest miss. It's
