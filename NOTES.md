@@ -1,11 +1,11 @@
 # Notes
 
 ## Open questions
-- **Should a stair be refused if its walking line leaves the treads?** The inner side turns a square
-  corner, so the arc passes inside that corner once the gap is over about 1.2 times `--stair-width`.
-  That takes a very narrow stair or a very large `--narrow-end`. Here it's still offered.
-- **Should the side view show a wedge at its depth, or at the length of its arc?** Here it's the
-  depth, so that it measures what the Wedges line says. The arc is about 1% longer.
+- **Should `--going` be held to the depth limits if the stair has no straight tread?** That takes a
+  stair that's only a landing, only wedges or a single step. Here the limits apply to the treads that
+  it has, so it can be offered. `--going` still sets the stride in front of it, for headroom.
+- **Should `side.svg` show seats that are off, but pass?** Here it doesn't. The ticket asks for them
+  after a fault, and red would say that they're wrong.
 
 ## Rules that must always hold
 1. The step heights add up exactly to the total rise.
@@ -14,10 +14,14 @@
 3. I'm never offered a stair that breaks a limit that I gave: step height, step depth, the space or
    headroom.
 4. When there's no stair, I'm told which limit was broken.
-5. The stair only turns if it must, and I'm not refused while a stair of a known shape would fit.
+5. The stair only turns if it must or I ask it to, and I'm not refused while a stair of a known
+   shape, with every choice that I gave, would fit.
 6. A board that's cut to the marks carries the steps where the drawings show them.
 7. I'm never offered a wedge that breaks my depth limits on the walking line.
 8. On each side of the stair, every wedge has a seat or is named as having none, and never both.
+9. An offered stair has every choice that I gave.
+10. A student's seats pass exactly when their finished steps differ by at most a millimeter and their
+    stair breaks none of my limits.
 
 ## Other rules
 - `--height` is from subfloor to subfloor. The total rise is that, plus the upper floor's finish,
@@ -29,8 +33,13 @@
 - Of a shape's layouts that fit, it takes the one whose rise is nearest 175 mm and whose two rises
   and a going are nearest 630, rounding each down and adding the two differences. A tie goes to
   fewer wedges, then to flights of more even length, then to fewer steps, and then to the lower turn.
-- A shape's nearest miss is the layout at `--min-going` that breaks the fewest limits, and then by
-  the fewest millimeters in all.
+- A shape's nearest miss is the layout with my choices, at `--going` or else `--min-going`, that
+  breaks the fewest limits, and then by the fewest millimeters in all. If the turn and `--below` need
+  more steps than the limits on height allow, it has the fewest steps that hold them.
+- Without `--steps`, if no number of steps keeps the limits on height, the refusal names no shape. It
+  gives the nearest numbers that can hold `--below` and `--wedges`, with the limits on height that
+  they break, and any limit that straight treads of `--going` break.
+- A shape that would need over 100 steps for my choices is passed over.
 - A stair has at most 100 steps, and no length that's entered is above 100 m.
 - The last step is onto the upper floor. Its riser is fixed to the opening's edge.
 - Headroom is measured straight up from the line of the nosings, or from a landing, to the ceiling
@@ -46,6 +55,9 @@
   plan draws it as the UP line, marks the pivot and gives the radius.
 - A wedge's depth is that arc's chord across its exact angle. It's held to `--min-going` and
   `--max-going`, and is rounded down on the Wedges line.
+- A stair is still offered if its walking line leaves the treads, as it does at the inner corner once
+  the gap is over about 1.2 times `--stair-width`.
+- The side view shows a wedge at its depth, and not at the length of its arc.
 - The gap is the smallest whole one that makes the wedges as deep as the straight treads, and keeps
   `--narrow-end` between their placed inner ends. That's 50 mm unless it's given.
 - A step has to be higher than `--tread` is thick.
@@ -62,3 +74,10 @@
   Runs that save to the same folder take turns.
 - A refusal touches no file and makes no folder. With `--out`, it ends by saying that any sheets in
   that folder are from an earlier run.
+- `--seats` is lengths of 1 to 100000 with only commas between them. A wrong `--seats` is reported
+  even if no stair would fit.
+- A student's first step is measured from the finished lower floor, and their last to the finished
+  upper floor. A "Wrong:" line gives the worst figure for its limit.
+- `side.svg` only shows a student's seats if they have a fault. The rest of it, including its
+  headroom, is the offered stair's.
+- Output that couldn't be written exits with 3, even if the seats have a fault.
