@@ -1,4 +1,5 @@
 // Chooses the stair: the first shape that fits, in its most comfortable layout that fits.
+import ./choices { Choices, has_choices }
 import ./job { Job, Length }
 import ./limits { Breach, Limit, Offer }
 import ./rise { StepCount, max_steps }
@@ -14,39 +15,46 @@ pub data Miss { shape: Shape?, count: StepCount, breaches: List<Breach> }
 
 pub data Refusal { misses: List<Miss> } where not misses.is_empty()
 
-// Whether a layout has the shallowest treads that are allowed, and no choice that its shape
-// ignores.
-spec fn is_compact(job: Job, shape: Shape, count: StepCount, layout: Layout) -> Bool {
-  (layout.shape, layout.count, layout.going) == (shape, count, job.min_going)
+// Whether a layout has this shape, count and going, and no choice that its shape ignores.
+spec fn is_compact(shape: Shape, count: StepCount, going: Length, layout: Layout) -> Bool {
+  (layout.shape, layout.count, layout.going) == (shape, count, going)
     and layout.lower + layout.turn_treads() < count
     and (shape is not :straight or layout.lower == 0)
     and (shape.has_wedges or layout.fan is :three)
 }
 
 // Fails with the nearest miss of each shape. With `only`, no other shape is tried.
-pub fn design(job: Job, only: Shape? = none) -> Offer {
+pub fn design(job: Job, only: Shape? = none, choices: Choices = Choices {}) -> Offer {
+  require not choices.shapes(only).is_empty()
+
   // An offer keeps its own job's limits, so that has to be the job that was given.
   claim if succeeds { result.stair.job == job }
   claim if succeeds and only is some(asked) { result.stair.layout.shape == asked }
+  claim if succeeds { has_choices(result.stair.layout, choices) }
 
-  // If a compact layout fits, there's a stair, and its shape is that one or a better one.
+  // If a compact layout with the choices fits, there's a stair, and its shape is that one or a
+  // better one.
   claim every layout: Layout {
-    if is_compact(job, only else layout.shape, layout.count, layout) and fits(job, layout) {
+    if is_compact(only else layout.shape, layout.count, choices.going else job.min_going, layout)
+        and has_choices(layout, choices)
+        and fits(job, layout) {
       succeeds and Int(result.stair.layout.shape) <= Int(layout.shape)
     }
   }
 
-  counts = allowed_counts(job)
-  if counts.is_empty() { fail Refusal { misses: height_misses(job) } }
+  shapes = choices.shapes(only)
+  counts: List<StepCount> = if choices.steps is some(count) { [count] } else { allowed_counts(job) }
+  if counts.is_empty() {
+    fail Refusal { misses: height_misses(job, choices, shapes[0]) }
+  }
 
-  shapes = Shape.all.filter(shape => shape == (only else shape))
   for shape in shapes {
-    if most_comfortable(job, shape, counts) is some(layout) {
+    if most_comfortable(job, choices, shape, counts) is some(layout) {
       return limits.approve(lay_out(job, layout)) else panic("the layout was found to fit")
     }
   }
 
-  fail Refusal { misses: shapes.map(shape => nearest_miss(job, shape, counts)) }
+  fail Refusal { misses: shapes.map(shape => nearest_miss(job, choices, shape, counts)) }
 }
 
 fn allowed_counts(job: Job) -> List<StepCount> {
@@ -62,30 +70,50 @@ fn allowed_counts(job: Job) -> List<StepCount> {
   counts
 }
 
-// The two numbers of steps that come nearest, where one is too steep and the next too low.
-fn height_misses(job: Job) -> List<Miss> {
+// The two numbers of steps that come nearest, where one is too steep and the next too low. They
+// have to hold any turn that's chosen, and of the shapes that can, `first` needs the fewest.
+fn height_misses(job: Job, choices: Choices, first: Shape) -> List<Miss> {
   enough = job.total_rise().ceil_div(job.max_riser)
-  counts: List<Int> = if enough > max_steps { [max_steps] } else { [enough - 1, enough] }
-  counts.filter_map(count => StepCount.of(count)).map(count => {
-    Miss { shape: none, count, breaches: limits.height_breaches(job, count) }
+  fewest = if choices.below is none and choices.wedges is none {
+    1
+  } else {
+    choices.fewest_steps(first)
+  }
+
+  counts: List<StepCount> = if enough > max_steps {
+    [max_steps]
+  } else if enough > fewest {
+    [enough - 1, enough]
+  } else {
+    [fewest]
+  }
+
+  counts.map(count => {
+    var breaches = limits.height_breaches(job, count)
+    has_straight_tread = count > choices.fewest_steps(first) or (choices.below else 0) > 0
+    if has_straight_tread and choices.going is some(going) {
+      breaches.append(limits.going_breaches(job, going))
+    }
+
+    Miss { shape: none, count, breaches }
   })
 }
 
-// Every place and way that a shape can turn, with the shallowest treads that are allowed.
-fn compact_layouts(job: Job, shape: Shape, count: StepCount) -> List<Layout> {
+// Every place and way that a shape can turn.
+fn compact_layouts(shape: Shape, count: StepCount, going: Length) -> List<Layout> {
   claim every layout in result { layout.shape == shape }
   claim every layout: Layout {
-    if is_compact(job, shape, count, layout) { result.has(layout) }
+    if is_compact(shape, count, going, layout) { result.has(layout) }
   }
 
   var layouts = List<Layout>()
   for at, fan in Fan.all {
     if fan is not :three and not shape.has_wedges { continue }
-    layout = Layout { shape, count, going: job.min_going, fan }
+    layout = Layout { shape, count, going, fan }
     most_below = if shape is :straight { 0 } else { layout.upper() }
     for lower in 0..most_below + 1 {
       invariant every wanted: Layout {
-        if is_compact(job, shape, count, wanted)
+        if is_compact(shape, count, going, wanted)
             and (Int(wanted.fan) < at or (wanted.fan == fan and wanted.lower < lower)) {
           layouts.has(wanted)
         }
@@ -96,6 +124,14 @@ fn compact_layouts(job: Job, shape: Shape, count: StepCount) -> List<Layout> {
   }
 
   layouts
+}
+
+// The layouts that have the choices, with the shallowest treads that are allowed unless those are
+// chosen too.
+fn candidates(job: Job, choices: Choices, shape: Shape, counts: [StepCount]) -> List<Layout> {
+  counts
+    .flat_map(count => compact_layouts(shape, count, choices.going else job.min_going))
+    .filter(layout => choices.allow(layout))
 }
 
 fn fits(job: Job, layout: Layout) -> Bool {
@@ -115,7 +151,7 @@ fn ideal_going(job: Job, count: StepCount) -> Length {
 // Deepens the treads of a layout that fits, as near to the ideal as still fits. Deeper treads only
 // push a stair outward and deepen its wedges, so once one going is too deep, all deeper ones are.
 fn deepened(job: Job, layout: Layout) -> Layout {
-  claim result.shape == layout.shape
+  claim result == Layout { ..layout, going: result.going }
 
   var low = layout.going, high = ideal_going(job, layout.count)
   while low < high {
@@ -138,30 +174,29 @@ fn rank(job: Job, layout: Layout) -> (Int, Int, Int) {
   (discomfort(job, layout.count, layout.going), layout.turn_treads(), unevenness)
 }
 
-fn most_comfortable(job: Job, shape: Shape, counts: [StepCount]) -> Layout? {
-  claim if result is some(layout) { layout.shape == shape }
+fn most_comfortable(job: Job, choices: Choices, shape: Shape, counts: [StepCount]) -> Layout? {
+  claim if result is some(layout) { layout.shape == shape and has_choices(layout, choices) }
   claim every layout: Layout {
-    if is_compact(job, shape, layout.count, layout)
+    if is_compact(shape, layout.count, choices.going else job.min_going, layout)
+        and has_choices(layout, choices)
         and counts.has(layout.count)
         and fits(job, layout) {
       result is not none
     }
   }
 
-  counts
-    .flat_map(count => compact_layouts(job, shape, count))
+  candidates(job, choices, shape, counts)
     .filter(layout => fits(job, layout))
-    .map(layout => deepened(job, layout))
+    .map(layout => if choices.going is none { deepened(job, layout) } else { layout })
     .min_by(layout => rank(job, layout))
 }
 
 // The layout that breaks the fewest limits, by the fewest millimeters. None of them may fit.
-fn nearest_miss(job: Job, shape: Shape, counts: [StepCount]) -> Miss {
-  var layouts = counts.flat_map(count => compact_layouts(job, shape, count))
+fn nearest_miss(job: Job, choices: Choices, shape: Shape, counts: [StepCount]) -> Miss {
+  var layouts = candidates(job, choices, shape, counts)
   if layouts.is_empty() {
-    // The turn alone has more steps than the limits on their height allow.
-    turn = Layout { shape, count: 1, going: job.min_going }
-    layouts.push(Layout { ..turn, count: turn.turn_treads() + 1 })
+    // The turn and the treads below it are more steps than the limits on their height allow.
+    layouts.push(choices.shortest(shape, choices.going else job.min_going))
   }
 
   misses = layouts.map(layout => {

@@ -5,8 +5,8 @@ fn in_space(length: Length, width: Length) -> Layout {
   design(Job { ..house(), length, width }).stair.layout
 }
 
-fn misses(job: Job, only: Shape? = none) -> List<Miss> {
-  _ = design(job, only) catch refusal { return refusal.misses }
+fn misses(job: Job, only: Shape? = none, choices: Choices = Choices {}) -> List<Miss> {
+  _ = design(job, only, choices) catch refusal { return refusal.misses }
   []
 }
 
@@ -166,12 +166,17 @@ test "no wedge that's offered breaks the limits on depth where people walk" (sit
 // Every layout whose steps are from 150 to 200 high, with every going up to `deepest`.
 fn all_layouts(job: Job, shape: Shape, deepest: Int) -> List<Layout> {
   total = job.height + job.upper_finish - job.lower_finish
+  layouts_within(shape, (total.ceil_div(200), total / 150), (job.min_going, deepest))
+}
+
+// Every layout whose count and going are in these ranges, including their ends.
+fn layouts_within(shape: Shape, counts: (Int, Int), goings: (Int, Int)) -> List<Layout> {
   fans: List<Fan> = if shape.has_wedges { [:three, :four] } else { [:three] }
   var found = List<Layout>()
-  for count in total.ceil_div(200)..=total / 150 {
+  for count in counts.0..=counts.1 {
     for fan in fans {
       for lower in 0..(if shape is :straight { 1 } else { count }) {
-        for going in job.min_going..=deepest {
+        for going in goings.0..=goings.1 {
           layout = Layout { shape, count, going, lower, fan }
           if layout.upper() >= 0 { found.push(layout) }
         }
@@ -230,6 +235,133 @@ test "a refusal gives the breaches of a real layout, and none comes nearer" (
   if layouts.is_empty() { return }
 
   tried = layouts.map(layout => (Int(layout.count), limits.breaches(lay_out(job, layout))))
+  expect miss.shape == shape and tried.has((miss.count, miss.breaches))
+  expect tried.all(((_, broken)) => distance(broken) >= distance(miss.breaches))
+}
+
+test "any of the README's 190 quarter landings can be chosen" {
+  job = Job { ..house(), length: 3000, width: 2600, opening_length: 3000 }
+  good = all_layouts(job, :quarter_landing, 320).filter(layout => fits(job, layout))
+  expect good.size == 190
+  for layout in good {
+    choices = Choices { steps: layout.count, going: layout.going, below: layout.lower }
+    expect design(job, none, choices).stair.layout == layout
+  }
+}
+
+fn limits_named(miss: Miss) -> List<Limit> { miss.breaches.map(breach => breach.limit) }
+
+test "a chosen going never relaxes a limit" {
+  expect design(house(), none, Choices { going: 240 }).stair.layout.going == 240
+  expect design(house(), none, Choices { going: 320 }).stair.layout.going == 320
+  for (going, limit) in [(239, Limit.min_going), (321, Limit.max_going)] {
+    found = misses(house(), none, Choices { going })
+    expect found.size == 5 and found.all(miss => limits_named(miss).has(limit))
+  }
+}
+
+test "a stair with no straight tread is only held to the depths that it has" {
+  low = Job { ..house(), height: 360, floor_depth: 100 }
+  expect design(low, none, Choices { going: 100 }).stair.layout.shape == :quarter_landing
+}
+
+test "with chosen steps of the wrong height, each shape that can have them gets a miss" {
+  found = misses(house(), none, Choices { steps: 6, going: 230 })
+  expect found.filter_map(miss => miss.shape) == Shape.all[..4]
+  expect found.all(miss => miss.count == 6 and limits_named(miss) == [:max_riser, :min_going])
+}
+
+test "a turn that's chosen too high up misses with the fewest steps that hold it" {
+  expect misses(house(), none, Choices { below: 20 }).map(miss => miss.count) == [22, 22, 24, 27]
+  expect misses(house(), none, Choices { below: 20, wedges: 4 }).map(miss => miss.count) == [25, 29]
+  expect misses(house(), none, Choices { below: 95 }).map(miss => miss.count) == [97, 97, 99]
+}
+
+test "if no number of steps keeps the limits on height, those that are named have the choices" {
+  job = Job { ..house(), min_riser: 185, max_riser: 190 }
+  expect misses(job, none, Choices { going: 250, below: 12 }) == misses(job)
+  expect misses(job, none, Choices { below: 13 }) == misses(job)[1..]
+  expect misses(job, none, Choices { below: 20, wedges: 4 }).map(miss => miss.count) == [25]
+  expect misses(job, none, Choices { going: 230 }).map(limits_named)
+    == [[:max_riser, :min_going], [:min_riser, :min_going]]
+
+  // A single step has no tread, and a shape that's asked for doesn't change the numbers.
+  expect misses(Job { ..job, height: 300 }, none, Choices { going: 330 }).map(limits_named)
+    == [[:max_riser], [:min_riser, :max_going]]
+  expect misses(Job { ..job, height: 300 }, :half_wedges).map(miss => miss.count) == [1, 2]
+}
+
+// A student's choices, drawn near enough to a site's own figures that they often fit.
+data Wishes { more_steps: Nudge?, more_going: Slack?, below: Below?, fan: Fan? }
+
+type Nudge = Int where -1 <= it <= 3
+type Below = Int where 0 <= it <= 9
+
+fn Wishes.choices(self, job: Job) -> Choices {
+  Choices {
+    steps: @more_steps.map(more => max(job.total_rise().ceil_div(200) + more, 1)),
+    going: @more_going.map(more => job.min_going + more - 2),
+    below: @below,
+    wedges: @fan.map(fan => fan.wedges),
+  }
+}
+
+// Whether a stair has the choices, going by its placed steps as far as they can tell.
+fn shows(placed: stair.Stair, choices: Choices) -> Bool {
+  turn = placed.steps.find_where(step => step.kind is :wedge | :landing)
+  wedges = placed.steps.count(step => step.kind is :wedge)
+  (choices.steps is none or choices.steps == placed.steps.size)
+    and (choices.going is none or choices.going == placed.layout.going)
+    and (choices.below is none or choices.below == turn)
+    and (choices.wedges is none
+      or (wedges > 0 and choices.wedges == wedges / placed.layout.shape.quarters))
+}
+
+// Every stair of a shape with the choices. Its steps are from 150 to 200 high unless they're
+// chosen, and its going is from --min-going to `deepest` unless that is.
+fn all_chosen(job: Job, shape: Shape, choices: Choices, deepest: Int) -> List<stair.Stair> {
+  total = job.height + job.upper_finish - job.lower_finish
+  counts = (choices.steps else total.ceil_div(200), choices.steps else total / 150)
+  goings = (choices.going else job.min_going, choices.going else deepest)
+  layouts_within(shape, counts, goings)
+    .map(layout => lay_out(job, layout))
+    .filter(placed => shows(placed, choices))
+}
+
+test "with choices, the search finds what trying every layout finds" (
+  site: Site,
+  only: Shape?,
+  wishes: Wishes,
+) {
+  set_time_limit(120s)
+  job = site.job()
+  choices = wishes.choices(job)
+  for shape in preferred_shapes.filter(each => only is none or only == each) {
+    best = all_chosen(job, shape, choices, site.min_going + site.slack)
+      .filter(placed => limits.breaches(placed).is_empty())
+      .min_by(placed => preference(job, placed.layout))
+    if best is some(placed) {
+      expect design(job, only, choices).stair == placed
+      return
+    }
+  }
+
+  expect choices.shapes(only).is_empty() or not misses(job, only, choices).is_empty()
+}
+
+test "a nearest miss has the choices and all its breaches, and none comes nearer" (
+  site: Site,
+  shape: Shape,
+  wishes: Wishes,
+) {
+  job = site.job()
+  choices = wishes.choices(job)
+  stairs = all_chosen(job, shape, choices, site.min_going)
+  if choices.steps is not none { expect choices.shapes(shape).is_empty() == stairs.is_empty() }
+  if stairs.is_empty() { return }
+
+  [miss] = misses(job, shape, choices) else return
+  tried = stairs.map(placed => (Int(placed.layout.count), limits.breaches(placed)))
   expect miss.shape == shape and tried.has((miss.count, miss.breaches))
   expect tried.all(((_, broken)) => distance(broken) >= distance(miss.breaches))
 }

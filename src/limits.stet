@@ -198,6 +198,13 @@ pub fn height_breaches(job: Job, count: StepCount) -> List<Breach> {
     + at_least(:tread, lowest, job.tread + 1)
 }
 
+// The limits that a straight tread of this depth breaks, whatever stair it's in.
+pub fn going_breaches(job: Job, going: Int) -> List<Breach> {
+  claim quotes_the_job(job, result)
+
+  at_least(:min_going, going, job.min_going) + at_most(:max_going, going, job.max_going else going)
+}
+
 // A tread's depth, rounded down and then up. A landing is as deep as the stair is wide, and a wedge
 // is measured on the walking line.
 pub fn depth_range(stair: Stair, step: Step, back: Edge) -> (Int, Int) {

@@ -3,7 +3,7 @@ import ./job { Job }
 
 pub const max_steps = 100
 
-pub type StepCount = Int where 1 <= it <= max_steps
+pub type StepCount = Int where 1 <= it <= max_steps, "has to be from 1 to 100"
 
 // The finished height of a step above the finished lower floor, which is step 0. Each level is
 // rounded by itself, so that rounding errors don't build up along the stair.

@@ -1,0 +1,84 @@
+// The parts of a layout that a student has already chosen. The comments beside the fields are the
+// command's help.
+import cli
+import ./job { Length }
+import ./rise { StepCount, max_steps }
+import ./stair { Layout, Shape }
+
+// The turn and the step onto the upper floor take at least two steps.
+type Below = Int where 0 <= it <= max_steps - 2, "has to be from 0 to 98"
+type Wedges = Int where 3 <= it <= 4, "has to be 3 or 4"
+
+pub data Choices {
+  steps: StepCount? = none,  // choice: the number of steps, with the one onto the upper floor
+  going: Length? = none,     // choice: the depth of the straight treads
+  below: Below? = none,      // choice: the number of straight treads below the turn
+  wedges: Wedges? = none,    // choice: 3 or 4 wedges to each quarter turn
+}
+
+pub Choices is cli.Cli
+
+pub spec fn has_choices(layout: Layout, choices: Choices) -> Bool {
+  (if choices.steps is some(steps) { layout.count == steps })
+    and (if choices.going is some(going) { layout.going == going })
+    and (if choices.below is some(below) { layout.shape.quarters > 0 and layout.lower == below })
+    and (if choices.wedges is some(wedges) {
+      layout.shape.has_wedges
+        and wedges == match layout.fan {
+          :three => 3
+          :four => 4
+        }
+    })
+}
+
+pub fn Choices.allow(self, layout: Layout) -> Bool {
+  claim result == has_choices(layout, self)
+
+  @suit(layout.shape)
+    and layout.count == (@steps else layout.count)
+    and layout.going == (@going else layout.going)
+    and layout.lower == (@below else layout.lower)
+    and layout.fan.wedges == (@wedges else layout.fan.wedges)
+}
+
+// Whether a shape has the turn and the wedges that the choices are about.
+pub fn Choices.suit(self, shape: Shape) -> Bool {
+  (@below is none or shape is not :straight) and (@wedges is none or shape.has_wedges)
+}
+
+// The smallest turn that the choices allow, with the treads below it. Its steps aren't counted yet.
+fn Choices.turn(self, shape: Shape, going: Length) -> Layout {
+  Layout {
+    shape,
+    count: 1,
+    going,
+    lower: @below else 0,
+    fan: if @wedges == 4 { :four } else { :three },
+  }
+}
+
+pub fn Choices.fewest_steps(self, shape: Shape) -> Int {
+  turn = @turn(shape, 1)
+  turn.lower + turn.turn_treads() + 1
+}
+
+// The layout with nothing above its turn but the step onto the upper floor.
+pub fn Choices.shortest(self, shape: Shape, going: Length) -> Layout {
+  Layout { ..@turn(shape, going), count: @fewest_steps(shape) }
+}
+
+// The shapes that can have the choices, in the order that they're preferred.
+pub fn Choices.shapes(self, only: Shape?) -> List<Shape> {
+  claim every shape in result { shape == (only else shape) }
+  claim every layout: Layout {
+    if has_choices(layout, self)
+        and layout.upper() >= 0
+        and layout.shape == (only else layout.shape) {
+      result.has(layout.shape)
+    }
+  }
+
+  Shape.all.filter(shape => {
+    shape == (only else shape) and @suit(shape) and @fewest_steps(shape) <= (@steps else max_steps)
+  })
+}
