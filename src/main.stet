@@ -3,7 +3,9 @@
 // Works out a stair for the job on the command line, prints it, and saves its drawings.
 import cli
 import io
+import system
 import ./board_view
+import ./choices { Choices }
 import ./design
 import ./job { Job }
 import ./limits { Offer }
@@ -15,7 +17,8 @@ import ./stair { Shape }
 // Works out a stair for an opening. Every length is in whole millimeters.
 data Options {
   job: Job,
-  shape: Shape?,       // try only this shape
+  shape: Shape?,  // try only this shape
+  choices: Choices,
   turn: Hand = :left,  // which way the stair turns as you climb it
   out: cli.File?,      // the folder to save the sheets in
 }
@@ -26,6 +29,18 @@ Options is cli.Cli {
 
 const no_stair: u8 = 1
 const output_lost: u8 = 3
+
+fn wrong_option(message: Str) -> cli.Error { cli.invalid("stairs", system.unquoted_line(message)) }
+
+// Reads the command line, and checks that its options agree with each other.
+fn read_options() -> Options {
+  options = cli.read<Options>("stairs")
+  if options.choices.shapes(options.shape).is_empty() {
+    fail wrong_option(report.no_shape_text(options.choices, options.shape))
+  }
+
+  options
+}
 
 fn save_sheets(folder: Path, offer: Offer, hand: Hand) {
   files: List<(Path, Text)> = [
@@ -45,8 +60,8 @@ fn save_sheets(folder: Path, offer: Offer, hand: Hand) {
 }
 
 fn main() -> u8 {
-  options = cli.read<Options>("stairs") catch e { return cli.report(e) }
-  offer = design.design(options.job, options.shape) catch refusal {
+  options = read_options() catch e { return cli.report(e) }
+  offer = design.design(options.job, options.shape, options.choices) catch refusal {
     io.print_error("stairs: {report.refusal_text(refusal)}")
     if options.out is some(folder) {
       io.print_error("Nothing was saved, so any sheets in {folder.text()} are from an earlier run.")

@@ -154,6 +154,13 @@ table Mistake      | options: Str      | message: Str {
   crossed_goings   | "--max-going 239" | "--min-going is above --max-going"
   ceiling_on_floor | "--height 265"    | "--height has to be more than --floor-depth"
   all_nosing       | "--nosing 225"    | "--min-going has to be more than --nosing"
+  no_steps         | "--steps 0"       | "--steps: has to be from 1 to 100"
+  too_many_steps   | "--steps 101"     | "--steps: has to be from 1 to 100"
+  no_going         | "--going 0"       | "--going: has to be from 1 to 100000 mm"
+  below_the_floor  | "--below -1"      | "--below: has to be from 0 to 98"
+  too_many_below   | "--below 99"      | "--below: has to be from 0 to 98"
+  too_few_wedges   | "--wedges 2"      | "--wedges: has to be 3 or 4"
+  too_many_wedges  | "--wedges 5"      | "--wedges: has to be 3 or 4"
 }
 
 test "a job that makes no sense is rejected" (mistake: Mistake) with scenarios {
@@ -161,6 +168,50 @@ test "a job that makes no sense is rejected" (mistake: Mistake) with scenarios {
     printed = run_command("{house} {mistake.options}")
     expect printed.exit_code == 2 and printed.stdout == ""
     expect printed.stderr.contains(mistake.message)
+  })
+}
+
+fn expect_wrong_option(options: Str, message: Str) {
+  printed = run_command("{house} {options}")
+  expect printed.exit_code == 2 and printed.stdout == ""
+  expect printed.stderr == "stairs: {message} (see --help)\n"
+}
+
+test "choices that leave no shape are a wrong option, which is named" with scenarios {
+  with_tool(() => {
+    for (options, message) in [
+      ("--shape straight --below 0", "--below rules out --shape straight"),
+      ("--shape half-landing --below 2 --wedges 3", "--wedges rules out --shape half-landing"),
+      ("--steps 1 --below 0", "--below 0 needs at least 2 steps, but --steps gives 1"),
+      (
+        "--steps 4 --below 1 --wedges 3",
+        "--below 1 --wedges 3 needs at least 5 steps, but --steps gives 4",
+      ),
+      (
+        "--steps 6 --shape half-wedges",
+        "--shape half-wedges needs at least 7 steps, but --steps gives 6",
+      ),
+      (
+        "--below 96 --wedges 4",
+        "--below 96 --wedges 4 needs at least 101 steps, but the most is 100",
+      ),
+    ] {
+      expect_wrong_option(options, message)
+    }
+
+    expect run_command("{house} --steps 5 --below 1 --wedges 3").exit_code == 1
+    expect run_command("{house} --below 95 --wedges 4").exit_code == 1
+  })
+}
+
+test "a refusal with --steps shows every fault of each shape that remains" with scenarios {
+  with_tool(() => {
+    faults =
+      "13 steps: a step 209 high is above --max-riser 200; a step 230 deep is below --min-going 240"
+    expect run_command("{house} --shape quarter-landing --steps 13 --going 230 --below 5")
+      == refused("  quarter turn with a landing, {faults}")
+    expect run_command("{house} --steps 13 --going 230 --below 2 --wedges 4")
+      == refused("  quarter turn with wedges, {faults}\n  half turn with wedges, {faults}")
   })
 }
 

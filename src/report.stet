@@ -1,11 +1,12 @@
 // Puts a stair, or the reasons that there's none, into words.
 import unicode
 import ./boards { Board, nearest_mm, nearest_tenth }
+import ./choices { Choices }
 import ./design { Miss, Refusal }
 import ./headroom
 import ./limits { Breach, Offer }
 import ./rise { max_steps }
-import ./stair { Stair }
+import ./stair { Shape, Stair }
 import ./wedge_boards { Side }
 
 // The stair's main figures, each with its name.
@@ -177,4 +178,26 @@ fn miss_text(miss: Miss) -> Text {
 
 pub fn refusal_text(refusal: Refusal) -> Text {
   "no stair keeps every limit. These came nearest:\n{refusal.misses.map(miss_text).join("\n")}"
+}
+
+// Why no shape can have the choices.
+pub fn no_shape_text(choices: Choices, only: Shape?) -> Text {
+  shape = only else Shape.all.first_where(each => choices.suit(each)) else panic("wedges suit any")
+  asked = "--shape {shape.name.replace("_", "-")}"
+  if not choices.suit(shape) {
+    option = if choices.wedges is none { "--below" } else { "--wedges" }
+    return "{option} rules out {asked}"
+  }
+
+  var given = List<Text>()
+  if only is not none { given.push(asked) }
+  if choices.below is some(below) { given.push("--below {below}") }
+  if choices.wedges is some(wedges) { given.push("--wedges {wedges}") }
+  allowed = if choices.steps is some(steps) {
+    "--steps gives {steps}"
+  } else {
+    "the most is {max_steps}"
+  }
+
+  "{given.join(" ")} needs at least {choices.fewest_steps(shape)} steps, but {allowed}"
 }

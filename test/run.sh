@@ -58,6 +58,16 @@ expect_answer three-wedges --shape quarter-wedges
 expect_answer four-wedges --length 2200 --width 2300 --opening-length 2200 --opening-width 2300
 expect_answer no-inner-seats --shape half-wedges --stair-width 1000 --narrow-end 15
 expect_answer pointed --shape quarter-wedges --stair-width 1100 --narrow-end 0 --opening-width 2600
+expect_answer chosen-landing --steps 14 --going 250 --below 5
+expect_answer chosen-wedges --wedges 4 --below 2
+expect_answer chosen-going --going 300
+
+expect_exit 1 $house --shape quarter-landing --steps 13 --going 230 --below 5
+expect_text err "--min-going 240"
+[ ! -s out ]
+
+expect_exit 2 $house --steps 4 --below 1 --wedges 3
+[ ! -s out ]
 
 expect_exit 1 $house --opening-width 899 --out refused
 expect_text err "--headroom 2000"
@@ -74,4 +84,4 @@ expect_exit 1 $tower --width 899
 expect_text err "--width 899"
 
 expect_exit 0 --help
-expect_text out --headroom
+for option in headroom steps going below wedges; do expect_text out "  --$option "; done
