@@ -1,5 +1,6 @@
 import ./samples { AnyStair, ceiling_of, house }
 import ./stair { Layout, lay_out }
+import ./rise
 
 fn least_for(job: Job, layout: Layout) -> Int? { least(job, lay_out(job, layout).pitch) }
 
@@ -90,5 +91,19 @@ test "the pitch surface has no gaps, and passes through every nosing" (sample: A
   for at in 1..stair.pitch.size { expect stair.pitch[at].start == stair.pitch[at - 1].end }
   for at, step in stair.steps {
     expect stair.pitch.any(span => span.start == step.nosing and span.low == stair.level(at + 1))
+  }
+}
+
+test "the pitch surface follows other levels over the same plan" (sample: AnyStair) {
+  stair = sample.stair()
+  levels = rise.levels(stair.job, stair.layout.count)
+  expect stair.pitch_through(levels) == stair.pitch
+
+  moved = stair.pitch_through(List.filled_by(levels.size, step => levels[step] + step * step))
+  expect moved.map(span => (span.start, span.end))
+    == stair.pitch.map(span => (span.start, span.end))
+  for at, step in stair.steps {
+    level = levels[at + 1] + (at + 1) * (at + 1)
+    expect moved.any(span => span.start == step.nosing and span.low == level)
   }
 }

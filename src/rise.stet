@@ -15,6 +15,14 @@ pub fn level(job: Job, count: StepCount, step: Int) -> Int {
   (step * job.total_rise() + count / 2) / count
 }
 
+// The level of every step, from the lower floor to the upper one.
+pub fn levels(job: Job, count: StepCount) -> List<Int> {
+  claim result.size == count + 1
+  claim every step in 0..count + 1 { result[step] == level(job, count, step) }
+
+  List.filled_by(count + 1, step => level(job, count, step))
+}
+
 // Every step is the exact share of the rise, rounded down or up.
 proof fn step_is_its_share(job: Job, count: StepCount, step: Int) {
   require 1 <= step <= count

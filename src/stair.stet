@@ -160,7 +160,7 @@ pub spec fn is_whole(stair: Stair) -> Bool {
 
 // Whether the surface climbs from the lower floor without a break. A jump in its level would hide a
 // ceiling that ends just in front of the jump.
-spec fn has_no_gaps(pitch: [Span]) -> Bool {
+pub spec fn has_no_gaps(pitch: [Span]) -> Bool {
   pitch.size > 0 and pitch[0].low == 0 and every at in 1..pitch.size {
     pitch[at].start == pitch[at - 1].end and pitch[at].low == pitch[at - 1].high
   }
@@ -181,43 +181,37 @@ fn foot_of_slope(job: Job, going: Length, nosing: Edge) -> Edge {
   Edge { inner: Point { ..nosing.inner, x }, outer: Point { ..nosing.outer, x } }
 }
 
+// `levels` has the lower floor's, and then each step's.
 fn pitch_surface(
   job: Job,
-  count: StepCount,
   going: Length,
   approach: Edge,
   steps: [Step],
+  levels: [Int],
 ) -> List<Span> {
-  require steps.size == count, steps[count - 1].corners.is_empty()
+  require steps.size > 0, levels.size == steps.size + 1, steps[steps.size - 1].corners.is_empty()
   claim has_no_gaps(result)
-  claim every at in 0..count {
-    passes_over(result, steps[at], rise.level(job, count, at + 1))
-  }
+  claim every at in 0..steps.size { passes_over(result, steps[at], levels[at + 1]) }
 
-  first = rise.level(job, count, 1)
   var spans: List<Span> = [
-    Span { step: 0, start: approach, end: steps[0].nosing, low: 0, high: first },
+    Span { step: 0, start: approach, end: steps[0].nosing, low: 0, high: levels[1] },
   ]
   for number in 1..steps.size {
     invariant spans[spans.size - 1].end == steps[number - 1].nosing
-    invariant spans[spans.size - 1].high == rise.level(job, count, number)
-    invariant every at in 0..number - 1 {
-      passes_over(spans, steps[at], rise.level(job, count, at + 1))
-    }
+    invariant spans[spans.size - 1].high == levels[number]
+    invariant every at in 0..number - 1 { passes_over(spans, steps[at], levels[at + 1]) }
 
     step = steps[number - 1]
-    var start = step.nosing, low = rise.level(job, count, number)
+    var start = step.nosing, low = levels[number]
 
     // A landing is level. A wedge's corner is halfway up, rounded to the side of less headroom.
-    next_level = rise.level(job, count, number + 1)
+    next_level = levels[number + 1]
     high = if step.kind is :landing { low } else { next_level }
     spec level = low
     for turned, corner in step.corners {
       invariant has_no_gaps(spans) and spans.size > 0 and level <= low <= high
       invariant spans[spans.size - 1].end == start and spans[spans.size - 1].high == low
-      invariant every at in 0..number - 1 {
-        passes_over(spans, steps[at], rise.level(job, count, at + 1))
-      }
+      invariant every at in 0..number - 1 { passes_over(spans, steps[at], levels[at + 1]) }
 
       invariant (start == step.nosing and low == level)
         or any span in spans { span.start == step.nosing and span.low == level }
@@ -243,8 +237,18 @@ fn pitch_surface(
   // The top nosing, as far as the opening's edge.
   top = steps[steps.size - 1].nosing
   end = Edge { inner: Point { ..top.inner, x: 0 }, outer: Point { ..top.outer, x: 0 } }
-  spans.push(Span { step: count, start: top, end, low: job.total_rise(), high: job.total_rise() })
+  upper_floor = levels[steps.size]
+  spans.push(Span { step: steps.size, start: top, end, low: upper_floor, high: upper_floor })
   spans
+}
+
+// The pitch surface of the same plan, if its steps were at other levels.
+pub fn Stair.pitch_through(self, levels: [Int]) -> List<Span> {
+  require levels.size == @steps.size + 1
+  claim has_no_gaps(result)
+  claim every at in 0..@steps.size { passes_over(result, @steps[at], levels[at + 1]) }
+
+  pitch_surface(@job, @layout.going, @pitch[0].start, @steps, levels)
 }
 
 pub fn lay_out(job: Job, layout: Layout) -> Stair {
@@ -278,11 +282,6 @@ pub fn lay_out(job: Job, layout: Layout) -> Stair {
   top = pivot.square_edge(0, -layout.upper() * layout.going)
   steps.push(Step { kind: :upper_floor, nosing: top })
   approach = pivot.square_edge(lowest_leg, (layout.lower + 1) * layout.going)
-  Stair {
-    job,
-    layout,
-    pivot,
-    pitch: pitch_surface(job, layout.count, layout.going, approach, steps),
-    steps,
-  }
+  pitch = pitch_surface(job, layout.going, approach, steps, rise.levels(job, layout.count))
+  Stair { job, layout, pivot, steps, pitch }
 }
