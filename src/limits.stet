@@ -3,7 +3,7 @@ import ./geometry { Edge, Point, squared_distance, squared_half_mm_between }
 import ./headroom
 import ./job { Job }
 import ./rise { StepCount }
-import ./stair { Stair, Step, chord_reaches, is_whole }
+import ./stair { Span, Stair, Step, chord_reaches, is_whole }
 
 pub type Limit =
   | min_riser
@@ -72,13 +72,16 @@ pub spec fn keeps(stair: Stair, limit: Limit) -> Bool {
 
 pub spec fn keeps_height(job: Job, count: StepCount, limit: Limit) -> Bool {
   every at in 0..count {
-    height = rise.level(job, count, at + 1) - rise.level(job, count, at)
-    match limit {
-      :min_riser => height >= (job.min_riser else 0)
-      :max_riser => height <= job.max_riser
-      :tread => height > job.tread
-      else => true
-    }
+    is_allowed_height(job, rise.level(job, count, at + 1) - rise.level(job, count, at), limit)
+  }
+}
+
+pub spec fn is_allowed_height(job: Job, height: Int, limit: Limit) -> Bool {
+  match limit {
+    :min_riser => height >= (job.min_riser else 0)
+    :max_riser => height <= job.max_riser
+    :tread => height > job.tread
+    else => true
   }
 }
 
@@ -143,12 +146,12 @@ spec fn edge_is_in_space(job: Job, edge: Edge, limit: Limit) -> Bool {
   }
 }
 
-spec fn names(found: [Breach], limit: Limit) -> Bool {
+pub spec fn names(found: [Breach], limit: Limit) -> Bool {
   any breach in found { breach.limit == limit }
 }
 
 // Whether each breach quotes the figure that the job gave for its limit, and is on the wrong side.
-spec fn quotes_the_job(job: Job, found: [Breach]) -> Bool {
+pub spec fn quotes_the_job(job: Job, found: [Breach]) -> Bool {
   every breach in found {
     Breach { limit, actual, allowed } = breach
     match limit {
@@ -175,7 +178,7 @@ pub fn breaches(stair: Stair) -> List<Breach> {
   height_breaches(stair.job, stair.layout.count)
     + depth_breaches(stair)
     + space_breaches(stair.job, stair.steps)
-    + headroom_breaches(stair)
+    + headroom_breaches(stair.job, stair.pitch)
 }
 
 fn at_least(limit: Limit, actual: Int, allowed: Int) -> List<Breach> {
@@ -190,7 +193,16 @@ pub fn height_breaches(job: Job, count: StepCount) -> List<Breach> {
   claim every limit: Limit { names(result, limit) == not keeps_height(job, count, limit) }
   claim quotes_the_job(job, result)
 
-  heights = rise.step_heights(job, count)
+  breaches_by_heights(job, rise.step_heights(job, count))
+}
+
+pub fn breaches_by_heights(job: Job, heights: [Int]) -> List<Breach> {
+  claim every limit: Limit {
+    names(result, limit) == not every height in heights { is_allowed_height(job, height, limit) }
+  }
+
+  claim quotes_the_job(job, result)
+
   lowest = heights.min() else panic("a stair has a step")
   highest = heights.max() else panic("a stair has a step")
   at_least(:min_riser, lowest, job.min_riser else 0)
@@ -322,13 +334,14 @@ fn space_breaches(job: Job, steps: [Step]) -> List<Breach> {
     + at_most(:width, reach.width, job.width)
 }
 
-fn headroom_breaches(stair: Stair) -> List<Breach> {
+pub fn headroom_breaches(job: Job, pitch: [Span]) -> List<Breach> {
   claim every limit: Limit {
-    names(result, limit) == (limit is :headroom and not keeps(stair, :headroom))
+    names(result, limit)
+      == (limit is :headroom and not every span in pitch { headroom.is_clear(job, span) })
   }
 
-  claim quotes_the_job(stair.job, result)
+  claim quotes_the_job(job, result)
 
-  room = headroom.least(stair.job, stair.pitch) else return []
-  at_least(:headroom, room, stair.job.headroom)
+  room = headroom.least(job, pitch) else return []
+  at_least(:headroom, room, job.headroom)
 }
