@@ -215,6 +215,98 @@ test "a refusal with --steps shows every fault of each shape that remains" with 
   })
 }
 
+// Its sheet has steps of 180, 181 and 180, on seats of 165 and 346.
+const three_steps = "{house} --height 536"
+
+test "a student's seats follow the offered stair's own text, and are saved with it" with scenarios {
+  with_tool(() => {
+    sheet = run_command(three_steps).stdout
+    printed = run_command("{three_steps} --seats 165,345 --out sheets")
+    expect printed == CommandResult {
+      exit_code: 0,
+      stdout: """
+        {sheet}
+        YOUR SEATS
+        Off is your seat less the sheet's. Height is your step, with the finishes on.
+        Step  Seat  Off  Height
+        1      165    0     180
+        2      345   -1     180
+        3      536    0     181
+        Your seats pass.
+
+        """,
+    }
+
+    expect read_file("sheets/marks.txt") == printed.stdout
+  })
+}
+
+test "every fault of a student's seats is named in order, and the sheets are saved" with scenarios {
+  with_tool(() => {
+    low_ceiling = "--opening-length 580 --headroom 91"
+    printed = run_command("{three_steps} {low_ceiling} --seats 300,301 --out sheets")
+    expect printed.exit_code == 4 and printed.stderr == ""
+    expect printed.stdout.lines().last_items(6) == [
+      "3      536    0     225",
+      "Wrong: steps of 1 to 315 differ by more than 1",
+      "Wrong: a step 1 high is below --min-riser 150",
+      "Wrong: a step 315 high is above --max-riser 200",
+      "Wrong: a step 1 high has no room for --tread 30",
+      "Wrong: headroom of -44 is below --headroom 91",
+    ]
+
+    expect read_file("sheets/marks.txt") == printed.stdout
+    for name in drawings { expect read_file("sheets/{name}") is not none }
+    expect run_command("{three_steps} --seats 164,345").exit_code == 4
+  })
+}
+
+test "seats only choose the number of steps, and aren't judged after a refusal" with scenarios {
+  with_tool(() => {
+    tall = "{three_steps} --max-riser 300"
+    expect run_command("{tall} --seats 1").stdout
+      .starts_with(run_command("{tall} --steps 2").stdout)
+    expect run_command("{three_steps} --seats 165,346 --steps 3").exit_code == 0
+
+    refusal = run_command("{three_steps} --seats 255")
+    expect refusal.exit_code == 1 and refusal == run_command("{three_steps} --steps 2")
+  })
+}
+
+fn seat_list(size: Int) -> Text { List.filled_by(size, at => "{20 * at + 20}").join(",") }
+
+test "seats that aren't 1 to 99 lengths are a wrong option" with scenarios {
+  with_tool(() => {
+    message = "--seats has to be 1 to 99 lengths, each from 1 to 100000 mm, with commas between"
+    for list in ["", ",", "165,", "165,,346", "165, 346", "165.5", "x", "0", "-5", "100001"] {
+      expect_wrong_option("--seats \"{list}\"", message)
+    }
+
+    expect_wrong_option("--seats {seat_list(100)}", message)
+    expect run_command("{house} --seats {seat_list(99)}").exit_code == 1
+  })
+}
+
+test "seats that disagree with the other options are a wrong option" with scenarios {
+  with_tool(() => {
+    expect_wrong_option("--seats 165,346 --steps 2", "--seats gives 3 steps, but --steps gives 2")
+    expect_wrong_option(
+      "--seats 165,346 --wedges 3",
+      "--wedges 3 needs at least 4 steps, but --seats gives 3",
+    )
+
+    // The finished floors are at 50 and 2720, and a tread is 30 thick.
+    for (list, step) in [("20,346", 1), ("165,165", 2), ("346,165", 2), ("165,2690", 3)] {
+      expect_wrong_option(
+        "--lower-finish 50 --seats {list}",
+        "--seats leaves step {step} less than 1 high, with the finishes on",
+      )
+    }
+
+    expect run_command("{house} --lower-finish 50 --seats 21,22,2689").exit_code == 1
+  })
+}
+
 const drawings: List<Text> = ["plan.svg", "side.svg", "boards.svg"]
 
 test "it saves the drawings and the printed marks" with scenarios {
@@ -292,6 +384,7 @@ test "sheets that can't be saved are reported" with scenarios {
     write_file("sheets", "in the way")
     printed = run_command("{house} --out sheets")
     expect printed.exit_code == 3 and printed.stdout == "" and printed.stderr.contains("sheets")
+    expect run_command("{three_steps} --seats 100,300 --out sheets").exit_code == 3
   })
 }
 

@@ -6,6 +6,7 @@ import ./design { Miss, Refusal }
 import ./headroom
 import ./limits { Breach, Offer }
 import ./rise { max_steps }
+import ./seats { Verdict }
 import ./stair { Shape, Stair }
 import ./wedge_boards { Side }
 
@@ -141,7 +142,30 @@ fn wedge_table(stair: Stair) -> Text {
     """
 }
 
-pub fn offer_text(offer: Offer) -> Text {
+fn seats_table(verdict: Verdict) -> Text {
+  var rows: List<List<Text>> = [["Step", "Seat", "Off", "Height"]]
+  for at, row in verdict.rows {
+    rows.push(["{at + 1}", "{row.seat}", "{row.off}", "{row.height}"])
+  }
+
+  var lines = List<Text>()
+  if not verdict.is_even {
+    lines.push(
+      "Wrong: steps of {spread(verdict.rows.map(row => row.height))} differ by more than 1"
+    )
+  }
+
+  for breach in verdict.breaches { lines.push("Wrong: {breach_text(breach)}") }
+  if verdict.passes() { lines.push("Your seats pass.") }
+  """
+    YOUR SEATS
+    Off is your seat less the sheet's. Height is your step, with the finishes on.
+    {columns(rows, 1)}{lines.join("\n")}
+
+    """
+}
+
+pub fn offer_text(offer: Offer, verdict: Verdict? = none) -> Text {
   figures: List<List<Text>> = summary(offer.stair).map(((name, value)) => [name, value])
   var sections: List<Text> = [
     "All lengths are in millimeters.\n{columns(figures, 2)}",
@@ -150,6 +174,7 @@ pub fn offer_text(offer: Offer) -> Text {
 
   for board in boards.flight_boards(offer.stair) { sections.push(board_table(board)) }
   if offer.stair.layout.shape.has_wedges { sections.push(wedge_table(offer.stair)) }
+  if verdict is some(judged) { sections.push(seats_table(judged)) }
   sections.join("\n")
 }
 
@@ -180,8 +205,8 @@ pub fn refusal_text(refusal: Refusal) -> Text {
   "no stair keeps every limit. These came nearest:\n{refusal.misses.map(miss_text).join("\n")}"
 }
 
-// Why no shape can have the choices.
-pub fn no_shape_text(choices: Choices, only: Shape?) -> Text {
+// Why no shape can have the choices. `steps_option` is the option that gave any number of steps.
+pub fn no_shape_text(choices: Choices, only: Shape?, steps_option: Str) -> Text {
   shape = only else Shape.all.first_where(each => choices.suit(each)) else panic("wedges suit any")
   asked = "--shape {shape.name.replace("_", "-")}"
   if not choices.suit(shape) {
@@ -194,7 +219,7 @@ pub fn no_shape_text(choices: Choices, only: Shape?) -> Text {
   if choices.below is some(below) { given.push("--below {below}") }
   if choices.wedges is some(wedges) { given.push("--wedges {wedges}") }
   allowed = if choices.steps is some(steps) {
-    "--steps gives {steps}"
+    "{steps_option} gives {steps}"
   } else {
     "the most is {max_steps}"
   }

@@ -7,6 +7,20 @@ import ./rise { StepCount, max_steps }
 // A student's Seat figures, from the bottom up, for every step but the last.
 pub data Seats { figures: List<Length> } where 1 <= figures.size < max_steps
 
+pub Seats is Shown {
+  fn text(self) -> Text { @figures.map(seat => "{seat}").join(",") }
+}
+
+pub Seats is FromText {
+  misfit = "has to be 1 to 99 lengths, each from 1 to 100000 mm, with commas between"
+
+  fn read(text: Str) -> Seats? {
+    var figures = List<Length>()
+    for part in text.split(',') { figures.push(try Length.of(try part.to_int())) }
+    if 1 <= figures.size < max_steps { Seats { figures } } else { none }
+  }
+}
+
 pub fn Seats.count(self) -> StepCount { @figures.size + 1 }
 
 // Where a foot lands, above the lower subfloor, once the right finish is laid on a seat.

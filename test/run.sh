@@ -43,24 +43,32 @@ expect_even_steps 2705
 cmp out sheets/marks.txt
 for drawing in plan side boards; do expect_text "sheets/$drawing.svg" "</svg>"; done
 
-# Checks that the house, with more options, prints the owner's worked answer in expected/$1.txt.
+# Checks that the house, with more options, exits with $1 and prints the owner's worked answer in
+# expected/$2.txt.
 expect_answer() {
-  answer="$(dirname "$0")/expected/$1.txt"
-  shift
-  expect_exit 0 $house "$@" --out sheets
+  answer_code=$1
+  answer="$(dirname "$0")/expected/$2.txt"
+  shift 2
+  expect_exit "$answer_code" $house "$@" --out sheets
   diff "$answer" out
   cmp out sheets/marks.txt
 }
 
-expect_answer landing
-expect_answer tight --length 2300 --width 2100 --opening-length 2300 --opening-width 2100
-expect_answer three-wedges --shape quarter-wedges
-expect_answer four-wedges --length 2200 --width 2300 --opening-length 2200 --opening-width 2300
-expect_answer no-inner-seats --shape half-wedges --stair-width 1000 --narrow-end 15
-expect_answer pointed --shape quarter-wedges --stair-width 1100 --narrow-end 0 --opening-width 2600
-expect_answer chosen-landing --steps 14 --going 250 --below 5
-expect_answer chosen-wedges --wedges 4 --below 2
-expect_answer chosen-going --going 300
+expect_answer 0 landing
+expect_answer 0 tight --length 2300 --width 2100 --opening-length 2300 --opening-width 2100
+expect_answer 0 three-wedges --shape quarter-wedges
+expect_answer 0 four-wedges --length 2200 --width 2300 --opening-length 2200 --opening-width 2300
+expect_answer 0 no-inner-seats --shape half-wedges --stair-width 1000 --narrow-end 15
+expect_answer 0 pointed --shape quarter-wedges --stair-width 1100 --narrow-end 0 --opening-width 2600
+expect_answer 0 chosen-landing --steps 14 --going 250 --below 5
+expect_answer 0 chosen-wedges --wedges 4 --below 2
+expect_answer 0 chosen-going --going 300
+
+even=166,347,528,709,890,1070,1250,1430,1610,1790,1970,2150,2330,2510
+uneven=195,376,556,736,917,1097,1277,1458,1638,1818,1999,2179,2359,2540
+expect_answer 0 seats-pass --seats $even
+expect_answer 4 seats-uneven --seats $uneven
+expect_answer 4 seats-headroom --headroom 2040 --going 270 --below 6 --seats $even
 
 expect_exit 1 $house --shape quarter-landing --steps 13 --going 230 --below 5
 expect_text err "--min-going 240"
@@ -80,8 +88,12 @@ for shape in straight quarter-landing half-landing quarter-wedges half-wedges; d
   expect_even_steps 18037
 done
 
+# The most seats, which make steps of 180 and then a last one of 217.
+expect_exit 4 $tower --upper-finish 37 --seats "$(seq -s, 180 180 17820)" --out tower
+expect_text out "Wrong: steps of 180 to 217 differ by more than 1"
+
 expect_exit 1 $tower --width 899
 expect_text err "--width 899"
 
 expect_exit 0 --help
-for option in headroom steps going below wedges; do expect_text out "  --$option "; done
+for option in headroom steps going below wedges seats; do expect_text out "  --$option "; done
