@@ -65,7 +65,7 @@ fn save_sheets(folder: Path, offer: Offer, verdict: Verdict?, hand: Hand) {
   files: List<(Path, Text)> = [
     ("{folder}/marks.txt", report.offer_text(offer, verdict)),
     ("{folder}/plan.svg", plan_view.draw(offer, hand)),
-    ("{folder}/side.svg", side_view.draw(offer)),
+    ("{folder}/side.svg", side_view.draw(offer, verdict)),
     ("{folder}/boards.svg", board_view.draw(offer)),
   ]
 

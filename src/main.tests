@@ -261,6 +261,25 @@ test "every fault of a student's seats is named in order, and the sheets are sav
   })
 }
 
+test "the saved side view shows seats that are off only after a fault" with scenarios {
+  with_tool(() => {
+    expect run_command("{three_steps} --out plain").exit_code == 0
+    expect run_command("{three_steps} --out passed --seats 165,345").exit_code == 0
+    expect run_command("{three_steps} --out failed --seats 165,340").exit_code == 4
+    for name in drawings {
+      plain = read_file("plain/{name}")
+      expect read_file("passed/{name}") == plain
+      expect (read_file("failed/{name}") == plain) == (name != "side.svg")
+    }
+
+    side = read_file("failed/side.svg") else panic("it's saved")
+    expect reading.labels(side)
+        .filter(label => label.look == "alert-label")
+        .map(label => label.words)
+      == ["-6"]
+  })
+}
+
 test "seats only choose the number of steps, and aren't judged after a refusal" with scenarios {
   with_tool(() => {
     tall = "{three_steps} --max-riser 300"

@@ -3,14 +3,15 @@ import ./boards
 import ./headroom
 import ./limits { Offer }
 import ./report
-import ./sheet { Area, Sheet, View, drawing_area, scale_to_fit }
+import ./seats { Row, Verdict }
+import ./sheet { Area, Sheet, Spot, View, drawing_area, scale_to_fit }
 import ./stair { Stair }
 import ./unrolled
 
 // How much of each floor is shown beyond the stair.
 const margin = 400.0
 
-pub fn draw(offer: Offer) -> Text {
+pub fn draw(offer: Offer, verdict: Verdict? = none) -> Text {
   stair = offer.stair
   job = stair.job
   nosings = unrolled.nosings(stair)
@@ -30,6 +31,10 @@ pub fn draw(offer: Offer) -> Text {
   draw_floors(edit page, view, stair, subject)
   draw_dimensions(edit page, view, stair, subject)
   draw_steps(edit page, view, stair, nosings)
+  if verdict is some(judged) and not judged.passes() {
+    draw_seats_that_are_off(edit page, view, stair, nosings, judged.rows)
+  }
+
   if stair.layout.shape is not :straight {
     note = "The turn is unrolled along the walking line. The ceiling is shown wherever any of the "
       + "stair's width is under it."
@@ -111,6 +116,31 @@ fn draw_steps(edit page: Sheet, view: View, stair: Stair, nosings: [F64]) {
     page.shape("finish", view.rectangle(nosing + F64(job.nosing), cut, below, seat))
     page.text("level", view.at(nosing, level).moved(-1.0, -2.0), "{at + 1}: {stair.level(at + 1)}")
   }
+}
+
+// Each is drawn between the same cuts as the sheet's seat. The last step's is never off.
+fn draw_seats_that_are_off(
+  edit page: Sheet,
+  view: View,
+  stair: Stair,
+  nosings: [F64],
+  rows: [Row],
+) {
+  setback = F64(stair.job.setback())
+  for at, row in rows {
+    if row.off == 0 { continue }
+    level = F64(row.seat - stair.job.lower_finish)
+    front = view.at(nosings[at] + setback, level)
+    back = view.at(nosings[at + 1] + setback, level)
+    page.line("alert", [front, back])
+    page.text("alert-label", front.moved((back.x - front.x) / 2.0, 2.8), "{row.off}")
+  }
+
+  page.text(
+    "left",
+    Spot { x: 16.0, y: 247.0 },
+    "Your seats that are off are in red, each with its Off.",
+  )
 }
 
 fn draw_dimensions(edit page: Sheet, view: View, stair: Stair, subject: Area) {

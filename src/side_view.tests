@@ -1,5 +1,5 @@
 import ./design { design }
-import ./job { Job }
+import ./job { Job, Length }
 import ./reading { Ruler, dimensions, labels, lines, outlines, rectangle }
 import ./samples { AnyStair, ceiling_of, house }
 
@@ -122,5 +122,44 @@ test "the floors, the ceiling and the headroom are drawn at their heights" (samp
     expect drawing.contains(">headroom {(ceiling - tightest.level + 1e-6).floor()}</text>")
     expect dimensions(drawing, "ceiling {ceiling}") is [ends]
       and ruler.finds_levels(ends, [0.0, ceiling])
+  }
+}
+
+type Off = Int where -40 <= it <= 40
+
+test "after a fault, each seat that's off is drawn in red at its height, with its Off" (
+  sample: AnyStair,
+  offs: [Off; 5],
+) {
+  offer = sample.offer()
+  stair = offer.stair
+  figures = List.filled_by(stair.layout.count - 1, at => stair.seat_height(at + 1) + offs[at % 5])
+
+  // The command rejects these as a wrong option.
+  if figures.is_empty() or figures.any(seat => seat < 1) { return }
+  student = seats.Seats { figures: figures.filter_map(seat => Length.of(seat)) }
+  if student.step_heights(stair.job).any(height => height < 1) { return }
+
+  verdict = seats.judge(offer, student)
+  (plain, drawing) = (draw(offer), draw(offer, verdict))
+  if verdict.passes() {
+    expect drawing == plain
+    return
+  }
+
+  expect reading.is_on_the_paper(drawing) and plain.lines().all(line => drawing.contains(line))
+  red = copy lines(drawing, "alert")[lines(plain, "alert").size..]
+  words = labels(drawing)
+    .filter(label => label.look == "alert-label" and not label.words.starts_with("headroom"))
+  wrong = List.filled_by(figures.size, at => at).filter(at => offs[at % 5] != 0)
+  expect red.size == wrong.size
+    and words.map(label => label.words) == wrong.map(at => "{offs[at % 5]}")
+
+  cuts = unrolled.nosings(stair).map(nosing => nosing + F64(sample.nosing + sample.riser_board))
+  for drawn, at in wrong {
+    level = bare_level(stair, at + 1) + F64(offs[at % 5])
+    expect side_ruler(drawing).finds(red[drawn], [(cuts[at], level), (cuts[at + 1], level)])
+    expect red[drawn][0].x < words[drawn].at.x < red[drawn][1].x
+    expect (words[drawn].at.y - red[drawn][0].y).abs() < 3.0
   }
 }
