@@ -190,6 +190,7 @@ fn pitch_surface(
   levels: [Int],
 ) -> List<Span> {
   require steps.size > 0, levels.size == steps.size + 1, steps[steps.size - 1].corners.is_empty()
+  require levels.is_sorted()
   claim has_no_gaps(result)
   claim every at in 0..steps.size { passes_over(result, steps[at], levels[at + 1]) }
 
