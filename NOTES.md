@@ -3,7 +3,7 @@
 ## Open questions
 - **Should `--going` be held to the depth limits if the stair has no straight tread?** That takes a
   stair that's only a landing, only wedges or a single step. Here the limits apply to the treads that
-  it has, so it can be offered. `--going` still sets the stride in front of it, for headroom.
+  it has, so it can be offered. Its headroom is measured as if `--going` were at least `--min-going`.
 - **Should `side.svg` show seats that are off, but pass?** Here it doesn't. The ticket asks for them
   after a fault, and red would say that they're wrong.
 

@@ -265,6 +265,14 @@ test "a stair with no straight tread is only held to the depths that it has" {
   expect design(low, none, Choices { going: 100 }).stair.layout.shape == :quarter_landing
 }
 
+test "a short going doesn't give headroom to a stair with no straight tread" {
+  // The ceiling ends 100 in front of the landing, which is within a stride of --min-going.
+  low = Job { ..house(), height: 360, floor_depth: 100, opening_width: 1000, headroom: 200 }
+  refused = misses(low, :quarter_landing)
+  expect refused.map(limits_named) == [[:headroom]]
+  expect misses(low, :quarter_landing, Choices { going: 100 }) == refused
+}
+
 test "with chosen steps of the wrong height, each shape that can have them gets a miss" {
   found = misses(house(), none, Choices { steps: 6, going: 230 })
   expect found.filter_map(miss => miss.shape) == Shape.all[..4]

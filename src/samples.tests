@@ -91,6 +91,8 @@ pub fn AnyStair.stair(self) -> Stair {
     throat: @throat,
     narrow_end: @narrow_end,
     stair_width: @stair_width,
+    min_going: @going,
+    max_going: none,
     opening_length: @opening_length,
     opening_width: @opening_width,
   }
@@ -111,8 +113,6 @@ pub fn AnyStair.offer(self) -> Offer {
     width: reach.width + 200,
     min_riser: none,
     max_riser: @total_rise,
-    min_going: @going,
-    max_going: none,
   }
 
   // No opening helps if a half turn's foot is under the upper floor, so raise the ceiling there.

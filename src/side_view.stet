@@ -16,7 +16,7 @@ pub fn draw(offer: Offer, verdict: Verdict? = none) -> Text {
   job = stair.job
   nosings = unrolled.nosings(stair)
   subject = Area {
-    left: -F64(stair.layout.going) - margin,
+    left: -F64(stair.stride()) - margin,
     right: nosings[nosings.size - 1] + F64(job.setback()) + margin,
     low: -F64(job.lower_finish),
     high: F64(job.total_rise() + job.headroom),
@@ -92,7 +92,7 @@ fn draw_floors(edit page: Sheet, view: View, stair: Stair, subject: Area) {
 
   draw_upper_floor(edit page, view, stair, subject.right - margin, subject.right)
   for cover in unrolled.covers(stair) {
-    start = if cover.start == -F64(stair.layout.going) { subject.left } else { cover.start }
+    start = if cover.start == -F64(stair.stride()) { subject.left } else { cover.start }
     draw_upper_floor(edit page, view, stair, start, cover.end)
   }
 }

@@ -2,6 +2,7 @@ import ./design { design }
 import ./job { Job, Length }
 import ./reading { Ruler, dimensions, labels, lines, outlines, rectangle }
 import ./samples { AnyStair, ceiling_of, house }
+import ./choices
 
 test "it shows each step's level, the total rise and the tightest headroom" {
   drawing = draw(design(house()))
@@ -14,6 +15,12 @@ test "it shows each step's level, the total rise and the tightest headroom" {
 
 test "a stair that's all below the opening has no ceiling to measure to" {
   expect not draw(design(Job { ..house(), opening_length: 4500 })).contains("class='alert'")
+}
+
+test "a stair with no straight tread is drawn with a stride of at least --min-going" {
+  low = Job { ..house(), height: 360, floor_depth: 100, opening_width: 1000, headroom: 100 }
+  expect draw(design(low, :quarter_landing, choices.Choices { going: 100 }))
+    == draw(design(low, :quarter_landing, choices.Choices { going: 240 }))
 }
 
 // Measures from the finished lower floor, below the first nosing.

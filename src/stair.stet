@@ -59,6 +59,12 @@ pub fn Layout.turn_treads(self) -> Int {
 // The straight treads above the turn, or all of a straight stair's.
 pub fn Layout.upper(self) -> Int { @count - 1 - @turn_treads() - @lower }
 
+// How far the line of the nosings carries on in front of a flight. With no straight tread, nothing
+// holds a chosen going to --min-going, and a shorter stride mustn't buy the stair its headroom.
+fn Layout.stride(self, job: Job) -> Length {
+  if @lower + @upper() > 0 { @going } else { max(@going, job.min_going) }
+}
+
 pub type Kind = straight | wedge | landing | upper_floor
 
 // A step's tread reaches from its nosing, around any corners of the turn, to the next nosing.
@@ -74,8 +80,10 @@ pub data Stair {
   layout: Layout,
   pivot: Pivot,
   steps: List<Step>,  // from the bottom up, so step number n is at index n - 1
-  pitch: List<Span>,  // from the lower floor, one going in front of the first nosing, to the top
+  pitch: List<Span>,  // from the lower floor, one stride in front of the first nosing, to the top
 }
+
+pub fn Stair.stride(self) -> Length { @layout.stride(@job) }
 
 pub fn Stair.level(self, step: Int) -> Int { rise.level(@job, @layout.count, step) }
 
@@ -174,17 +182,17 @@ pub spec fn passes_over(pitch: [Span], step: Step, level: Int) -> Bool {
     }
 }
 
-// Where the top flight's slope comes down to a landing. That's a going in front of its first
+// Where the top flight's slope comes down to a landing. That's a stride in front of its first
 // nosing, unless the landing ends sooner.
-fn foot_of_slope(job: Job, going: Length, nosing: Edge) -> Edge {
-  x = nosing.inner.x + min(going, job.stair_width)
+fn foot_of_slope(job: Job, stride: Length, nosing: Edge) -> Edge {
+  x = nosing.inner.x + min(stride, job.stair_width)
   Edge { inner: Point { ..nosing.inner, x }, outer: Point { ..nosing.outer, x } }
 }
 
 // `levels` has the lower floor's, and then each step's.
 fn pitch_surface(
   job: Job,
-  going: Length,
+  stride: Length,
   approach: Edge,
   steps: [Step],
   levels: [Int],
@@ -227,7 +235,7 @@ fn pitch_surface(
     }
 
     if step.kind is :landing {
-      foot = foot_of_slope(job, going, steps[number].nosing)
+      foot = foot_of_slope(job, stride, steps[number].nosing)
       spans.push(Span { step: number, start, end: foot, low, high: low })
       start = foot
     }
@@ -249,7 +257,7 @@ pub fn Stair.pitch_through(self, levels: [Int]) -> List<Span> {
   claim has_no_gaps(result)
   claim every at in 0..@steps.size { passes_over(result, @steps[at], levels[at + 1]) }
 
-  pitch_surface(@job, @layout.going, @pitch[0].start, @steps, levels)
+  pitch_surface(@job, @stride(), @pitch[0].start, @steps, levels)
 }
 
 pub fn lay_out(job: Job, layout: Layout) -> Stair {
@@ -282,7 +290,8 @@ pub fn lay_out(job: Job, layout: Layout) -> Stair {
 
   top = pivot.square_edge(0, -layout.upper() * layout.going)
   steps.push(Step { kind: :upper_floor, nosing: top })
-  approach = pivot.square_edge(lowest_leg, (layout.lower + 1) * layout.going)
-  pitch = pitch_surface(job, layout.going, approach, steps, rise.levels(job, layout.count))
+  stride = layout.stride(job)
+  approach = pivot.square_edge(lowest_leg, layout.lower * layout.going + stride)
+  pitch = pitch_surface(job, stride, approach, steps, rise.levels(job, layout.count))
   Stair { job, layout, pivot, steps, pitch }
 }

@@ -8,7 +8,7 @@ import ./stair { Span, Stair }
 pub data Stretch { span: Span, start: F64, end: F64 }
 
 pub fn stretches(stair: Stair) -> List<Stretch> {
-  var found = List<Stretch>(), start = -F64(stair.layout.going)
+  var found = List<Stretch>(), start = -F64(stair.stride())
   for span in stair.pitch {
     end = start + walked(stair, span)
     found.push(Stretch { span, start, end })
@@ -30,7 +30,7 @@ fn walked(stair: Stair, span: Span) -> F64 {
     // A landing's level spans share what the stride up to the next step leaves of the walk.
     :landing if span.low == span.high => {
       width = stair.job.stair_width
-      F64(width * step.corners.size - min(stair.layout.going, width)) / pieces
+      F64(width * step.corners.size - min(stair.stride(), width)) / pieces
     }
     else => mm_between(span.start, span.end)
   }
