@@ -32,7 +32,7 @@ pub fn approve(take stair: Stair) -> Offer? {
 }
 
 // Whether someone as tall as the headroom limit can stand at this point, at this level.
-spec fn can_stand(job: Job, point: Point, level: Int) -> Bool {
+pub spec fn can_stand(job: Job, point: Point, level: Int) -> Bool {
   is_below_opening = 0 <= point.x <= job.opening_length and 0 <= point.y <= job.opening_width
   is_below_opening or job.lower_finish + level + job.headroom <= job.height - job.floor_depth
 }

@@ -1,7 +1,7 @@
 // Judges a student's stair: the offered plan, with their own seats and the job's finishes.
 import ./headroom
 import ./job { Job, Length }
-import ./limits { Breach, Limit, Offer, names, quotes_the_job }
+import ./limits { Breach, Limit, Offer, can_stand, names, quotes_the_job }
 import ./rise { StepCount, max_steps }
 
 // A student's Seat figures, from the bottom up, for every step but the last.
@@ -94,6 +94,15 @@ pub fn judge(offer: Offer, seats: Seats) -> Verdict {
 
   claim quotes_the_job(given, result.breaches)
 
+  // The harm, said of the student's steps themselves and not of the pitch surface.
+  claim if result.passes() {
+    every at in 0..seats.count() {
+      nosing = offer.stair.steps[at].nosing
+      level = seats.surface(given, at + 1) - given.lower_finish
+      can_stand(given, nosing.inner, level) and can_stand(given, nosing.outer, level)
+    }
+  }
+
   stair = offer.stair
   job = stair.job
   heights = seats.step_heights(job)
@@ -102,10 +111,18 @@ pub fn judge(offer: Offer, seats: Seats) -> Verdict {
     Row { seat, off: seat - stair.seat_height(at + 1), height: heights[at] }
   })
 
+  pitch = stair.pitch_through(seats.levels(job))
+  prove every span in pitch {
+    if headroom.is_clear(job, span) {
+      can_stand(job, span.start.inner, span.low) and can_stand(job, span.start.outer, span.low)
+    }
+  } by {
+    headroom.is_clear_at_its_start(job, span)
+  }
+
   Verdict {
     rows,
     is_even: heights.all(a => heights.all(b => a - b <= 1)),
-    breaches: limits.breaches_by_heights(job, heights)
-      + limits.headroom_breaches(job, stair.pitch_through(seats.levels(job))),
+    breaches: limits.breaches_by_heights(job, heights) + limits.headroom_breaches(job, pitch),
   }
 }
