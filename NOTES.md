@@ -2,8 +2,9 @@
 
 ## Open questions
 - **Should `--going` be held to the depth limits if the stair has no straight tread?** That takes a
-  stair that's only a landing, only wedges or a single step. Here the limits apply to the treads that
-  it has, so it can be offered. Its headroom is measured as if `--going` were at least `--min-going`.
+  stair that's only a landing, only wedges or a single step. Here the limits apply to the treads
+  that it has, so it can be offered. Its headroom is measured as if `--going` were at least
+  `--min-going`.
 - **Should `side.svg` show seats that are off, but pass?** Here it doesn't. The ticket asks for them
   after a fault, and red would say that they're wrong.
 
@@ -34,11 +35,11 @@
   and a going are nearest 630, rounding each down and adding the two differences. A tie goes to
   fewer wedges, then to flights of more even length, then to fewer steps, and then to the lower turn.
 - A shape's nearest miss is the layout with my choices, at `--going` or else `--min-going`, that
-  breaks the fewest limits, and then by the fewest millimeters in all. If the turn and `--below` need
-  more steps than the limits on height allow, it has the fewest steps that hold them.
-- Without `--steps`, if no number of steps keeps the limits on height, the refusal names no shape. It
-  gives the nearest numbers that can hold `--below` and `--wedges`, with the limits on height that
-  they break, and any limit that straight treads of `--going` break.
+  breaks the fewest limits, and then by the fewest millimeters in all. If the turn and `--below`
+  need more steps than the limits on height allow, it has the fewest steps that hold them.
+- Without `--steps`, if no number of steps keeps the limits on height, the refusal names no shape.
+  It gives the nearest numbers that can hold `--below` and `--wedges`, with the limits on height
+  that they break, and any limit that straight treads of `--going` break.
 - A shape that would need over 100 steps for my choices is passed over.
 - A stair has at most 100 steps, and no length that's entered is above 100 m.
 - The last step is onto the upper floor. Its riser is fixed to the opening's edge.
@@ -55,8 +56,8 @@
   plan draws it as the UP line, marks the pivot and gives the radius.
 - A wedge's depth is that arc's chord across its exact angle. It's held to `--min-going` and
   `--max-going`, and is rounded down on the Wedges line.
-- A stair is still offered if its walking line leaves the treads, as it does at the inner corner once
-  the gap is over about 1.2 times `--stair-width`.
+- A stair is still offered if its walking line leaves the treads, as it does at the inner corner
+  once the gap is over about 1.2 times `--stair-width`.
 - The side view shows a wedge at its depth, and not at the length of its arc.
 - The gap is the smallest whole one that makes the wedges as deep as the straight treads, and keeps
   `--narrow-end` between their placed inner ends. That's 50 mm unless it's given.

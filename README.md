@@ -43,8 +43,42 @@ If nothing fits, it saves nothing, and names the limits that each shape's neares
       straight stair, 14 steps: a length of 3160 is above --length 3000
     Nothing was saved, so any sheets in tmp/sheets are from an earlier run.
 
-It exits with 0 for a stair, 1 for none, 2 for a wrong option, and 3 if the output couldn't be
-written.
+It exits with 0 for a stair, 1 for none, 2 for a wrong option, 3 if the output couldn't be written,
+and 4 if a student's seats have a fault.
+
+## Checking a student's layout
+To get the sheets for the stair that a student drew, give any of their choices:
+
+| Option | What it fixes |
+|-|-|
+| `--steps N` | 1 to 100 steps, counting the one onto the upper floor |
+| `--going N` | the depth of the straight treads, which the wedges follow |
+| `--below N` | the number of straight treads below the turn, from 0. It rules out a straight stair |
+| `--wedges N` | 3 or 4 to each quarter turn. It rules out shapes without wedges |
+
+Only layouts with all of them count, and a choice never relaxes a limit. A shape that can't have
+them is passed over, and it's a wrong option if that leaves none. With `--steps`, a refusal has a
+line for each remaining shape even if the step heights are wrong, so one run shows every fault.
+
+To check their marks, give `--seats` their Seat figures from the bottom up, for every step but the
+last. That sets `--steps`, and has no other part in choosing the stair. It's a wrong option if it
+disagrees with `--steps`, isn't 1 to 99 lengths, or leaves a finished step less than 1 high. Adding
+`--seats 195,376,556,736,917,1097,1277,1458,1638,1818,1999,2179,2359,2540` to the first command ends
+its text with:
+
+    YOUR SEATS
+    Off is your seat less the sheet's. Height is your step, with the finishes on.
+    Step  Seat  Off  Height
+    1      195   30     210
+    …
+    15    2700    0     150
+    Wrong: steps of 150 to 210 differ by more than 1
+    Wrong: a step 210 high is above --max-riser 200
+
+It judges the offered plan with their seats and your finishes, so seats can be off and still pass.
+Their steps have to be within a millimeter of each other, and keep `--min-riser`, `--max-riser`,
+`--tread` and `--headroom`. After a fault the sheets are still saved, and `side.svg` shows each seat
+that's off in red, with its Off.
 
 ## How sure it is
 **Proved,** for every job:
@@ -56,9 +90,15 @@ written.
 - That check holds a wedge's exact chord on the walking line to your limits, with no rounding error.
 - On each side, the list of wedges with no seat has just those that no board there carries. Printing
   that list, and its order, are only tested.
-- If any layout of up to 100 steps fits with its treads at `--min-going`, you aren't refused, and
-  you get that shape or one that's earlier in the list. With `--shape`, only that shape counts. That
-  deeper treads never fit where those don't is only tested.
+- The offered layout has every choice that you gave. Placing its treads is only tested.
+- If any layout of up to 100 steps has your choices, and fits with its treads at `--going` or else
+  `--min-going`, you aren't refused, and you get that shape or one that's earlier in the list. With
+  `--shape`, only that shape counts. That deeper treads never fit where those don't is only tested.
+- A student's seats pass exactly when their finished steps differ by at most a millimeter, keep the
+  limits on height, and leave the headroom over the line of the nosings. That line meets every
+  nosing at the student's level, and its levels between them are only tested. The verdict names each
+  of those limits that's broken and no other. Reading `--seats`, the table, the words and the exit
+  code are only tested.
 
 **Checked on every run,** by that proved check, for the stair that's offered:
 - It keeps the limits on step height and depth, and its treads are inside the space.
@@ -73,7 +113,7 @@ The check takes a landing to be as deep as `--stair-width`, and doesn't hold it 
 
 **Only tested,** on generated stairs of every shape, with many rises and finishes:
 - The search finds the most comfortable layout, with its ties, or each shape's nearest miss. It's
-  compared with trying every layout.
+  compared with trying every layout, with and without a student's choices.
 - The marks on the flights' and the wedges' boards, and the throat below them.
 - The printed tables, which are read back and checked against each other.
 - The drawings, which are measured at their stated scales, and the way that the plan turns.
