@@ -1,19 +1,14 @@
 # Notes
 
 ## Open questions
-- **Should `--going` be held to the depth limits if the stair has no straight tread?** That takes a
-  stair that's only a landing, only wedges or a single step. Here the limits apply to the treads
-  that it has, so it can be offered. Its headroom is measured as if `--going` were at least
-  `--min-going`.
-- **Should `side.svg` show seats that are off, but pass?** Here it doesn't. The ticket asks for them
-  after a fault, and red would say that they're wrong.
+None.
 
 ## Rules that must always hold
 1. The step heights add up exactly to the total rise.
 2. Once the finishes are on, no two steps differ in height by more than a millimeter, including the
    first and the last.
-3. I'm never offered a stair that breaks a limit that I gave: step height, step depth, the space or
-   headroom.
+3. I'm never offered a stair that breaks a limit that I gave: step height, step depth, the space,
+   clear floor or headroom.
 4. When there's no stair, I'm told which limit was broken.
 5. The stair only turns if it must or I ask it to, and I'm not refused while a stair of a known
    shape, with every choice that I gave, would fit.
@@ -23,12 +18,23 @@
 9. An offered stair has every choice that I gave.
 10. A student's seats pass exactly when their finished steps differ by at most a millimeter and their
     stair breaks none of my limits.
+11. I'm never offered a stair with less clear floor than I asked for.
+12. The Clear floor line gives the distance that I'd measure on the plan.
 
 ## Other rules
 - `--height` is from subfloor to subfloor. The total rise is that, plus the upper floor's finish,
   less the lower floor's.
 - The space and the opening are rectangles that share the corner where the stair arrives.
-- The space is the floor that the stair itself may cover, with no room kept for stepping off it.
+- The space is the floor that the stair itself may cover. Only `--clear-floor` keeps room in it for
+  stepping off.
+- Clear floor is the level distance from step 1's nosing, straight ahead as you walk down, to the
+  edge of the space. That's the far end of `--length` for a straight stair, the far side of `--width`
+  for a quarter turn, and the start of `--length` for a half turn, even if step 1 is a landing or a
+  wedge. It's 0 if the nosing is past that edge, and exactly `--clear-floor` is enough.
+- Deeper treads leave more clear floor if a half turn's upper flight is the longer one. So without
+  `--going`, they're made as deep as that takes, even past the ideal stride, within the other limits.
+- With `--clear-floor`, the Clear floor line follows Floor space in the text and on the sheets, and
+  the plan dimensions it. A nearest miss names it after the space and before headroom.
 - The turn's frame is only sketched.
 - A cut board is judged to the nearest millimeter.
 - Of a shape's layouts that fit, it takes the one whose rise is nearest 175 mm and whose two rises
@@ -48,6 +54,8 @@
   a flight's first step, or at the landing's far side if that's nearer. Nothing above the upper
   floor is checked.
 - A measurement that isn't whole is rounded against the stair, so it never hides a broken limit.
+- The depth limits apply only to the treads that a stair has. So one with no straight tread can be
+  offered with any `--going`, and its headroom is measured as if that were at least `--min-going`.
 - A landing is as deep as the stair is wide. `--min-going` applies to it, but `--max-going` doesn't.
 - A quarter turn has three wedges of 30°, or four of 22.5°. Their nosings aim at the pivot, and each
   end of one is placed at the nearest millimeter along its side.
@@ -79,6 +87,6 @@
   even if no stair would fit.
 - A student's first step is measured from the finished lower floor, and their last to the finished
   upper floor. A "Wrong:" line gives the worst figure for its limit.
-- `side.svg` only shows a student's seats if they have a fault. The rest of it, including its
-  headroom, is the offered stair's.
+- `side.svg` draws a student's seats in red only after a fault, and not if they're off but pass. The
+  rest of it, including its headroom, is the offered stair's.
 - Output that couldn't be written exits with 3, even if the seats have a fault.
