@@ -22,6 +22,7 @@ pub data Job {
   min_going: Length,            // limit: the shallowest step, from nosing to nosing
   max_going: Length?,           // limit: the deepest step
   headroom: Length,             // limit: the least height above the line of the nosings
+  clear_floor: Length? = none,  // limit: the least floor from step 1 to the edge of the space ahead
   narrow_end: Thickness = 50,   // the least depth of a wedge at its narrow end
   lower_finish: Thickness = 0,  // thickness of the flooring downstairs
   upper_finish: Thickness = 0,  // thickness of the flooring upstairs

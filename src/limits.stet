@@ -15,6 +15,7 @@ pub type Limit =
   | length
   | overrun  // a half turn's lower flight can pass the end of the space where the stair arrives
   | width
+  | clear_floor
   | headroom
 
 // `actual` is the worst measurement on the stair, rounded away from what's allowed.
@@ -66,6 +67,7 @@ pub spec fn keeps(stair: Stair, limit: Limit) -> Bool {
     :min_riser | :max_riser | :tread => keeps_height(stair.job, stair.layout.count, limit)
     :min_going | :max_going | :narrow_end => keeps_depth(stair, limit)
     :length | :overrun | :width => keeps_space(stair.job, stair.steps, limit)
+    :clear_floor => if stair.job.clear_floor is some(least) { has_clear_floor(stair, least) }
     :headroom => every span in stair.pitch { headroom.is_clear(stair.job, span) }
   }
 }
@@ -146,6 +148,20 @@ spec fn edge_is_in_space(job: Job, edge: Edge, limit: Limit) -> Bool {
   }
 }
 
+// Whether both ends of step 1's nosing are at least this far from the edge of the space that it
+// faces.
+spec fn has_clear_floor(stair: Stair, least: Int) -> Bool {
+  first = stair.steps.first() else return true
+  Edge { inner, outer } = first.nosing
+  match stair.layout.shape {
+    :straight => inner.x + least <= stair.job.length and outer.x + least <= stair.job.length
+    :quarter_landing | :quarter_wedges => {
+      inner.y + least <= stair.job.width and outer.y + least <= stair.job.width
+    }
+    :half_landing | :half_wedges => inner.x - least >= 0 and outer.x - least >= 0
+  }
+}
+
 pub spec fn names(found: [Breach], limit: Limit) -> Bool {
   any breach in found { breach.limit == limit }
 }
@@ -164,6 +180,7 @@ pub spec fn quotes_the_job(job: Job, found: [Breach]) -> Bool {
       :length => actual > allowed and allowed == job.length
       :overrun => actual > allowed and allowed == 0
       :width => actual > allowed and allowed == job.width
+      :clear_floor => actual < allowed and job.clear_floor is some(least) and allowed == least
       :headroom => actual < allowed and allowed == job.headroom
     }
   }
@@ -178,6 +195,7 @@ pub fn breaches(stair: Stair) -> List<Breach> {
   height_breaches(stair.job, stair.layout.count)
     + depth_breaches(stair)
     + space_breaches(stair.job, stair.steps)
+    + clear_floor_breaches(stair)
     + headroom_breaches(stair.job, stair.pitch)
 }
 
@@ -332,6 +350,35 @@ fn space_breaches(job: Job, steps: [Step]) -> List<Breach> {
   at_most(:length, reach.length, job.length)
     + at_most(:overrun, reach.behind, 0)
     + at_most(:width, reach.width, job.width)
+}
+
+// The distance from step 1's nosing, straight ahead, to the edge of the space. It's 0 if the nosing
+// is past that edge.
+pub fn clear_floor(stair: Stair) -> Int {
+  claim result >= 0
+  claim every least: Int {
+    if least > 0 { (result >= least) == has_clear_floor(stair, least) }
+  }
+
+  Edge { inner, outer } = stair.steps[0].nosing
+  ahead = match stair.layout.shape.quarters {
+    0 => stair.job.length - max(inner.x, outer.x)
+    1 => stair.job.width - max(inner.y, outer.y)
+    else => min(inner.x, outer.x)
+  }
+
+  max(ahead, 0)
+}
+
+fn clear_floor_breaches(stair: Stair) -> List<Breach> {
+  claim every limit: Limit {
+    names(result, limit) == (limit is :clear_floor and not keeps(stair, :clear_floor))
+  }
+
+  claim quotes_the_job(stair.job, result)
+
+  least = stair.job.clear_floor else return []
+  at_least(:clear_floor, clear_floor(stair), least)
 }
 
 pub fn headroom_breaches(job: Job, pitch: [Span]) -> List<Breach> {

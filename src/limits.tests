@@ -1,5 +1,6 @@
+import ./job { Length }
 import ./samples { house }
-import ./stair { Layout, lay_out }
+import ./stair { Layout, Shape, lay_out }
 
 const straight = Layout { shape: :straight, count: 15, going: 250 }
 const wedges = Layout { shape: :quarter_wedges, count: 15, going: 250, lower: 2 }
@@ -68,4 +69,39 @@ test "a wedge that's too narrow is caught, even though none is laid out that way
   stair = lay_out(house(), wedges)
   expect breaches(Stair { ..stair, job: Job { ..house(), narrow_end: 51 } })
     == [Breach { limit: :narrow_end, actual: 50, allowed: 51 }]
+}
+
+test "each shape's clear floor is toward the edge that it faces, and exactly that is enough" {
+  // The space is 4500 x 3000, the top nosing is at 40, and the wedges' pivot is 986 from the wall.
+  for (shape, lower, expected) in [
+    (Shape.straight, 0, 4500 - 40 - 14 * 250),
+    (Shape.quarter_landing, 2, 3000 - 900 - 2 * 250),
+    (Shape.quarter_wedges, 2, 3000 - 986 - 2 * 250),
+    (Shape.half_landing, 2, 40 + (11 - 2) * 250),
+    (Shape.half_wedges, 2, 40 + (6 - 2) * 250),
+
+    // Step 1 is the landing or a wedge.
+    (Shape.quarter_landing, 0, 3000 - 900),
+    (Shape.quarter_wedges, 0, 3000 - 986),
+    (Shape.half_landing, 0, 40 + 13 * 250),
+    (Shape.half_wedges, 0, 40 + 8 * 250),
+  ] {
+    layout = Layout { ..straight, shape, lower }
+    expect broken(Job { ..house(), clear_floor: Length(expected) }, layout) == []
+    expect broken(Job { ..house(), clear_floor: Length(expected + 1) }, layout)
+      == [(:clear_floor, expected, expected + 1)]
+  }
+}
+
+test "a single step's clear floor is from the upper floor's nosing" {
+  expect clear_floor(lay_out(house(), Layout { ..straight, count: 1 })) == 4460
+}
+
+test "a nosing that's past the edge has no clear floor" {
+  job = Job { ..house(), clear_floor: 1 }
+  expect broken(Job { ..job, length: 3500 }, straight)
+    == [(:length, 3540, 3500), (:clear_floor, 0, 1)]
+  expect broken(Job { ..job, width: 1400 }, wedges) == [(:width, 1486, 1400), (:clear_floor, 0, 1)]
+  expect broken(job, Layout { ..straight, shape: :half_landing, lower: 7 })
+    == [(:overrun, 210, 0), (:clear_floor, 0, 1)]
 }

@@ -102,6 +102,16 @@ test "a refusal names the option that was given for each limit" with scenarios {
   })
 }
 
+test "a refusal names the clear floor after the space, and before headroom" with scenarios {
+  with_tool(() => {
+    cramped = "--shape straight --length 3240 --width 899 --opening-length 1500"
+    expect run_command("{house} {cramped} --clear-floor 900") == refused(
+      "  straight stair, 14 steps: a width of 900 is above --width 899; "
+        + "clear floor of 80 is below --clear-floor 900; headroom of 905 is below --headroom 2000"
+    )
+  })
+}
+
 test "a refusal lists the nearest miss of every shape, and its figures are enough" with scenarios {
   with_tool(() => {
     narrow = "{house} --width 899 --length 9000 --opening-length 9000"
@@ -175,6 +185,21 @@ fn expect_wrong_option(options: Str, message: Str) {
   printed = run_command("{house} {options}")
   expect printed.exit_code == 2 and printed.stdout == ""
   expect printed.stderr == "stairs: {message} (see --help)\n"
+}
+
+test "a clear floor that isn't from 1 to 100000 is a wrong option" with scenarios {
+  with_tool(() => {
+    for figure_given in ["0", "-1", "100001"] {
+      expect_wrong_option(
+        "--clear-floor {figure_given}",
+        "--clear-floor: has to be from 1 to 100000 mm",
+      )
+    }
+
+    expect_wrong_option("--clear-floor 2.5", "--clear-floor has to be an integer")
+    expect run_command("{house} --clear-floor 1").exit_code == 0
+    expect run_command("{house} --clear-floor 100000").exit_code == 1
+  })
 }
 
 test "choices that leave no shape are a wrong option, which is named" with scenarios {

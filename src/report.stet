@@ -190,6 +190,7 @@ fn breach_text(breach: Breach) -> Text {
     :length => "a length of {actual} is above --length {allowed}"
     :overrun => "the lower flight runs {actual} past the start of --length"
     :width => "a width of {actual} is above --width {allowed}"
+    :clear_floor => "clear floor of {actual} is below --clear-floor {allowed}"
     :headroom => "headroom of {actual} is below --headroom {allowed}"
   }
 }

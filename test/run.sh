@@ -96,4 +96,6 @@ expect_exit 1 $tower --width 899
 expect_text err "--width 899"
 
 expect_exit 0 --help
-for option in headroom steps going below wedges seats; do expect_text out "  --$option "; done
+for option in headroom clear-floor steps going below wedges seats; do
+  expect_text out "  --$option "
+done
