@@ -148,6 +148,16 @@ fn ideal_going(job: Job, count: StepCount) -> Length {
   min(going, job.max_going else going)
 }
 
+// Deepens the treads just enough to leave the clear floor, if deeper ones leave more. They do in a
+// half turn whose upper flight is the longer, as each of its extra treads moves step 1 back a
+// going.
+fn with_clear_floor(job: Job, layout: Layout) -> Layout {
+  least = job.clear_floor else return layout
+  extra_treads = layout.upper() - layout.lower
+  if layout.shape.quarters < 2 or extra_treads <= 0 { return layout }
+  Layout { ..layout, going: max(layout.going, (least - job.setback()).ceil_div(extra_treads)) }
+}
+
 // Deepens the treads of a layout that fits, as near to the ideal as still fits. Deeper treads only
 // push a stair outward and deepen its wedges, so once one going is too deep, all deeper ones are.
 fn deepened(job: Job, layout: Layout) -> Layout {
@@ -186,6 +196,7 @@ fn most_comfortable(job: Job, choices: Choices, shape: Shape, counts: [StepCount
   }
 
   candidates(job, choices, shape, counts)
+    .map(layout => if choices.going is none { with_clear_floor(job, layout) } else { layout })
     .filter(layout => fits(job, layout))
     .map(layout => if choices.going is none { deepened(job, layout) } else { layout })
     .min_by(layout => rank(job, layout))

@@ -89,7 +89,8 @@ test "a turn with more wedges than there are steps is refused for their height" 
   expect miss.breaches.has(Breach { limit: :min_riser, actual: 100, allowed: 150 })
 }
 
-// The search rests on this, since it only deepens the treads of layouts that fit at --min-going.
+// The search rests on this, since it only deepens the treads of layouts that fit at the shallowest
+// going that leaves their clear floor.
 test "a layout that only just fits also fits with shallower treads" (
   sample: AnyStair,
   less: Slack,
@@ -239,8 +240,12 @@ test "a refusal gives the breaches of a real layout, and none comes nearer" (
   expect tried.all(((_, broken)) => distance(broken) >= distance(miss.breaches))
 }
 
+fn readme_job() -> Job {
+  Job { ..house(), length: 3000, width: 2600, opening_length: 3000 }
+}
+
 test "any of the README's 190 quarter landings can be chosen" {
-  job = Job { ..house(), length: 3000, width: 2600, opening_length: 3000 }
+  job = readme_job()
   good = all_layouts(job, :quarter_landing, 320).filter(layout => fits(job, layout))
   expect good.size == 190
   for layout in good {
@@ -336,16 +341,9 @@ fn all_chosen(job: Job, shape: Shape, choices: Choices, deepest: Int) -> List<st
     .filter(placed => shows(placed, choices))
 }
 
-test "with choices, the search finds what trying every layout finds" (
-  site: Site,
-  only: Shape?,
-  wishes: Wishes,
-) {
-  set_time_limit(120s)
-  job = site.job()
-  choices = wishes.choices(job)
+fn expect_the_best_of_all(job: Job, only: Shape?, choices: Choices, deepest: Int) {
   for shape in preferred_shapes.filter(each => only is none or only == each) {
-    best = all_chosen(job, shape, choices, site.min_going + site.slack)
+    best = all_chosen(job, shape, choices, deepest)
       .filter(placed => limits.breaches(placed).is_empty())
       .min_by(placed => preference(job, placed.layout))
     if best is some(placed) {
@@ -355,6 +353,16 @@ test "with choices, the search finds what trying every layout finds" (
   }
 
   expect choices.shapes(only).is_empty() or not misses(job, only, choices).is_empty()
+}
+
+test "with choices, the search finds what trying every layout finds" (
+  site: Site,
+  only: Shape?,
+  wishes: Wishes,
+) {
+  set_time_limit(120s)
+  job = site.job()
+  expect_the_best_of_all(job, only, wishes.choices(job), site.min_going + site.slack)
 }
 
 test "a nearest miss has the choices and all its breaches, and none comes nearer" (
@@ -372,4 +380,91 @@ test "a nearest miss has the choices and all its breaches, and none comes nearer
   tried = stairs.map(placed => (Int(placed.layout.count), limits.breaches(placed)))
   expect miss.shape == shape and tried.has((miss.count, miss.breaches))
   expect tried.all(((_, broken)) => distance(broken) >= distance(miss.breaches))
+}
+
+test "a half turn's treads are deepened if that's what leaves the clear floor" {
+  // Its upper flight has four more treads than its lower, so it leaves 40 and four goings.
+  choices = Choices { steps: 14, below: 4 }
+  for (clear_floor, going) in [(1000, 244), (1001, 244), (1016, 244), (1017, 245), (1068, 257)] {
+    job = Job { ..readme_job(), clear_floor: Length(clear_floor) }
+    expect design(job, :half_landing, choices).stair.layout.going == going
+  }
+}
+
+test "treads are never deepened past another limit, or away from a chosen going" {
+  choices = Choices { steps: 14, below: 4 }
+  job = Job { ..readme_job(), clear_floor: 1068 }
+  for refused in [
+    misses(Job { ..job, clear_floor: 1069 }, :half_landing, choices),
+    misses(Job { ..job, max_going: 256 }, :half_landing, choices),
+    misses(job, :half_landing, Choices { ..choices, going: 256 }),
+  ] {
+    expect refused.map(limits_named) == [[:clear_floor]]
+  }
+}
+
+test "deeper treads don't help a half turn whose flights are as long as each other" {
+  choices = Choices { steps: 14, below: 6 }
+  expect misses(Job { ..house(), clear_floor: 40 }, :half_landing, choices) == []
+  expect misses(Job { ..house(), clear_floor: 41 }, :half_landing, choices).map(limits_named)
+    == [[:clear_floor]]
+}
+
+test "a stair that only just fits is found from its clear floor" (sample: AnyStair, less: Slack) {
+  placed = sample.offer().stair
+  reach = limits.footprint(placed.steps)
+  job = Job {
+    ..placed.job,
+    length: max(reach.length + if sample.shape is :straight { 300 } else { 0 }, 1),
+    min_going: max(sample.going - less, placed.job.setback() + 1),
+  }
+
+  clear_floor = Length.of(limits.clear_floor(lay_out(job, placed.layout))) else return
+  choices = Choices {
+    steps: placed.layout.count,
+    below: if sample.shape is :straight { none } else { placed.layout.lower },
+  }
+
+  found = design(Job { ..job, clear_floor }, sample.shape, choices).stair
+  expect limits.clear_floor(found) >= clear_floor
+}
+
+type ClearFloor = Int where 1 <= it <= 2000
+
+test "with a clear floor, the search finds what trying every layout finds" (
+  site: Site,
+  only: Shape?,
+  wishes: Wishes?,
+  clear_floor: ClearFloor,
+) {
+  set_time_limit(120s)
+  job = Job { ..site.job(), clear_floor }
+  choices = wishes.map(some_wishes => some_wishes.choices(job)) else Choices {}
+  expect_the_best_of_all(job, only, choices, site.min_going + site.slack)
+}
+
+type Treads = Int where 0 <= it <= 5
+
+test "a half turn that needs deeper treads is what trying every layout finds" (
+  site: Site,
+  below: Treads,
+  longer_by: Treads,
+  deeper_by: Slack,
+) {
+  set_time_limit(120s)
+  shape = each(Shape.half_landing, Shape.half_wedges)
+
+  // The stair has the steps for an upper flight that's so much longer, and the clear floor is what
+  // that leaves with treads that are so much deeper.
+  count = 2 * below + longer_by + if shape.has_wedges { 7 } else { 2 }
+  job = Job {
+    ..site.job(),
+    height: 185 * count,
+    width: 3600,
+    opening_length: 3600,
+    opening_width: 3600,
+    clear_floor: site.job().setback() + longer_by * (site.min_going + deeper_by),
+  }
+
+  expect_the_best_of_all(job, shape, Choices {}, site.min_going + site.slack)
 }
