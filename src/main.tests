@@ -363,6 +363,21 @@ test "it saves the drawings and the printed marks" with scenarios {
   })
 }
 
+test "every sheet gives the clear floor after the floor space, if it's asked for" with scenarios {
+  with_tool(() => {
+    line = "680 in front of step 1, and the limit is 600"
+    expect figure(run_command("{house} --clear-floor 600 --out asked").stdout, "Clear floor")
+      == line
+    expect run_command("{house} --out plain").exit_code == 0
+    for name in drawings {
+      asked = read_file("asked/{name}") else panic("it's saved")
+      expect reading.labels(asked).map(label => label.words).last_items(6)[..4]
+        == ["Floor space:", "3820 x 900, in 4500 x 3000", "Clear floor:", line]
+      expect read_file("plain/{name}") is some(plain) and not plain.contains("lear floor")
+    }
+  })
+}
+
 test "each sheet is saved under its own name, and replaces an earlier run's" with scenarios {
   with_tool(() => {
     expect run_command("{house} --out sheets --height 1000").exit_code == 0

@@ -30,6 +30,11 @@ pub fn summary(stair: Stair) -> List<(Text, Text)> {
   }
 
   figures.push(("Floor space", "{reach.length} x {reach.width}, in {job.length} x {job.width}"))
+  if job.clear_floor is some(least) {
+    ahead = limits.clear_floor(stair)
+    figures.push(("Clear floor", "{ahead} in front of step 1, and the limit is {least}"))
+  }
+
   figures.push(
     (
       "Headroom",

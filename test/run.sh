@@ -70,6 +70,21 @@ expect_answer 0 seats-pass --seats $even
 expect_answer 4 seats-uneven --seats $uneven
 expect_answer 4 seats-headroom --headroom 2040 --going 270 --below 6 --seats $even
 
+expect_answer 0 clear-exact --clear-floor 80
+expect_answer 0 clear-shallower --clear-floor 81
+expect_answer 0 clear-half-turn --clear-floor 900
+expect_answer 0 clear-straight --length 4600 --opening-length 3600 --clear-floor 900
+expect_answer 0 clear-wedges --wedges 3 --turn right --clear-floor 400
+expect_answer 0 clear-seats --seats $even --clear-floor 200
+
+expect_exit 1 $house --shape quarter-landing --steps 15 --going 270 --below 6 --clear-floor 900
+expect_text err "clear floor of 80 is below --clear-floor 900"
+[ ! -s out ]
+
+expect_exit 2 $house --clear-floor 0
+expect_text err "--clear-floor"
+[ ! -s out ]
+
 expect_exit 1 $house --shape quarter-landing --steps 13 --going 230 --below 5
 expect_text err "--min-going 240"
 [ ! -s out ]
@@ -86,7 +101,15 @@ expect_text err "Nothing was saved, so any sheets in refused are from an earlier
 for shape in straight quarter-landing half-landing quarter-wedges half-wedges; do
   expect_exit 0 $tower --upper-finish 37 --shape $shape --out tower
   expect_even_steps 18037
+  expect_exit 0 $tower --upper-finish 37 --shape $shape --clear-floor 50000 --out tower
+  expect_even_steps 18037
 done
+
+# The most clear floor. A single step leaves it, but a half turn would be longer than the space.
+expect_exit 0 $tower --clear-floor 100000 --out tower
+expect_text out "Clear floor  100000 in front of step 1, and the limit is 100000"
+expect_exit 1 $tower --clear-floor 100000 --shape half-landing
+expect_text err "--clear-floor 100000"
 
 # The most seats, which make steps of 180 and then a last one of 217.
 expect_exit 4 $tower --upper-finish 37 --seats "$(seq -s, 180 180 17820)" --out tower
