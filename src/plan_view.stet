@@ -11,6 +11,9 @@ pub type Hand = left | right
 // How many straight pieces draw the arc over one wedge. They stray by less than the line's width.
 const arc_pieces = 15
 
+// The length on the paper that a label needs for each of its characters.
+const letter_width = 1.6
+
 fn spot(view: View, point: Point) -> Spot { view.at(F64(point.x), F64(point.y)) }
 
 fn corner(view: View, x: Int, y: Int) -> Spot { spot(view, Point { x, y }) }
@@ -117,7 +120,7 @@ fn draw_pivot(edit page: Sheet, view: View, stair: Stair) {
 }
 
 // The stair's and the opening's dimensions are beside the wall and the head of the stair, and the
-// space's are on the other two sides.
+// space's are on the other two sides, outside any for the clear floor.
 fn draw_dimensions(edit page: Sheet, view: View, stair: Stair, hand: Hand) {
   job = stair.job
   reach = limits.footprint(stair.steps)
@@ -155,7 +158,42 @@ fn draw_dimensions(edit page: Sheet, view: View, stair: Stair, hand: Hand) {
     "opening-label",
   )
 
+  var lines = far.moved(9.0, -outward)
+  if job.clear_floor is not none {
+    draw_clear_floor(edit page, view, stair, lines)
+    lines = if stair.layout.shape.quarters == 1 {
+      lines.moved(9.0, 0.0)
+    } else {
+      lines.moved(0.0, -outward)
+    }
+  }
+
   end = corner(view, job.length, job.width)
-  page.width_dimension(corner(view, 0, job.width), end, far.y - outward, "space {job.length}")
-  page.height_dimension(corner(view, job.length, 0), end, far.x + 9.0, "space {job.width}")
+  page.width_dimension(corner(view, 0, job.width), end, lines.y, "space {job.length}")
+  page.height_dimension(corner(view, job.length, 0), end, lines.x, "space {job.width}")
+}
+
+// Dimensions the floor from step 1's nosing to the edge ahead, on a line through `through`.
+fn draw_clear_floor(edit page: Sheet, view: View, stair: Stair, through: Spot) {
+  Edge { inner, outer } = stair.steps[0].nosing
+  (start, end) = match stair.layout.shape.quarters {
+    0 => (spot(view, inner), corner(view, stair.job.length, inner.y))
+    1 => (spot(view, outer), corner(view, outer.x, stair.job.width))
+    else => (spot(view, outer), corner(view, 0, outer.y))
+  }
+
+  label = "clear floor {limits.clear_floor(stair)}"
+  if stair.layout.shape.quarters == 1 {
+    page.height_dimension(start, end, through.x, label, shift: label_shift(label, start.y - end.y))
+  } else {
+    page.width_dimension(start, end, through.y, label, shift: label_shift(label, start.x - end.x))
+  }
+}
+
+// A label that's too long for its dimension goes beside the stair, just past the nosing. That's at
+// `to_nosing` on the paper from the dimension's other end.
+fn label_shift(label: Str, to_nosing: F64) -> F64 {
+  needed = letter_width * F64(label.size)
+  if to_nosing.abs() >= needed { return 0.0 }
+  (to_nosing + if to_nosing < 0.0 { -needed } else { needed }) / 2.0
 }

@@ -1,5 +1,5 @@
 import ./design { design }
-import ./job { Job }
+import ./job { Job, Length }
 import ./reading { Ruler, dimensions, labels, lines, outlines, rectangle }
 import ./samples { AnyStair, house, walking_arc, wedge_angle }
 
@@ -150,5 +150,54 @@ test "a compass on the cross, set to the stated radius, follows the UP line" (
       // That's a quarter of the line's width on the paper.
       expect ((on.x - center.x).hypot(on.y - center.y) - radius).abs() < 0.05
     }
+  }
+}
+
+// Measures the plan as someone who knows nothing of its shape would. They stand at the foot of the
+// UP line, and walk away from step 1, square to its nosing, until they meet the edge of the space.
+// This gives that nosing's ends, and their walk on the paper.
+fn walk_off(plan: Str) -> (List<Spot>, Spot) {
+  space = outlines(plan, ["space"])[0]
+  up = lines(plan, "walk")[0]
+  first = outlines(plan, ["wood", "turn", "finish"])[0]
+  is_only_step = outlines(plan, ["wood", "turn"]).is_empty()
+  (a, b) = if is_only_step { (first[1], first[2]) } else { (first[0], first[first.size - 1]) }
+  reaches = space.map(at => {
+    if a.x == b.x { Spot { x: at.x - a.x, y: 0.0 } } else { Spot { x: 0.0, y: at.y - a.y } }
+  })
+
+  walk = reaches.min_by(way => way.x * (up[1].x - up[0].x) + way.y * (up[1].y - up[0].y))
+  ([a, b], walk else panic("the space has corners"))
+}
+
+fn is_near(a: Spot, b: Spot) -> Bool { (a.x - b.x).hypot(a.y - b.y) < 0.02 }
+
+test "the Clear floor line and its dimension give what's measured on the plan" (
+  sample: AnyStair,
+  hand: Hand,
+) {
+  placed = sample.offer().stair
+
+  // A half turn's step 1 can be on the edge of the space, which no limit allows.
+  if placed.steps[0].nosing.inner.x == 0 and sample.shape.quarters == 2 { return }
+  offer = limits.approve(Stair { ..placed, job: Job { ..placed.job, clear_floor: 1 } })
+    else panic("there's floor in front")
+  line = reading.figure(report.offer_text(offer), "Clear floor") else panic("it's printed")
+  stated = reading.number(line.trim_suffix(" in front of step 1, and the limit is 1"))
+
+  plan = draw(offer, hand)
+  (nosing, walk) = walk_off(plan)
+  expect (walk.x.hypot(walk.y) - F64(stated) / F64(reading.stated_scale(plan))).abs() < 0.0101
+  expect dimensions(plan, "clear floor {stated}") is [[start, end]]
+    and nosing.has(start)
+    and is_near(end, start.moved(walk.x, walk.y))
+  expect reading.is_on_the_paper(plan)
+}
+
+test "the clear floor's label is between its ticks, or beside the stair if that's too short" {
+  // At 1:20, step 1's nosing is at 288.5 and the edge at 322.5, or 302.5 and 308.5 with less space.
+  for (length, words, x) in [(4500, "clear floor 680", 305.5), (3940, "clear floor 120", 290.5)] {
+    plan = draw(design(Job { ..house(), length: Length(length), clear_floor: 100 }), :left)
+    expect labels(plan).filter(label => label.words == words).map(label => label.at.x) == [x]
   }
 }

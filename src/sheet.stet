@@ -82,13 +82,22 @@ pub fn Sheet.text(edit self, look: Str, at: Spot, words: Str, is_upright: Bool =
   @parts.push("<text class='{look}' transform='{placement}' dy='0.35em'>{words}</text>\n")
 }
 
-// Dimensions the width from `a` to `b`, on a line at the paper's `y`.
-pub fn Sheet.width_dimension(edit self, a: Spot, b: Spot, y: F64, label: Str, look: Str = "label") {
+// Dimensions the width from `a` to `b`, on a line at the paper's `y`. The label is `shift` along
+// that line from its middle.
+pub fn Sheet.width_dimension(
+  edit self,
+  a: Spot,
+  b: Spot,
+  y: F64,
+  label: Str,
+  look: Str = "label",
+  shift: F64 = 0.0,
+) {
   @dimension(a, b, Spot { x: a.x, y }, Spot { x: b.x, y })
-  @text(look, Spot { x: (a.x + b.x) / 2.0, y: y - 2.3 }, label)
+  @text(look, Spot { x: (a.x + b.x) / 2.0 + shift, y: y - 2.3 }, label)
 }
 
-// Dimensions the height from `a` to `b`, on a line at the paper's `x`.
+// The same for the height, on a line at the paper's `x`.
 pub fn Sheet.height_dimension(
   edit self,
   a: Spot,
@@ -96,9 +105,10 @@ pub fn Sheet.height_dimension(
   x: F64,
   label: Str,
   look: Str = "label",
+  shift: F64 = 0.0,
 ) {
   @dimension(a, b, Spot { x, y: a.y }, Spot { x, y: b.y })
-  @text(look, Spot { x: x - 2.3, y: (a.y + b.y) / 2.0 }, label, is_upright: true)
+  @text(look, Spot { x: x - 2.3, y: (a.y + b.y) / 2.0 + shift }, label, is_upright: true)
 }
 
 fn Sheet.dimension(edit self, a: Spot, b: Spot, start: Spot, end: Spot) {
