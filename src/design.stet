@@ -3,7 +3,7 @@ import ./choices { Choices, has_choices }
 import ./job { Job, Length }
 import ./limits { Breach, Limit, Offer }
 import ./rise { StepCount, max_steps }
-import ./stair { Fan, Layout, Shape, lay_out }
+import ./stair { Fan, Layout, Shape, Stair, half_turn_start, lay_out }
 
 // The carpenter's rule of thumb is that two rises and a going make one stride.
 const ideal_stride = 630
@@ -23,6 +23,29 @@ spec fn is_compact(shape: Shape, count: StepCount, going: Length, layout: Layout
     and (shape.has_wedges or layout.fan is :three)
 }
 
+// Whether a layout's going is one that the search has to try. That's any that's chosen. Otherwise
+// it's --min-going, or a deeper one if a half turn would lack its clear floor at a millimeter less.
+spec fn is_first_going(job: Job, choices: Choices, layout: Layout) -> Bool {
+  layout.going == (choices.going else job.min_going)
+    or (choices.going is none
+      and layout.going > job.min_going
+      and layout.shape.quarters == 2
+      and job.clear_floor is some(least)
+      and half_turn_start(job, layout, layout.going - 1) < least)
+}
+
+// Whether someone who steps off either end of step 1, square to its nosing, is still in the space
+// after this far. It goes by the way that the nosing lies, and knows nothing of the shapes.
+spec fn can_walk_off(job: Job, placed: Stair, distance: Int) -> Bool {
+  first = placed.steps.first() else return false
+  ends = first.nosing
+  x = distance * (ends.inner.y - ends.outer.y).sign()
+  y = distance * (ends.outer.x - ends.inner.x).sign()
+  (x == 0) != (y == 0) and every end in [ends.inner, ends.outer] {
+    0 <= end.x + x <= job.length and 0 <= end.y + y <= job.width
+  }
+}
+
 // Fails with the nearest miss of each shape. With `only`, no other shape is tried.
 pub fn design(job: Job, only: Shape? = none, choices: Choices = Choices {}) -> Offer {
   require not choices.shapes(only).is_empty()
@@ -31,11 +54,13 @@ pub fn design(job: Job, only: Shape? = none, choices: Choices = Choices {}) -> O
   claim if succeeds { result.stair.job == job }
   claim if succeeds and only is some(asked) { result.stair.layout.shape == asked }
   claim if succeeds { has_choices(result.stair.layout, choices) }
+  claim if succeeds and job.clear_floor is some(least) { can_walk_off(job, result.stair, least) }
 
   // If a compact layout with the choices fits, there's a stair, and its shape is that one or a
   // better one.
   claim every layout: Layout {
-    if is_compact(only else layout.shape, layout.count, choices.going else job.min_going, layout)
+    if is_compact(only else layout.shape, layout.count, layout.going, layout)
+        and is_first_going(job, choices, layout)
         and has_choices(layout, choices)
         and fits(job, layout) {
       succeeds and Int(result.stair.layout.shape) <= Int(layout.shape)
@@ -129,6 +154,15 @@ fn compact_layouts(shape: Shape, count: StepCount, going: Length) -> List<Layout
 // The layouts that have the choices, with the shallowest treads that are allowed unless those are
 // chosen too.
 fn candidates(job: Job, choices: Choices, shape: Shape, counts: [StepCount]) -> List<Layout> {
+  claim every layout in result { layout.shape == shape and has_choices(layout, choices) }
+  claim every layout: Layout {
+    if is_compact(shape, layout.count, choices.going else job.min_going, layout)
+        and has_choices(layout, choices)
+        and counts.has(layout.count) {
+      result.has(layout)
+    }
+  }
+
   counts
     .flat_map(count => compact_layouts(shape, count, choices.going else job.min_going))
     .filter(layout => choices.allow(layout))
@@ -138,6 +172,10 @@ fn fits(job: Job, layout: Layout) -> Bool {
   claim result == limits.keeps_limits(lay_out(job, layout))
   claim if result {
     every limit: Limit { limits.keeps_height(job, layout.count, limit) }
+  }
+
+  claim if result and layout.shape.quarters == 2 and job.clear_floor is some(least) {
+    half_turn_start(job, layout, layout.going) >= least
   }
 
   limits.breaches(lay_out(job, layout)).is_empty()
@@ -152,6 +190,17 @@ fn ideal_going(job: Job, count: StepCount) -> Length {
 // half turn whose upper flight is the longer, as each of its extra treads moves step 1 back a
 // going.
 fn with_clear_floor(job: Job, layout: Layout) -> Layout {
+  claim result == Layout { ..layout, going: result.going }
+  claim every going: Length {
+    if layout.shape.quarters == 2
+        and job.clear_floor is some(wanted)
+        and half_turn_start(job, layout, going) >= wanted
+        and (going == layout.going
+          or (going > layout.going and half_turn_start(job, layout, going - 1) < wanted)) {
+      result.going == going
+    }
+  }
+
   least = job.clear_floor else return layout
   extra_treads = layout.upper() - layout.lower
   if layout.shape.quarters < 2 or extra_treads <= 0 { return layout }
@@ -184,10 +233,38 @@ fn rank(job: Job, layout: Layout) -> (Int, Int, Int) {
   (discomfort(job, layout.count, layout.going), layout.turn_treads(), unevenness)
 }
 
+// The candidates, each with the shallowest treads that could leave its clear floor.
+fn first_tries(job: Job, choices: Choices, shape: Shape, counts: [StepCount]) -> List<Layout> {
+  claim every layout in result { layout.shape == shape and has_choices(layout, choices) }
+  claim every layout: Layout {
+    if is_compact(shape, layout.count, layout.going, layout)
+        and is_first_going(job, choices, layout)
+        and has_choices(layout, choices)
+        and counts.has(layout.count)
+        and fits(job, layout) {
+      result.has(layout)
+    }
+  } by {
+    if is_compact(shape, layout.count, layout.going, layout)
+        and is_first_going(job, choices, layout)
+        and has_choices(layout, choices)
+        and counts.has(layout.count)
+        and fits(job, layout) {
+      spec start = Layout { ..layout, going: choices.going else job.min_going }
+      prove candidates(job, choices, shape, counts).has(start)
+      prove if choices.going is none { with_clear_floor(job, start) == layout }
+    }
+  }
+
+  found = candidates(job, choices, shape, counts)
+  if choices.going is none { found.map(layout => with_clear_floor(job, layout)) } else { found }
+}
+
 fn most_comfortable(job: Job, choices: Choices, shape: Shape, counts: [StepCount]) -> Layout? {
   claim if result is some(layout) { layout.shape == shape and has_choices(layout, choices) }
   claim every layout: Layout {
-    if is_compact(shape, layout.count, choices.going else job.min_going, layout)
+    if is_compact(shape, layout.count, layout.going, layout)
+        and is_first_going(job, choices, layout)
         and has_choices(layout, choices)
         and counts.has(layout.count)
         and fits(job, layout) {
@@ -195,8 +272,7 @@ fn most_comfortable(job: Job, choices: Choices, shape: Shape, counts: [StepCount
     }
   }
 
-  candidates(job, choices, shape, counts)
-    .map(layout => if choices.going is none { with_clear_floor(job, layout) } else { layout })
+  first_tries(job, choices, shape, counts)
     .filter(layout => fits(job, layout))
     .map(layout => if choices.going is none { deepened(job, layout) } else { layout })
     .min_by(layout => rank(job, layout))

@@ -260,10 +260,29 @@ pub fn Stair.pitch_through(self, levels: [Int]) -> List<Span> {
   pitch_surface(@job, @stride(), @pitch[0].start, @steps, levels)
 }
 
+// Whether step 1's nosing lies square across the lowest leg, even if it's a landing's or a wedge's.
+// A half turn's is a going further along the space for each tread that its upper flight has over
+// its lower.
+pub spec fn starts_square(stair: Stair) -> Bool {
+  Stair { job, layout, steps, .. } = stair
+  first = steps.first() else return false
+  Edge { inner, outer } = first.nosing
+  match layout.shape.quarters {
+    0 => outer.x == inner.x and outer.y < inner.y
+    1 => outer.y == inner.y and outer.x > inner.x
+    else => outer.x == inner.x == half_turn_start(job, layout, layout.going) and outer.y > inner.y
+  }
+}
+
+pub spec fn half_turn_start(job: Job, layout: Layout, going: Int) -> Int {
+  job.setback() + (layout.upper() - layout.lower) * going
+}
+
 pub fn lay_out(job: Job, layout: Layout) -> Stair {
   require layout.upper() >= 0
   claim result.job == job and result.layout == layout
   claim is_whole(result)
+  claim starts_square(result)
 
   // The top riser is fixed to the opening's edge, so the top nosing juts out by the setback.
   gap = pivot_gap(job, layout)
@@ -272,19 +291,36 @@ pub fn lay_out(job: Job, layout: Layout) -> Stair {
   lowest_leg = layout.shape.quarters
 
   var steps = List<Step>()
+  spec foot = pivot.square_edge(lowest_leg, layout.lower * layout.going)
   for treads in reverse 1..=layout.lower {
+    invariant if steps.size > 0 { steps[0].nosing == foot }
+
     nosing = pivot.square_edge(lowest_leg, treads * layout.going)
     steps.push(Step { kind: :straight, nosing })
   }
 
   if layout.shape.has_wedges {
-    for leg in reverse 0..lowest_leg { steps.append(pivot.wedges(leg, layout.fan)) }
+    for leg in reverse 0..lowest_leg {
+      invariant if steps.size > 0 {
+        steps[0].nosing == foot
+      } else {
+        layout.lower == 0 and leg == lowest_leg
+      }
+
+      steps.append(pivot.wedges(leg, layout.fan))
+    }
   } else if lowest_leg > 0 {
     corners = List.filled_by(lowest_leg, turned => pivot.corner(lowest_leg - 1 - turned))
     steps.push(Step { kind: :landing, nosing: pivot.square_edge(lowest_leg, 0), corners })
   }
 
   for treads in 0..layout.upper() {
+    invariant if steps.size > 0 {
+      steps[0].nosing == foot
+    } else {
+      layout.lower == 0 and lowest_leg == 0 and treads == 0
+    }
+
     steps.push(Step { kind: :straight, nosing: pivot.square_edge(0, -treads * layout.going) })
   }
 
