@@ -1,7 +1,9 @@
 # Notes
 
 ## Open questions
-None.
+- **Should a half turn's nearest miss be shown with deeper treads, if those would leave its clear
+  floor?** Here it's at `--going` or else `--min-going`, like every nearest miss. So it names
+  `--clear-floor`, and not the limit that the deeper treads would break, such as `--length`.
 
 ## Rules that must always hold
 1. The step heights add up exactly to the total rise.
@@ -27,14 +29,12 @@ None.
 - The space and the opening are rectangles that share the corner where the stair arrives.
 - The space is the floor that the stair itself may cover. Only `--clear-floor` keeps room in it for
   stepping off.
-- Clear floor is the level distance from step 1's nosing, straight ahead as you walk down, to the
-  edge of the space. That's the far end of `--length` for a straight stair, the far side of `--width`
-  for a quarter turn, and the start of `--length` for a half turn, even if step 1 is a landing or a
-  wedge. It's 0 if the nosing is past that edge, and exactly `--clear-floor` is enough.
+- The clear floor is 0 if step 1's nosing is past the edge that it faces. Exactly `--clear-floor` is
+  enough.
 - Deeper treads leave more clear floor if a half turn's upper flight is the longer one. So without
   `--going`, they're made as deep as that takes, even past the ideal stride, within the other limits.
-- With `--clear-floor`, the Clear floor line follows Floor space in the text and on the sheets, and
-  the plan dimensions it. A nearest miss names it after the space and before headroom.
+- The Clear floor line follows Floor space, and a nearest miss names it after the space and before
+  headroom. On the plan, its dimension is inside the space's, which moves out a row.
 - The turn's frame is only sketched.
 - A cut board is judged to the nearest millimeter.
 - Of a shape's layouts that fit, it takes the one whose rise is nearest 175 mm and whose two rises

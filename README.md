@@ -46,6 +46,25 @@ If nothing fits, it saves nothing, and names the limits that each shape's neares
 It exits with 0 for a stair, 1 for none, 2 for a wrong option, 3 if the output couldn't be written,
 and 4 if a student's seats have a fault.
 
+## Clear floor in front of step 1
+That first stair ends 80 mm from the edge of the space. To keep room for getting onto it, give
+`--clear-floor N`, from 1 to 100000. It's the least level distance from step 1's nosing, straight
+ahead as you walk down, to the edge of the space, even if step 1 is a landing or a wedge:
+
+| Stair | The edge that it faces |
+|-|-|
+| straight | the far end of `--length` |
+| quarter turn | the far side of `--width` |
+| half turn | the start of `--length` |
+
+It's a limit like the others, also with a student's choices. Adding `--clear-floor 900` to the first
+command finds a half turn with a landing. The plan dimensions its clear floor, and the text and the
+sheets have this line:
+
+    Clear floor  1016 in front of step 1, and the limit is 900
+
+A half turn's treads may be deepened to leave that room, so give `--max-going` if they have a limit.
+
 ## Checking a student's layout
 To get the sheets for the stair that a student drew, give any of their choices:
 
@@ -88,12 +107,16 @@ that's off in red, with its Off.
 - The check of a stair names every limit that it breaks and no other, each with the figure that you
   gave. How far the stair missed by, and the refusal's words, are only tested.
 - That check holds a wedge's exact chord on the walking line to your limits, with no rounding error.
+- The clear floor that's worked out is the exact distance from step 1's nosing to the edge that its
+  shape faces, or 0 past that edge. Printing it and dimensioning it are only tested.
 - On each side, the list of wedges with no seat has just those that no board there carries. Printing
   that list, and its order, are only tested.
 - The offered layout has every choice that you gave. Placing its treads is only tested.
 - If any layout of up to 100 steps has your choices, and fits with its treads at `--going` or else
   `--min-going`, you aren't refused, and you get that shape or one that's earlier in the list. With
-  `--shape`, only that shape counts. That deeper treads never fit where those don't is only tested.
+  `--shape`, only that shape counts. Without `--going`, the same holds for a half turn that needs
+  deeper treads for its clear floor, and fits with the shallowest that leave it. That still deeper
+  treads never fit where those don't is only tested.
 - A student's seats pass exactly when their finished steps differ by at most a millimeter, keep the
   limits on height, and leave the headroom over the line of the nosings. That line meets every
   nosing at the student's level, and its levels between them are only tested. The verdict names each
@@ -102,18 +125,21 @@ that's off in red, with its Off.
 
 **Checked on every run,** by that proved check, for the stair that's offered:
 - It keeps the limits on step height and depth, and its treads are inside the space.
+- It has any clear floor that you asked for. It's proved that you can then walk that far from either
+  end of step 1's nosing, square to it, and still be in the space.
 - It has its headroom at every point of the line of its nosings, across its whole width. That line
   is proved to climb from the lower floor with no gap or jump, to meet every nosing at its step's
   level, and to pass over every corner of a turn.
 
-The check takes the treads and the pivot where they were placed on the plan. Placing them is only
-tested, including the wedges' angles and the walking line's radius. So are the levels of the line
-between the nosings, and the length of its stride down to a floor or landing.
+The check takes the treads and the pivot where they were placed on the plan. Step 1's nosing is
+proved to lie square across its flight. Otherwise placing them is only tested, including the wedges'
+angles and the walking line's radius. So are the levels of the line between the nosings, and the
+length of its stride down to a floor or landing.
 The check takes a landing to be as deep as `--stair-width`, and doesn't hold it to `--max-going`.
 
 **Only tested,** on generated stairs of every shape, with many rises and finishes:
 - The search finds the most comfortable layout, with its ties, or each shape's nearest miss. It's
-  compared with trying every layout, with and without a student's choices.
+  compared with trying every layout, with and without a student's choices and a clear floor.
 - The marks on the flights' and the wedges' boards, and the throat below them.
 - The printed tables, which are read back and checked against each other.
 - The drawings, which are measured at their stated scales, and the way that the plan turns.
