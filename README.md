@@ -100,42 +100,47 @@ Their steps have to be within a millimeter of each other, and keep `--min-riser`
 that's off in red, with its Off.
 
 ## How sure it is
+The proofs are about the figures that the program works out. Reading your options is only tested, and
+so are the words, tables, drawings and exit codes that report those figures.
+
 **Proved,** for every job:
-- The step heights add up exactly to the total rise, and differ by at most a millimeter.
-- They still differ by at most a millimeter when they're worked out from the bare seats, with each
-  floor's and tread's finish laid on top.
+- The step heights add up exactly to the total rise, and differ by at most a millimeter. That's still
+  so when each floor's and tread's finish is laid on the bare seats.
 - The check of a stair names every limit that it breaks and no other, each with the figure that you
-  gave. How far the stair missed by, and the refusal's words, are only tested.
-- That check holds a wedge's exact chord on the walking line to your limits, with no rounding error.
-- The clear floor that's worked out is the exact distance from step 1's nosing to the edge that its
-  shape faces, or 0 past that edge. Printing it and dimensioning it are only tested.
-- On each side, the list of wedges with no seat has just those that no board there carries. Printing
-  that list, and its order, are only tested.
-- The offered layout has every choice that you gave. Placing its treads is only tested.
-- If any layout of up to 100 steps has your choices, and fits with its treads at `--going` or else
-  `--min-going`, you aren't refused, and you get that shape or one that's earlier in the list. With
-  `--shape`, only that shape counts. Without `--going`, the same holds for a half turn that needs
-  deeper treads for its clear floor, and fits with the shallowest that leave it. That still deeper
-  treads never fit where those don't is only tested.
-- A student's seats pass exactly when their finished steps differ by at most a millimeter, keep the
-  limits on height, and leave the headroom over the line of the nosings. That line meets every
-  nosing at the student's level, and its levels between them are only tested. The verdict names each
-  of those limits that's broken and no other. Reading `--seats`, the table, the words and the exit
-  code are only tested.
+  gave. How far the stair missed by is only tested.
+- A wedge's depth on the walking line is held to your limits with no rounding error.
+- The clear floor is the exact distance from step 1's nosing to the edge that its shape faces, or 0
+  past that edge.
+- A wedge is listed as having no seat on a side exactly when no board there has a seat for it. A seat
+  counts however short it is, and working out the seats is only tested.
+- The offered layout has every choice that you gave.
+- You aren't refused if a layout of up to 100 steps has your choices, and fits with its treads at
+  `--going` or else `--min-going`. You get its shape or an earlier one in the list. With `--shape`,
+  only that shape counts. This covers the program's own step heights and wedges, so a student's
+  stair that shares out the odd millimeters differently may just fit and still be refused.
+- Without `--going`, the same holds for a half turn that needs deeper treads for its clear floor, and
+  fits with the shallowest that leave it. It's only tested that deeper treads help in no other case.
+- A student's seats pass exactly when their finished steps differ by at most a millimeter, and keep
+  the limits on height and headroom. The verdict names each of those limits that's broken and no
+  other. Seats are judged only on the offered plan, so give `--shape` and the student's other choices
+  to be sure that it's the one they drew. After a refusal, they aren't judged.
 
 **Checked on every run,** by that proved check, for the stair that's offered:
-- It keeps the limits on step height and depth, and its treads are inside the space.
-- It has any clear floor that you asked for. It's proved that you can then walk that far from either
-  end of step 1's nosing, square to it, and still be in the space.
-- It has its headroom at every point of the line of its nosings, across its whole width. That line
-  is proved to climb from the lower floor with no gap or jump, to meet every nosing at its step's
-  level, and to pass over every corner of a turn.
+- It keeps the limits on step height and depth, and its treads are inside the space. A landing counts
+  as `--stair-width` deep, and isn't held to `--max-going`.
+- It has any clear floor that you asked for. It's proved that you can then walk that far straight off
+  either end of step 1's nosing, and still be in the space.
+- It has its headroom all along the line of its nosings, across its whole width. That line starts on
+  the floor one going in front of step 1, so the rest of the clear floor isn't checked for headroom.
 
 The check takes the treads and the pivot where they were placed on the plan. Step 1's nosing is
-proved to lie square across its flight. Otherwise placing them is only tested, including the wedges'
-angles and the walking line's radius. So are the levels of the line between the nosings, and the
-length of its stride down to a floor or landing.
-The check takes a landing to be as deep as `--stair-width`, and doesn't hold it to `--max-going`.
+proved to lie square across its flight. The rest of the placing is only tested, including the wedges'
+angles and the walking line's radius.
+
+The line of the nosings is proved to climb from the lower floor with no gap or jump, to pass over the
+corners of a turn, and to meet every nosing at its step's level. For a student's seats, those are the
+student's levels. Its levels between the nosings are only tested, and so is how far it carries on
+down to a floor or landing.
 
 **Only tested,** on generated stairs of every shape, with many rises and finishes:
 - The search finds the most comfortable layout, with its ties, or each shape's nearest miss. It's
