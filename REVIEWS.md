@@ -44,3 +44,52 @@ command. SEATS is `165,345,525,705,885,1065,1245,1425,1605,1785,1966,2147,2328,2
 7. **Wedges are refused when `--going` equals `--max-going`.** `--shape quarter-wedges --going 250
    --max-going 250` says "a step 251 deep", since a wedge is always a little deeper than the going.
    So a class with one fixed depth can never have wedges.
+
+## 2027-01-08, again, at d4d2662
+**One small bug, in a drawing.** I found no stair that breaks a limit. Add the options below to
+README.md's first command.
+
+### The bug
+**A wedge board's size can't be read on `boards.svg`.**
+- Input: `--length 1850 --width 2200`, which offers a half turn with eight wedges.
+- Right answer: a label that reads "Outer 1: 1036 x 283". It's the only place on the sheets or in
+  `marks.txt` that gives that board's depth.
+- What it did: "Outer 2: 2152 x 863" is printed on top of the 283, as seen in Chromium. Those two
+  labels also collided in 3 of 600 random stairs, each with eight wedges.
+
+### What I tried
+I looked at what the first review doesn't mention.
+- 3,654 refusals of random jobs, word for word against a separate model of each shape's nearest
+  miss, and four refusals for step height by hand. All agreed.
+- 1,826 offers, given back as a student's choices and seats. Each got the same text, and passed.
+  Tightening the limits to an offer's own figures kept its steps and marks, and loosening any one
+  limit never gave a refusal or a later shape.
+- 1,659 sets of sheets. I measured the side view's levels, depths and headroom, compared the labels
+  on `boards.svg` with the tables, and checked which riser each wedge's seat lies behind. All agreed,
+  but for seven like case 8. For 600 sets, Chromium measured the labels. Besides the bug, they only
+  collided on one side view, whose steps were 21 high.
+- 400 runs that were sent a signal at a random moment, of which 280 were cut short. None left part
+  of a sheet or the sheets of two stairs, and the next run mended the folder.
+- Odd names for `--out`, a locked folder, hard links, a pipe in place of a sheet, a limit on file
+  size, and printing into the folder's own `marks.txt`. I didn't try a power cut, or print on paper.
+
+### For the owner to decide
+These carry on from the seven above.
+
+8. **A seat in front of its wedge's riser still counts.** `--shape quarter-wedges --stair-width 1100
+   --narrow-end 5 --opening-width 2600` gives step 6 an inner seat that's 49 long, and names only 7
+   and 8 as needing support. That seat's face is 9 behind step 6's nosing, and the riser is cut 40
+   behind it. NOTES.md says that a board carries a wedge "whose riser has crossed it", which would
+   name 6 too. But your own example with `--narrow-end 15` counts such a seat for step 5. Which is
+   meant?
+9. **The top boards can miss the upper floor.** With `--floor-depth 150`, their heads reach up to
+   2510, and the floor's underside is at 2550. `side.svg` shows them hanging below it, and no line
+   asks for a hanger. Even at 250, only 60 of a head's 109 meets the floor. Should a line say so?
+10. **A side view can show enough headroom for seats that lack it.** `--headroom 2040 --going 270
+    --below 6 --seats 166,347,528,709,890,1070,1250,1430,1610,1790,1970,2150,2330,2510` prints
+    "Wrong: headroom of 2039". `side.svg` has "headroom 2040" in the same red as the student's seats,
+    and doesn't say that it's the offered stair's. Should that sheet carry the verdict?
+11. **A failed save wipes the earlier sheets.** Save once, and then again with `--going 300` after
+    `ulimit -f 6` in bash. It exits with 3 and names only `plan.svg`, but all three drawings are now
+    empty. README.md warns of this, though the sheets don't hold every option that's needed to make
+    them again. Should the earlier ones survive?
