@@ -317,6 +317,23 @@ test "seats only choose the number of steps, and aren't judged after a refusal" 
   })
 }
 
+// README.md's first command, and even seats for its 15 steps.
+const small_house = "{house} --length 3000 --width 2600 --opening-length 3000"
+const even_seats = "--seats 166,347,528,709,890,1070,1250,1430,1610,1790,1970,2150,2330,2510"
+
+test "seats that pass on a shape that wasn't asked for are told which" with scenarios {
+  with_tool(() => {
+    // On a quarter landing, they'd have 2039 of headroom.
+    printed = run_command("{small_house} --headroom 2100 --going 270 --below 6 {even_seats}")
+    expect printed.exit_code == 0
+    expect printed.stdout.lines().last_items(3) == [
+      "15    2700    0     180",
+      "Assumed, so check against your plan: --shape half-landing",
+      "Your seats pass.",
+    ]
+  })
+}
+
 fn seat_list(size: Int) -> Text { List.filled_by(size, at => "{20 * at + 20}").join(",") }
 
 test "seats that aren't 1 to 99 lengths are a wrong option" with scenarios {
