@@ -2,8 +2,8 @@
 import server/scenarios {
   CommandResult, check_concurrent, read_file, remove_file, run_command, write_file,
 }
-import ./reading { figure, left_turns }
-import ./samples
+import ./reading { figure, left_turns, lines_after, seats_header, steps_header }
+import ./samples { AnyStair }
 
 // A later option replaces an earlier one, so a test adds only what it changes.
 const house = "--height 2700 --length 4500 --width 3000 --opening-length 3800 --opening-width 2200 "
@@ -331,6 +331,62 @@ test "seats that pass on a shape that wasn't asked for are told which" with scen
       "Assumed, so check against your plan: --shape half-landing",
       "Your seats pass.",
     ]
+  })
+}
+
+// Which of a student's choices are on the command line.
+data Given { shape: Bool, going: Bool, below: Bool, wedges: Bool }
+
+// The options that describe a printed stair's plan, each with whether it's one of those given.
+fn plan_options(printed: Str, given: Given) -> List<(Text, Bool)> {
+  treads = reading.tables(printed, steps_header)[0].map(row => row[1])
+  described = figure(printed, "Stair") else panic("there's a stair")
+  (title, _) = described.cut(',')
+  shape = title.replace(" stair", "").replace(" turn with a ", "-").replace(" turn with ", "-")
+  wedges = treads.count(tread => tread == "wedge") / if shape.starts_with("half") { 2 } else { 1 }
+
+  var options: List<(Text, Bool)> = [("--shape {shape}", given.shape)]
+  if figure(printed, "Going") is some(going) { options.push(("--going {going}", given.going)) }
+  if treads.find_where(tread => tread is "landing" | "wedge") is some(below) {
+    options.push(("--below {below}", given.below))
+  }
+
+  if wedges > 0 { options.push(("--wedges {wedges}", given.wedges)) }
+  options
+}
+
+// The command that checks an offer's own seats, with some of its choices.
+fn seats_command(offer: Offer, given: Given) -> Text {
+  job = offer.stair.job
+  figures = List.filled_by(offer.stair.layout.count - 1, at => "{offer.stair.seat_height(at + 1)}")
+  chosen = plan_options(report.offer_text(offer), given).filter(each => each.1).map(each => each.0)
+  "--height {job.height} --length {job.length} --width {job.width} --floor-depth {job.floor_depth} "
+    + "--opening-length {job.opening_length} --opening-width {job.opening_width} "
+    + "--stair-width {job.stair_width} --max-riser {job.max_riser} --min-going {job.min_going} "
+    + "--headroom {job.headroom} --narrow-end {job.narrow_end} --lower-finish {job.lower_finish} "
+    + "--upper-finish {job.upper_finish} --tread {job.tread} --riser-board {job.riser_board} "
+    + "--nosing {job.nosing} --seats {figures.join(",")} {chosen.join(" ")}"
+}
+
+test "a verdict names each choice that wasn't given, and giving those judges the same stair" (
+  sample: AnyStair,
+  given: Given,
+) with scenarios {
+  set_time_limit(120s)
+  offer = sample.offer()
+  if offer.stair.layout.count == 1 { return }  // It has no seats to give.
+
+  with_tool(() => {
+    command = seats_command(offer, given)
+    printed = run_command(command).stdout
+    assumed = plan_options(printed, given).filter(each => not each.1).map(each => each.0).join(" ")
+    if assumed.is_empty() {
+      expect lines_after(printed, seats_header) == ["Your seats pass."]
+    } else {
+      line = "Assumed, so check against your plan: {assumed}"
+      expect lines_after(printed, seats_header) == [line, "Your seats pass."]
+      expect run_command("{command} {assumed}").stdout == printed.replace("{line}\n", "")
+    }
   })
 }
 

@@ -4,15 +4,30 @@ import ./sheet { Spot }
 // How a line about missing seats begins. Those come straight after a table.
 pub const warning_start = "Steps with no "
 
-// The rows of each printed table whose header is `header`. Cells are two or more spaces apart.
-pub fn tables(printed: Str, header: [Text]) -> List<List<List<Text>>> {
+// What's below each printed `header`, as far as a blank line. Cells are two or more spaces apart.
+fn sections(printed: Str, header: [Text]) -> List<List<List<Text>>> {
   printed.split_text("\n\n").list().filter_map(section => {
     rows = section.lines().map(cells)
     start = try rows.find_where(row => row == header)
-    end = rows.find_where(row => row[0].starts_with(warning_start)) else rows.size
-    copy rows[start + 1..end]
+    copy rows[start + 1..]
   })
 }
+
+// A table ends at the first line that isn't in columns.
+fn table_size(rows: [List<Text>]) -> Int { rows.find_where(row => row.size == 1) else rows.size }
+
+// The rows of each printed table whose header is `header`.
+pub fn tables(printed: Str, header: [Text]) -> List<List<List<Text>>> {
+  sections(printed, header).map(rows => copy rows[..table_size(rows)])
+}
+
+// The lines that come straight after such a table.
+pub fn lines_after(printed: Str, header: [Text]) -> List<Text> {
+  sections(printed, header).flat_map(rows => rows[table_size(rows)..].map(row => row.join("  ")))
+}
+
+pub const steps_header: List<Text> = ["Step", "Tread", "Height", "Level", "Seat"]
+pub const seats_header: List<Text> = ["Step", "Seat", "Off", "Height"]
 
 fn cells(line: Str) -> List<Text> {
   line.split_text("  ").filter(cell => not cell.is_blank()).map(cell => "{cell.trim()}")

@@ -7,8 +7,7 @@ import ./stair { Layout, lay_out }
 data StepRow { tread: Text, height: Int, level: Int, seat: Int }
 
 fn step_rows(printed: Str) -> List<StepRow> {
-  [rows] = tables(printed, ["Step", "Tread", "Height", "Level", "Seat"])
-    else panic("there's one table of steps")
+  [rows] = tables(printed, reading.steps_header) else panic("there's one table of steps")
   expect every at in 0..rows.size { number(rows[at][0]) == at + 1 }
   rows.map(row => {
     StepRow { tread: row[1], height: number(row[2]), level: number(row[3]), seat: number(row[4]) }
