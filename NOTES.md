@@ -22,6 +22,7 @@
     stair breaks none of my limits.
 11. I'm never offered a stair with less clear floor than I asked for.
 12. The Clear floor line gives the distance that I'd measure on the plan.
+13. A verdict on seats names each choice that was assumed.
 
 ## Other rules
 - `--height` is from subfloor to subfloor. The total rise is that, plus the upper floor's finish,

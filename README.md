@@ -91,6 +91,7 @@ its text with:
     1      195   30     210
     …
     15    2700    0     150
+    Assumed, so check against your plan: --shape quarter-landing --going 270 --below 6
     Wrong: steps of 150 to 210 differ by more than 1
     Wrong: a step 210 high is above --max-riser 200
 
@@ -98,6 +99,12 @@ It judges the offered plan with their seats and your finishes, so seats can be o
 Their steps have to be within a millimeter of each other, and keep `--min-riser`, `--max-riser`,
 `--tread` and `--headroom`. After a fault the sheets are still saved, and `side.svg` shows each seat
 that's off in red, with its Off.
+
+**It can't know what the student drew,** so the verdict only holds if their plan is the offered one.
+The Assumed line lists each of `--shape`, `--going`, `--below` and `--wedges` that you didn't give,
+with the offered stair's value. If the student's differs, give it and run again. The line leaves out
+`--going` if there's no straight tread, `--below` if there's no turn, and `--wedges` if there are
+none. With nothing to list, there's no line.
 
 ## How sure it is
 The proofs are about the figures that the program works out. Reading your options is only tested, and
@@ -122,8 +129,10 @@ so are the words, tables, drawings and exit codes that report those figures.
   fits with the shallowest that leave it. It's only tested that deeper treads help in no other case.
 - A student's seats pass exactly when their finished steps differ by at most a millimeter, and keep
   the limits on height and headroom. The verdict names each of those limits that's broken and no
-  other. Seats are judged only on the offered plan, so give `--shape` and the student's other choices
-  to be sure that it's the one they drew. After a refusal, they aren't judged.
+  other. Seats are judged only on the offered plan. After a refusal, they aren't judged.
+- The assumed choices are the offered stair's. A plan with as many steps that has them, and the ones
+  that you gave, has the offered shape, depth of straight treads, place of turn and number of wedges.
+  It's only tested that nothing more is listed.
 
 **Checked on every run,** by that proved check, for the stair that's offered:
 - It keeps the limits on step height and depth, and its treads are inside the space. A landing counts

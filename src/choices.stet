@@ -82,3 +82,44 @@ pub fn Choices.shapes(self, only: Shape?) -> List<Shape> {
     shape == (only else shape) and @suit(shape) and @fewest_steps(shape) <= (@steps else max_steps)
   })
 }
+
+// A choice that the program made, because it wasn't given.
+pub type Assumption = shape(Shape) | going(Length) | below(Int) | wedges(Int)
+
+spec fn Assumption.is_true_of(self, layout: Layout) -> Bool {
+  match self {
+    :shape(shape) => layout.shape == shape
+    :going(going) => layout.going == going
+    :below(below) => layout.lower == below
+    :wedges(wedges) => layout.fan.wedges == wedges
+  }
+}
+
+spec fn is_as_given(layout: Layout, only: Shape?, choices: Choices) -> Bool {
+  layout.shape == (only else layout.shape) and has_choices(layout, choices)
+}
+
+// What the offered layout adds to the choices, leaving out any part that it doesn't have.
+pub fn Choices.assumed(self, only: Shape?, offered: Layout) -> List<Assumption> {
+  claim every assumption in result { assumption.is_true_of(offered) }
+
+  // A student who finds them all true of their own plan has drawn the one that was judged.
+  claim every drawn: Layout {
+    if is_as_given(offered, only, self)
+        and is_as_given(drawn, only, self)
+        and drawn.count == offered.count
+        and every assumption in result { assumption.is_true_of(drawn) } {
+      drawn.shape == offered.shape
+        and (drawn.count <= drawn.turn_treads() + 1 or drawn.going == offered.going)
+        and (drawn.shape.quarters == 0 or drawn.lower == offered.lower)
+        and drawn.turn_treads() == offered.turn_treads()
+    }
+  }
+
+  var made = List<Assumption>()
+  if only is none { made.push(:shape(offered.shape)) }
+  if @going is none and offered.has_straight_tread() { made.push(:going(offered.going)) }
+  if @below is none and offered.shape is not :straight { made.push(:below(offered.lower)) }
+  if @wedges is none and offered.shape.has_wedges { made.push(:wedges(offered.fan.wedges)) }
+  made
+}

@@ -89,7 +89,8 @@ fn main() -> u8 {
     return no_stair
   }
 
-  verdict = options.seats.map(student => seats.judge(offer, student))
+  verdict =
+    options.seats.map(student => seats.judge(offer, student, options.shape, options.choices))
   {
     if options.out is some(folder) { save_sheets(folder.path(), offer, verdict, options.turn) }
     io.write_stdout(report.offer_text(offer, verdict))

@@ -257,6 +257,7 @@ test "a student's seats follow the offered stair's own text, and are saved with 
         1      165    0     180
         2      345   -1     180
         3      536    0     181
+        Assumed, so check against your plan: --shape straight --going 270
         Your seats pass.
 
         """,
@@ -271,8 +272,9 @@ test "every fault of a student's seats is named in order, and the sheets are sav
     low_ceiling = "--opening-length 580 --headroom 91"
     printed = run_command("{three_steps} {low_ceiling} --seats 300,301 --out sheets")
     expect printed.exit_code == 4 and printed.stderr == ""
-    expect printed.stdout.lines().last_items(6) == [
+    expect printed.stdout.lines().last_items(7) == [
       "3      536    0     225",
+      "Assumed, so check against your plan: --shape straight --going 270",
       "Wrong: steps of 1 to 315 differ by more than 1",
       "Wrong: a step 1 high is below --min-riser 150",
       "Wrong: a step 315 high is above --max-riser 200",

@@ -1,7 +1,7 @@
 // Puts a stair, or the reasons that there's none, into words.
 import unicode
 import ./boards { Board, nearest_mm, nearest_tenth }
-import ./choices { Choices }
+import ./choices { Assumption, Choices }
 import ./design { Miss, Refusal }
 import ./headroom
 import ./limits { Breach, Offer }
@@ -147,13 +147,21 @@ fn wedge_table(stair: Stair) -> Text {
     """
 }
 
-fn seats_table(verdict: Verdict) -> Text {
-  var rows: List<List<Text>> = [["Step", "Seat", "Off", "Height"]]
-  for at, row in verdict.rows {
-    rows.push(["{at + 1}", "{row.seat}", "{row.off}", "{row.height}"])
-  }
+fn shape_option(shape: Shape) -> Text { "--shape {shape.name.replace("_", "-")}" }
 
+fn assumed_option(assumption: Assumption) -> Text {
+  match assumption {
+    :shape(shape) => shape_option(shape)
+    :going(going) => "--going {going}"
+    :below(below) => "--below {below}"
+    :wedges(wedges) => "--wedges {wedges}"
+  }
+}
+
+fn verdict_lines(verdict: Verdict) -> List<Text> {
   var lines = List<Text>()
+  assumed = verdict.assumed.map(assumed_option).join(" ")
+  if not assumed.is_empty() { lines.push("Assumed, so check against your plan: {assumed}") }
   if not verdict.is_even {
     lines.push(
       "Wrong: steps of {spread(verdict.rows.map(row => row.height))} differ by more than 1"
@@ -162,10 +170,19 @@ fn seats_table(verdict: Verdict) -> Text {
 
   for breach in verdict.breaches { lines.push("Wrong: {breach_text(breach)}") }
   if verdict.passes() { lines.push("Your seats pass.") }
+  lines
+}
+
+fn seats_table(verdict: Verdict) -> Text {
+  var rows: List<List<Text>> = [["Step", "Seat", "Off", "Height"]]
+  for at, row in verdict.rows {
+    rows.push(["{at + 1}", "{row.seat}", "{row.off}", "{row.height}"])
+  }
+
   """
     YOUR SEATS
     Off is your seat less the sheet's. Height is your step, with the finishes on.
-    {columns(rows, 1)}{lines.join("\n")}
+    {columns(rows, 1)}{verdict_lines(verdict).join("\n")}
 
     """
 }
@@ -214,7 +231,7 @@ pub fn refusal_text(refusal: Refusal) -> Text {
 // Why no shape can have the choices. `steps_option` is the option that gave any number of steps.
 pub fn no_shape_text(choices: Choices, only: Shape?, steps_option: Str) -> Text {
   shape = only else Shape.all.first_where(each => choices.suit(each)) else panic("wedges suit any")
-  asked = "--shape {shape.name.replace("_", "-")}"
+  asked = shape_option(shape)
   if not choices.suit(shape) {
     option = if choices.wedges is none { "--below" } else { "--wedges" }
     return "{option} rules out {asked}"

@@ -1,8 +1,10 @@
 // Judges a student's stair: the offered plan, with their own seats and the job's finishes.
+import ./choices { Assumption, Choices }
 import ./headroom
 import ./job { Job, Length }
 import ./limits { Breach, Limit, Offer, can_stand, names, quotes_the_job }
 import ./rise { StepCount, max_steps }
+import ./stair { Shape }
 
 // A student's Seat figures, from the bottom up, for every step but the last.
 pub data Seats { figures: List<Length> } where 1 <= figures.size < max_steps
@@ -56,6 +58,7 @@ pub data Row { seat: Int, off: Int, height: Int }
 
 pub data Verdict {
   rows: List<Row>,  // from the bottom up, including the step onto the upper floor
+  assumed: List<Assumption>,
   is_even: Bool,
   breaches: List<Breach>,
 }
@@ -73,7 +76,13 @@ spec fn Seats.keep_height(self, job: Job, limit: Limit) -> Bool {
 }
 
 // The limits on depth and space are about the plan, which is the offer's and so keeps them.
-pub fn judge(offer: Offer, seats: Seats) -> Verdict {
+// `only` and `choices` are as much of that plan as was given.
+pub fn judge(
+  offer: Offer,
+  seats: Seats,
+  only: Shape? = none,
+  choices: Choices = Choices {},
+) -> Verdict {
   require seats.count() == offer.stair.layout.count
   require seats.step_heights(offer.stair.job).all(height => height >= 1)
 
@@ -122,6 +131,7 @@ pub fn judge(offer: Offer, seats: Seats) -> Verdict {
 
   Verdict {
     rows,
+    assumed: choices.assumed(only, stair.layout),
     is_even: heights.all(a => heights.all(b => a - b <= 1)),
     breaches: limits.breaches_by_heights(job, heights) + limits.headroom_breaches(job, pitch),
   }

@@ -1,4 +1,3 @@
-import ./choices { Choices }
 import ./design { design }
 import ./samples { AnyStair, house }
 import ./stair { Stair }

@@ -59,10 +59,12 @@ pub fn Layout.turn_treads(self) -> Int {
 // The straight treads above the turn, or all of a straight stair's.
 pub fn Layout.upper(self) -> Int { @count - 1 - @turn_treads() - @lower }
 
+pub fn Layout.has_straight_tread(self) -> Bool { @lower + @upper() > 0 }
+
 // How far the line of the nosings carries on in front of a flight. With no straight tread, nothing
 // holds a chosen going to --min-going, and a shorter stride mustn't buy the stair its headroom.
 fn Layout.stride(self, job: Job) -> Length {
-  if @lower + @upper() > 0 { @going } else { max(@going, job.min_going) }
+  if @has_straight_tread() { @going } else { max(@going, job.min_going) }
 }
 
 pub type Kind = straight | wedge | landing | upper_floor

@@ -70,6 +70,12 @@ expect_answer 0 seats-pass --seats $even
 expect_answer 4 seats-uneven --seats $uneven
 expect_answer 4 seats-headroom --headroom 2040 --going 270 --below 6 --seats $even
 
+expect_answer 0 assumed-shape --headroom 2100 --going 270 --below 6 --seats $even
+expect_answer 0 assumed-nothing --floor-depth 191 --shape quarter-landing --going 270 --below 6 \
+  --seats 165,345,525,705,885,1065,1245,1425,1605,1785,1966,2147,2328,2509
+expect_answer 0 assumed-everything --length 1850 --width 2200 \
+  --seats 178,371,565,758,951,1144,1338,1531,1724,1917,2110,2304,2497
+
 expect_answer 0 clear-exact --clear-floor 80
 expect_answer 0 clear-shallower --clear-floor 81
 expect_answer 0 clear-half-turn --clear-floor 900

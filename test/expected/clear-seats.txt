@@ -90,4 +90,5 @@ Step  Seat  Off  Height
 13    2330    1     180
 14    2510    0     180
 15    2700    0     180
+Assumed, so check against your plan: --shape quarter-landing --going 257 --below 5
 Your seats pass.

@@ -89,4 +89,5 @@ Step  Seat  Off  Height
 13    2330    1     180
 14    2510    0     180
 15    2700    0     180
+Assumed, so check against your plan: --shape quarter-landing
 Wrong: headroom of 2039 is below --headroom 2040

@@ -89,5 +89,6 @@ Step  Seat  Off  Height
 13    2359   30     180
 14    2540   30     181
 15    2700    0     150
+Assumed, so check against your plan: --shape quarter-landing --going 270 --below 6
 Wrong: steps of 150 to 210 differ by more than 1
 Wrong: a step 210 high is above --max-riser 200
