@@ -465,6 +465,25 @@ test "each sheet is saved under its own name, and replaces an earlier run's" wit
   })
 }
 
+fn saved_words(name: Str) -> List<Text> {
+  reading.labels(read_file("sheets/{name}") else panic("it's saved")).map(label => label.words)
+}
+
+test "a top seat that misses the upper floor is named in the text and on the side view"
+    with scenarios {
+  (options, step, edge) = each(
+    ("--floor-depth 150", 14, "2550 to 2700"),
+    ("--upper-finish 250 --length 5000 --opening-length 5000", 16, "2450 to 2700"),
+  )
+
+  line = "Step {step}'s seat misses the upper floor's edge, {edge}, and needs other support there."
+  with_tool(() => {
+    printed = run_command("{small_house} {options} --out sheets")
+    expect printed.exit_code == 0 and lines_after(printed.stdout, steps_header) == [line]
+    expect saved_words("side.svg").has(line)
+  })
+}
+
 fn saved_left_turns(options: Str) -> Int {
   expect run_command("{house} --out sheets {options}").exit_code == 0
   left_turns(read_file("sheets/plan.svg") else panic("it's saved"))
