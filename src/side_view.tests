@@ -132,6 +132,46 @@ test "the floors, the ceiling and the headroom are drawn at their heights" (samp
   }
 }
 
+// Goes by the printed Seat figures, and returns whether there's a warning.
+fn expect_top_seat_held_or_named(offer: Offer) -> Bool {
+  printed = report.offer_text(offer)
+  figures = reading.tables(printed, reading.steps_header)[0].map(row => reading.number(row[4]))
+  var expected = List<Text>()
+  if figures.last_items(2) is [seat, subfloor] {
+    underside = subfloor - offer.stair.job.floor_depth
+    if seat <= underside or seat > subfloor {
+      expected.push(
+        "Step {figures.size - 1}'s seat misses the upper floor's edge, {underside} to {subfloor}, "
+          + "and needs other support there."
+      )
+    }
+  }
+
+  expect reading.lines_after(printed, reading.steps_header) == expected
+  expect labels(draw(offer)).map(label => label.words).filter(words => words.contains("misses"))
+    == expected
+  not expected.is_empty()
+}
+
+test "the top seat meets the upper floor's edge or is named, and not both" (sample: AnyStair) {
+  _ = expect_top_seat_held_or_named(sample.offer())
+
+  // The seat is a landing's or a wedge's, or a straight stair may have only one step.
+  _ = expect_top_seat_held_or_named(AnyStair { ..sample, upper: 0 }.offer())
+}
+
+test "a top seat misses the floor at its underside, and meets it at its subfloor" {
+  for (floor_depth, is_named) in [(190, true), (191, false)] {
+    expect expect_top_seat_held_or_named(design(Job { ..house(), floor_depth })) == is_named
+  }
+
+  // The total rise stays the same, and so the seat stays at 2510.
+  for (height, is_named) in [(2509, true), (2510, false)] {
+    job = Job { ..house(), height, upper_finish: 2720 - height }
+    expect expect_top_seat_held_or_named(design(job)) == is_named
+  }
+}
+
 type Off = Int where -40 <= it <= 40
 
 test "after a fault, each seat that's off is drawn in red at its height, with its Off" (
