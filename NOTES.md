@@ -23,6 +23,7 @@
 11. I'm never offered a stair with less clear floor than I asked for.
 12. The Clear floor line gives the distance that I'd measure on the plan.
 13. A verdict on seats names each choice that was assumed.
+14. I'm told exactly when the top seat misses the upper floor.
 
 ## Other rules
 - `--height` is from subfloor to subfloor. The total rise is that, plus the upper floor's finish,

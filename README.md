@@ -36,6 +36,10 @@ A wedge's depth is measured where people walk: on an arc about the pivot that th
 which joins the middles of the two flights. The plan marks the pivot, and gives the arc's radius. If
 a wedge has no seat on one side, a line below the WEDGE BOARDS table and on `boards.svg` says so.
 
+The seat of the last step but one has to meet the upper floor's edge. If it's at or below the floor's
+underside, or above the upper subfloor, a line below the STEPS table and on `side.svg` says that it
+needs other support. The stair is still offered.
+
 If nothing fits, it saves nothing, and names the limits that each shape's nearest miss broke. Adding
 `--shape straight` to the command above gives:
 
@@ -120,6 +124,8 @@ so are the words, tables, drawings and exit codes that report those figures.
   past that edge.
 - A wedge is listed as having no seat on a side exactly when no board there has a seat for it. A seat
   counts however short it is, and working out the seats is only tested.
+- The offered stair's top seat is found to miss the upper floor exactly when it does. A student's own
+  top seat isn't checked for that.
 - The offered layout has every choice that you gave.
 - You aren't refused if a layout of up to 100 steps has your choices, and fits with its treads at
   `--going` or else `--min-going`. You get its shape or an earlier one in the list. With `--shape`,

@@ -2,7 +2,7 @@
 import ./boards { Board, nearest_tenth }
 import ./limits { Offer }
 import ./report
-import ./sheet { Area, Sheet, Spot, View, scale_to_fit }
+import ./sheet { Area, Note, Sheet, Spot, View, scale_to_fit }
 import ./stair { Stair }
 import ./wedge_boards { WedgeBoard }
 
@@ -17,6 +17,7 @@ pub fn draw(offer: Offer) -> Text {
   flights = boards.flight_boards(stair)
   wedges = wedge_boards.wedge_boards(stair).filter(board => board.side is :outer)
   rows = flights.size + min(wedges.size, 1)
+  warnings = report.seat_warnings(stair).map(words => Note { words, is_warning: true })
 
   var page = Sheet()
   for row, board in flights {
@@ -34,15 +35,9 @@ pub fn draw(offer: Offer) -> Text {
   if rows == 0 {
     page.text("label", Spot { x: 210.0, y: 130.0 }, "This stair has no notched boards.")
   } else {
-    page.note(
-      "Marks are measured along a board from its left end. A second number is the "
-        + "distance in from its top edge. Cut away the gray."
-    )
-  }
-
-  // These go to the right of the note.
-  for line, warning in report.seat_warnings(stair) {
-    page.text("right alert-label", Spot { x: 404.0, y: 249.5 + 4.5 * F64(line) }, warning)
+    words = "Marks are measured along a board from its left end. A second number is the "
+      + "distance in from its top edge. Cut away the gray."
+    page.notes([Note { words }], warnings)
   }
 
   page.finish("Side boards", "as shown", report.summary(stair))

@@ -46,5 +46,8 @@ pub fn Job.total_rise(self) -> Int { @height + @upper_finish - @lower_finish }
 // The ceiling's height above the finished lower floor.
 pub fn Job.ceiling(self) -> Int { @height - @floor_depth - @lower_finish }
 
+// The height of the upper floor's underside above the lower subfloor.
+pub fn Job.underside(self) -> Int { @height - @floor_depth }
+
 // How far behind a nosing the side board is cut for the riser.
 pub fn Job.setback(self) -> Int { @nosing + @riser_board }

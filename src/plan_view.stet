@@ -2,7 +2,7 @@
 import ./geometry { Edge, Point }
 import ./limits { Offer }
 import ./report
-import ./sheet { Area, Sheet, Spot, View, drawing_area, scale_to_fit }
+import ./sheet { Area, Note, Sheet, Spot, View, drawing_area, scale_to_fit }
 import ./stair { Stair }
 
 // The way that someone turns as they climb. One plan is the other's mirror image.
@@ -113,10 +113,9 @@ fn draw_pivot(edit page: Sheet, view: View, stair: Stair) {
   center = spot(view, stair.pivot.at)
   page.line("pivot", [center.moved(-1.2, -1.2), center.moved(1.2, 1.2)])
   page.line("pivot", [center.moved(-1.2, 1.2), center.moved(1.2, -1.2)])
-  page.note(
-    "The UP line rounds the wedges at radius {walking_radius(stair)} from the pivot. That's the "
-      + "cross, {stair.pivot.inner} from the inner side."
-  )
+  words = "The UP line rounds the wedges at radius {walking_radius(stair)} from the pivot. That's "
+    + "the cross, {stair.pivot.inner} from the inner side."
+  page.notes([Note { words }])
 }
 
 // The stair's and the opening's dimensions are beside the wall and the head of the stair, and the

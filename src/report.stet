@@ -72,6 +72,13 @@ fn columns(rows: [List<Text>], words: Int) -> Text {
   }))
 }
 
+pub fn top_seat_warning(stair: Stair) -> Text? {
+  Stair { job, layout, .. } = stair
+  if not rise.top_seat_misses_floor(job, layout.count) { return none }
+  "Step {layout.count - 1}'s seat misses the upper floor's edge, {job.underside()} to "
+    + "{job.height}, and needs other support there."
+}
+
 fn step_table(stair: Stair) -> Text {
   var rows: List<List<Text>> = [["Step", "Tread", "Height", "Level", "Seat"]]
   for at, height in stair.step_heights() {
@@ -86,11 +93,12 @@ fn step_table(stair: Stair) -> Text {
     ])
   }
 
+  warning = top_seat_warning(stair).map(line => "{line}\n") else ""
   """
     STEPS
     Level is from the finished lower floor to the finished step.
     Seat is from the lower subfloor to the bare wood below the step.
-    {columns(rows, 2)}
+    {columns(rows, 2)}{warning}
     """
 }
 

@@ -64,6 +64,17 @@ pub fn seat_height(job: Job, count: StepCount, step: Int) -> Int {
   job.lower_finish + level(job, count, step) - job.tread
 }
 
+// Whether the seat of the last step but one has none of the upper floor's edge to be fixed to.
+pub fn top_seat_misses_floor(job: Job, count: StepCount) -> Bool {
+  // The same rule, measured down from the finished upper floor.
+  spec drop = level(job, count, count) - level(job, count, count - 1) + job.tread
+  claim result
+    == (count > 1 and not (job.upper_finish <= drop < job.upper_finish + job.floor_depth))
+
+  seat = seat_height(job, count, count - 1)
+  count > 1 and (seat <= job.underside() or seat > job.height)
+}
+
 // Where a foot lands, once the carpenter has laid the right finish on a seat.
 spec fn finished_surface(job: Job, count: StepCount, step: Int) -> Int {
   finish = if step == 0 {

@@ -118,8 +118,20 @@ fn Sheet.dimension(edit self, a: Spot, b: Spot, start: Spot, end: Spot) {
   }
 }
 
-// A line of explanation, just above the title block.
-pub fn Sheet.note(edit self, words: Str) { @text("left", Spot { x: 16.0, y: 252.0 }, words) }
+// A line of explanation, or a warning in red. It has half of the sheet's width.
+pub data Note { words: Text, is_warning: Bool = false }
+
+const note_spacing = 4.5
+
+// Two columns of notes, which each end just above the title block.
+pub fn Sheet.notes(edit self, left: [Note], right: [Note] = []) {
+  for (x, column) in [(16.0, left), (215.0, right)] {
+    for at, note in column {
+      spot = Spot { x, y: 252.0 - note_spacing * F64(column.size - 1 - at) }
+      @text(if note.is_warning { "left alert-label" } else { "left" }, spot, note.words)
+    }
+  }
+}
 
 // Adds the border and the title block, which lists `figures` in columns of four.
 pub fn Sheet.finish(take self, title: Str, scale: Str, figures: [(Text, Text)]) -> Text {

@@ -4,7 +4,7 @@ import ./headroom
 import ./limits { Offer }
 import ./report
 import ./seats { Row, Verdict }
-import ./sheet { Area, Sheet, Spot, View, drawing_area, scale_to_fit }
+import ./sheet { Area, Note, Sheet, Spot, View, drawing_area, scale_to_fit }
 import ./stair { Stair }
 import ./unrolled
 
@@ -35,12 +35,18 @@ pub fn draw(offer: Offer, verdict: Verdict? = none) -> Text {
     draw_seats_that_are_off(edit page, view, stair, nosings, judged.rows)
   }
 
-  if stair.layout.shape is not :straight {
-    note = "The turn is unrolled along the walking line. The ceiling is shown wherever any of the "
-      + "stair's width is under it."
-    page.note(note)
+  var notes = List<Note>(), warnings = List<Note>()
+  if report.top_seat_warning(stair) is some(words) {
+    warnings.push(Note { words, is_warning: true })
   }
 
+  if stair.layout.shape is not :straight {
+    words = "The turn is unrolled along the walking line. The ceiling is shown wherever any of the "
+      + "stair's width is under it."
+    notes.push(Note { words })
+  }
+
+  page.notes(notes, warnings)
   page.finish("Side view", "1:{view.scale}", report.summary(stair))
 }
 

@@ -76,6 +76,11 @@ expect_answer 0 assumed-nothing --floor-depth 191 --shape quarter-landing --goin
 expect_answer 0 assumed-everything --length 1850 --width 2200 \
   --seats 178,371,565,758,951,1144,1338,1531,1724,1917,2110,2304,2497
 
+expect_answer 0 thin-floor --floor-depth 150
+expect_answer 0 thick-finish --upper-finish 250 --length 5000 --opening-length 5000
+expect_answer 4 thin-floor-seats --floor-depth 190 --length 5000 --opening-length 5000 \
+  --seats 196,377,558,739,920,1100,1280,1460,1640,1820,2000,2180,2360,2540
+
 expect_answer 0 clear-exact --clear-floor 80
 expect_answer 0 clear-shallower --clear-floor 81
 expect_answer 0 clear-half-turn --clear-floor 900
