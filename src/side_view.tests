@@ -132,6 +132,15 @@ test "the floors, the ceiling and the headroom are drawn at their heights" (samp
   }
 }
 
+test "a finish that's thicker than the last step stops on the tread below it" {
+  offer = design(Job { ..house(), upper_finish: 250, length: 5000, opening_length: 5000 })
+  drawing = draw(offer)
+
+  // The subfloor's level is 2685, and step 16's tread is from 2732 to 2762.
+  top_nosing = outlines(drawing, ["finish"]).last_items(2)[0]
+  expect side_ruler(drawing).finds(top_nosing, rectangle(4560.0, 4600.0, 2762.0, 2935.0))
+}
+
 // Goes by the printed Seat figures, and returns whether there's a warning.
 fn expect_top_seat_held_or_named(offer: Offer) -> Bool {
   printed = report.offer_text(offer)
