@@ -1,5 +1,5 @@
 // Reads the program's output back as a student would, so that tests can check what's on the page.
-import ./sheet { Spot }
+import ./sheet { Area, Spot }
 
 // How a line about missing seats begins. Those come straight after a table.
 pub const warning_start = "Steps with no "
@@ -67,6 +67,13 @@ pub fn outlines(svg: Str, looks: [Text]) -> List<List<Spot>> {
 }
 
 pub fn lines(svg: Str, look: Str) -> List<List<Spot>> { paths(svg, ["<polyline class='{look}'"]) }
+
+// The smallest rectangle around some spots. The paper's y runs down, so `low` is its top.
+pub fn bounds(spots: [Spot]) -> Area {
+  xs = spots.map(at => at.x).sorted_by(x => x)
+  ys = spots.map(at => at.y).sorted_by(y => y)
+  Area { left: xs[0], right: xs[xs.size - 1], low: ys[0], high: ys[ys.size - 1] }
+}
 
 pub data Label { look: Text, at: Spot, words: Text }
 

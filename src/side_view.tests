@@ -141,6 +141,35 @@ test "a finish that's thicker than the last step stops on the tread below it" {
   expect side_ruler(drawing).finds(top_nosing, rectangle(4560.0, 4600.0, 2762.0, 2935.0))
 }
 
+// Whether a rectangle reaches down past the top of any of these parts. Their tops are all level.
+fn sinks_into(finish: [Spot], parts: [List<Spot>]) -> Bool {
+  area = reading.bounds(finish)
+  parts.any(part => any at in 1..part.size {
+    edge = reading.bounds(part[at - 1..at + 1])
+    shared = min(edge.right, area.right) - max(edge.left, area.left)
+    edge.low == edge.high and shared > 0.0101 and area.high - edge.low > 0.0101
+  })
+}
+
+test "no finish is drawn through the wood, nor the upper floor's through a tread" (
+  sample: AnyStair,
+) {
+  // The second has low steps, so that its finish is thicker than one or more of them.
+  for offer in [sample.offer(), AnyStair { ..sample, total_rise: 400, upper_finish: 99 }.offer()] {
+    drawing = draw(offer)
+    finishes = outlines(drawing, ["finish"])
+    wood = outlines(drawing, ["wood", "turn"])
+    expect not finishes.any(finish => sinks_into(finish, wood))
+
+    // The floors' finishes come first. The last step's tread is a strip of the upper one.
+    count = offer.stair.layout.count
+    floors = finishes.size - 2 * count
+    treads = List.filled_by(count, at => finishes[floors + 2 * at])
+    upper = finishes[1..floors] + [treads[count - 1]]
+    expect not upper.any(finish => sinks_into(finish, treads[..count - 1]))
+  }
+}
+
 // Goes by the printed Seat figures, and returns whether there's a warning.
 fn expect_top_seat_held_or_named(offer: Offer) -> Bool {
   printed = report.offer_text(offer)
