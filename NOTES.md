@@ -51,6 +51,8 @@
 - A shape that would need over 100 steps for my choices is passed over.
 - A stair has at most 100 steps, and no length that's entered is above 100 m.
 - The last step is onto the upper floor. Its riser is fixed to the opening's edge.
+- The side view never draws the upper floor's finish through a tread or a side board. If it's thicker
+  than the last step is high, the part that juts over the stair stops on the tread below.
 - Headroom is measured straight up from the line of the nosings, or from a landing, to the ceiling
   outside the opening. That line carries on down to the floor or the landing, one going in front of
   a flight's first step, or at the landing's far side if that's nearer. Nothing above the upper

@@ -114,12 +114,14 @@ fn draw_steps(edit page: Sheet, view: View, stair: Stair, nosings: [F64]) {
   job = stair.job
   for at, nosing in nosings {
     level = F64(stair.level(at + 1))
-    seat = seat_level(stair, at + 1)
     below = seat_level(stair, at)
     cut = nosing + F64(job.setback())
     back = (nosings.get(at + 1) else nosing) + F64(job.setback())
-    page.shape("finish", view.rectangle(nosing, back, seat, level))
-    page.shape("finish", view.rectangle(nosing + F64(job.nosing), cut, below, seat))
+
+    // The upper floor's finish can be thicker than its step, and then stops on the tread below.
+    underside = max(seat_level(stair, at + 1), F64(stair.level(at)))
+    page.shape("finish", view.rectangle(nosing, back, underside, level))
+    page.shape("finish", view.rectangle(nosing + F64(job.nosing), cut, below, underside))
     page.text("level", view.at(nosing, level).moved(-1.0, -2.0), "{at + 1}: {stair.level(at + 1)}")
   }
 }

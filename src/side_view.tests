@@ -48,9 +48,10 @@ test "each tread and riser is drawn at its level, against the same cuts" (sample
   cuts = nosings.map(nosing => nosing + F64(sample.nosing + sample.riser_board))
   finishes = outlines(drawing, ["finish"]).last_items(2 * nosings.size)
   for at, nosing in nosings {
-    (below, seat) = (bare_level(stair, at), bare_level(stair, at + 1))
-    tread = rectangle(nosing, cuts[min(at + 1, cuts.size - 1)], seat, F64(stair.level(at + 1)))
-    riser = rectangle(cuts[at] - F64(sample.riser_board), cuts[at], below, seat)
+    is_on_tread = at == nosings.size - 1 and sample.upper_finish > stair.step_heights()[at]
+    low = if is_on_tread { F64(stair.level(at)) } else { bare_level(stair, at + 1) }
+    tread = rectangle(nosing, cuts[min(at + 1, cuts.size - 1)], low, F64(stair.level(at + 1)))
+    riser = rectangle(cuts[at] - F64(sample.riser_board), cuts[at], bare_level(stair, at), low)
     expect ruler.finds(finishes[2 * at], tread) and ruler.finds(finishes[2 * at + 1], riser)
   }
 
