@@ -484,6 +484,16 @@ test "a top seat that misses the upper floor is named in the text and on the sid
   })
 }
 
+test "wedges on seats of 7 and 14 are named in the text and on the boards' sheet" with scenarios {
+  line = "Steps with under 25 of inner seat, which need other support there: 7, 8"
+  with_tool(() => {
+    printed =
+      run_command("{small_house} --wedges 3 --stair-width 1000 --narrow-end 20 --out sheets")
+    expect printed.exit_code == 0 and lines_after(printed.stdout, reading.wedges_header) == [line]
+    expect saved_words("boards.svg").has(line)
+  })
+}
+
 fn saved_left_turns(options: Str) -> Int {
   expect run_command("{house} --out sheets {options}").exit_code == 0
   left_turns(read_file("sheets/plan.svg") else panic("it's saved"))

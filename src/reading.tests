@@ -27,6 +27,7 @@ pub fn lines_after(printed: Str, header: [Text]) -> List<Text> {
 }
 
 pub const steps_header: List<Text> = ["Step", "Tread", "Height", "Level", "Seat"]
+pub const wedges_header: List<Text> = ["Board", "Step", "From", "To", "Seat"]
 pub const seats_header: List<Text> = ["Step", "Seat", "Off", "Height"]
 
 fn cells(line: Str) -> List<Text> {

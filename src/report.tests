@@ -99,13 +99,13 @@ test "the wedge boards' table has each cut, at its step's bare seat" (sample: An
     [board.title] + [seat.step, seat.start, seat.end, steps[seat.step - 1].seat].map(n => "{n}")
   }))
 
-  found = tables(printed, ["Board", "Step", "From", "To", "Seat"])
+  found = tables(printed, reading.wedges_header)
   expect found == if sample.shape is :quarter_wedges | :half_wedges { [expected] } else { [] }
 }
 
 fn expect_seated_or_named(offer: Offer) {
   printed = offer_text(offer)
-  seats = tables(printed, ["Board", "Step", "From", "To", "Seat"]).flat_map(rows => rows)
+  seats = tables(printed, reading.wedges_header).flat_map(rows => rows)
   steps = step_rows(printed)
   for side in ["Outer", "Inner"] {
     start = "Steps with no {side.lower_ascii()} seat, which need other support there: "
