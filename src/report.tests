@@ -1,3 +1,4 @@
+import ./board_view
 import ./design { design }
 import ./job { Job }
 import ./reading { decimal, figure, number, tables }
@@ -128,6 +129,60 @@ test "on each side, a wedge has a row or is named as having none, and not both" 
   expect_seated_or_named(
     AnyStair { ..sample, stair_width: 1300, narrow_end: sample.narrow_end / 10 }.offer()
   )
+}
+
+// All that should follow the WEDGE BOARDS table, going by its rows.
+fn warnings_for(printed: Str) -> List<Text> {
+  seats = tables(printed, reading.wedges_header).flat_map(rows => rows)
+  wedges = tables(printed, reading.steps_header)[0].filter(row => row[1] == "wedge")
+  var lines = List<Text>()
+  for (amount, least, most) in [("no", 0, 0), ("under 25 of", 1, 24)] {
+    for side in ["outer", "inner"] {
+      steps = wedges.map(row => row[0]).filter(step => {
+        rows = seats.filter(row => row[0].lower_ascii().starts_with(side) and row[1] == step)
+        least <= rows.sum(row => number(row[3]) - number(row[2])) <= most
+      })
+
+      if steps.is_empty() { continue }
+      lines.push(
+        "Steps with {amount} {side} seat, which need other support there: {steps.join(", ")}"
+      )
+    }
+  }
+
+  lines
+}
+
+type SmallWidth = Int where 1 <= it <= 60
+type SmallGoing = Int where 1 <= it <= 30
+
+test "a wedge is named exactly when its rows on a side add up to under 25" (
+  sample: AnyStair,
+  stair_width: SmallWidth,
+  going: SmallGoing,
+) {
+  // Inner seats are short near the pivot, but outer ones only on a tiny stair.
+  near_pivot = AnyStair { ..sample, stair_width: 1300, narrow_end: sample.narrow_end / 4 }
+  tiny = Job {
+    ..samples.sliver(),
+    stair_width,
+    min_going: going,
+    max_going: none,
+    nosing: sample.nosing % going,
+  }
+
+  for offer in [
+    sample.offer(),
+    near_pivot.offer(),
+    design(tiny, :half_wedges, Choices { steps: 15, going, below: 2 }),
+  ] {
+    printed = offer_text(offer)
+    expect reading.lines_after(printed, reading.wedges_header) == warnings_for(printed)
+    expect reading.labels(board_view.draw(offer))
+        .map(label => label.words)
+        .filter(words => words.starts_with("Steps with "))
+      == warnings_for(printed)
+  }
 }
 
 test "one wedge with no seat gets the same words" {
