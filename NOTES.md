@@ -23,7 +23,8 @@
 11. I'm never offered a stair with less clear floor than I asked for.
 12. The Clear floor line gives the distance that I'd measure on the plan.
 13. A verdict on seats names each choice that was assumed.
-14. I'm told exactly when the top seat misses the upper floor.
+14. I'm told exactly when the top seat misses the upper floor, or a wedge has under 25 of seat on a
+    side.
 
 ## Other rules
 - `--height` is from subfloor to subfloor. The total rise is that, plus the upper floor's finish,
@@ -81,7 +82,8 @@
   comes to a point. A stair that's only a millimeter or two wide can lose outer seats too, since
   rounding turns its nosings. Either stair is still offered.
 - The wedges with no seat on a side are listed from the bottom up, straight after the WEDGE BOARDS
-  table and on `boards.svg`. The outer side's line comes first, and a side that has none has no line.
+  table and on `boards.svg`. Then come those whose rows on a side add up to 1 to 24. In each pair the
+  outer side's line comes first, and a side that has none has no line.
 - A flight's board is sized by rounding up, which can add a millimeter to a size that's exactly whole.
 - A run that fails or is killed while saving can leave empty sheets, but never those of two stairs.
   Runs that save to the same folder take turns.

@@ -34,7 +34,8 @@ or `half-wedges`. `--shape` asks for one of them, and `--turn right` mirrors the
 
 A wedge's depth is measured where people walk: on an arc about the pivot that the nosings aim at,
 which joins the middles of the two flights. The plan marks the pivot, and gives the arc's radius. If
-a wedge has no seat on one side, a line below the WEDGE BOARDS table and on `boards.svg` says so.
+a wedge has no seat on one side, or under 25 in all, a line below the WEDGE BOARDS table and on
+`boards.svg` says so.
 
 The seat of the last step but one has to meet the upper floor's edge. If it's at or below the floor's
 underside, or above the upper subfloor, a line below the STEPS table and on `side.svg` says that it
@@ -122,8 +123,9 @@ so are the words, tables, drawings and exit codes that report those figures.
 - A wedge's depth on the walking line is held to your limits with no rounding error.
 - The clear floor is the exact distance from step 1's nosing to the edge that its shape faces, or 0
   past that edge.
-- A wedge is listed as having no seat on a side exactly when no board there has a seat for it. A seat
-  counts however short it is, and working out the seats is only tested.
+- A wedge is listed as having no seat on a side exactly when no board there has a seat for it. It's
+  listed as having under 25 exactly when its total there is 1 to 24, and one that's in neither list
+  has at least 25. Working out the seats and adding them up are only tested.
 - The offered stair's top seat is found to miss the upper floor exactly when it does. A student's own
   top seat isn't checked for that.
 - The offered layout has every choice that you gave.

@@ -8,7 +8,7 @@ import ./limits { Breach, Offer }
 import ./rise { max_steps }
 import ./seats { Verdict }
 import ./stair { Shape, Stair }
-import ./wedge_boards { Side }
+import ./wedge_boards { Side, barely_seated, least_seat, unseated }
 
 // The stair's main figures, each with its name.
 pub fn summary(stair: Stair) -> List<(Text, Text)> {
@@ -124,17 +124,21 @@ fn board_table(board: Board) -> Text {
     """
 }
 
-// A line for each side of the turn that leaves any wedge with no seat.
+fn support_line(amount: Str, side: Side, steps: [Int]) -> Text? {
+  if steps.is_empty() { return none }
+  numbers = steps.map(step => "{step}").join(", ")
+  "Steps with {amount} {side.name} seat, which need other support there: {numbers}"
+}
+
+// A line for each side of the turn that leaves any wedge with no seat, and then with too little.
 pub fn seat_warnings(stair: Stair) -> List<Text> {
   found = wedge_boards.wedge_boards(stair)
-  var lines = List<Text>()
-  for side in Side.all {
-    steps = wedge_boards.unseated(stair, found, side).map(step => "{step}").join(", ")
-    if steps.is_empty() { continue }
-    lines.push("Steps with no {side.name} seat, which need other support there: {steps}")
-  }
+  missing = Side.all.filter_map(side => support_line("no", side, unseated(stair, found, side)))
+  short = Side.all.filter_map(side => {
+    support_line("under {least_seat} of", side, barely_seated(stair, found, side))
+  })
 
-  lines
+  missing + short
 }
 
 fn wedge_table(stair: Stair) -> Text {

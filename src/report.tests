@@ -187,8 +187,10 @@ test "a wedge is named exactly when its rows on a side add up to under 25" (
 
 test "one wedge with no seat gets the same words" {
   layout = Layout { shape: :half_wedges, fan: :four, count: 15, going: 250, lower: 2 }
-  expect seat_warnings(lay_out(Job { ..house(), stair_width: 1250, narrow_end: 15 }, layout))
-    == ["Steps with no inner seat, which need other support there: 7"]
+  expect seat_warnings(lay_out(Job { ..house(), stair_width: 1250, narrow_end: 15 }, layout)) == [
+    "Steps with no inner seat, which need other support there: 7",
+    "Steps with under 25 of inner seat, which need other support there: 4, 5, 8, 9, 10",
+  ]
 }
 
 test "wedges with no outer seat are named first" {
@@ -197,6 +199,15 @@ test "wedges with no outer seat are named first" {
   expect offer_text(offer).lines().last_items(2) == [
     "Steps with no outer seat, which need other support there: 4, 5, 6, 7, 8",
     "Steps with no inner seat, which need other support there: 4, 5, 6, 7, 8",
+  ]
+}
+
+test "short seats are named after missing ones, with the outer side first" {
+  expect seat_warnings(samples.most_warnings().stair) == [
+    "Steps with no outer seat, which need other support there: 3, 4, 5, 6, 7, 8, 9",
+    "Steps with no inner seat, which need other support there: 3, 4, 5, 6, 7, 8, 9",
+    "Steps with under 25 of outer seat, which need other support there: 10",
+    "Steps with under 25 of inner seat, which need other support there: 10",
   ]
 }
 

@@ -1,4 +1,6 @@
 // Jobs and stairs that the tests share.
+import ./choices { Choices }
+import ./design { design }
 import ./geometry { Point }
 import ./headroom
 import ./job { Job }
@@ -39,6 +41,12 @@ pub fn sliver() -> Job {
     nosing: 2,
     riser_board: 0,
   }
+}
+
+// A stair that has missing seats and short ones, on both sides.
+pub fn most_warnings() -> Offer {
+  job = Job { ..sliver(), min_going: 2, nosing: 0 }
+  design(job, :half_wedges, Choices { steps: 15, going: 2, below: 2, wedges: 4 })
 }
 
 type Going = Int where 200 <= it <= 350

@@ -11,7 +11,7 @@ pub table Side | title: Str {
 
 // A level cut that carries a step. `start` and `end` are from the board's lower end, on the face
 // that's at the side of the stair, and `height` is from the lower subfloor.
-pub data Seat { step: Int, start: Int, end: Int, height: Int }
+pub data Seat { step: Int, start: Int, end: Int, height: Int } where start < end
 
 pub data WedgeBoard { side: Side, title: Text, seats: List<Seat> } where not seats.is_empty()
 
@@ -88,6 +88,40 @@ pub fn unseated(stair: Stair, found: [WedgeBoard], side: Side) -> List<Int> {
 
 fn WedgeBoard.carries(self, side: Side, step: Int) -> Bool {
   @side == side and @seats.any(seat => seat.step == step)
+}
+
+// A wedge needs other support on a side where it has less seat than this.
+pub const least_seat = 25
+
+// How much seat a step has on one side, over all of these boards.
+fn seat_length(found: [WedgeBoard], side: Side, step: Int) -> Int {
+  found
+    .filter(board => board.side == side)
+    .sum(board => board.seats.filter(seat => seat.step == step).sum(seat => seat.end - seat.start))
+}
+
+// The numbers of the wedges that have some seat on one side, but too little, from the bottom up.
+pub fn barely_seated(stair: Stair, found: [WedgeBoard], side: Side) -> List<Int> {
+  claim every at in 0..stair.steps.size {
+    result.has(at + 1) == (1 <= seat_length(found, side, at + 1) <= 24)
+  }
+
+  List
+    .filled_by(stair.steps.size, at => at + 1)
+    .filter(step => 0 < seat_length(found, side, step) < least_seat)
+}
+
+// The harm is a wedge that falls between the two lists, and rests on too little with no warning.
+pub proof fn an_unlisted_wedge_has_enough_seat(
+  stair: Stair,
+  found: [WedgeBoard],
+  side: Side,
+  step: Int,
+) {
+  require 1 <= step <= stair.steps.size, stair.steps[step - 1].kind is :wedge
+  claim unseated(stair, found, side).has(step)
+    or barely_seated(stair, found, side).has(step)
+    or seat_length(found, side, step) >= 25
 }
 
 fn boards_on(stair: Stair, side: Side) -> List<WedgeBoard> {

@@ -59,6 +59,8 @@ expect_answer 0 tight --length 2300 --width 2100 --opening-length 2300 --opening
 expect_answer 0 three-wedges --shape quarter-wedges
 expect_answer 0 four-wedges --length 2200 --width 2300 --opening-length 2200 --opening-width 2300
 expect_answer 0 no-inner-seats --shape half-wedges --stair-width 1000 --narrow-end 15
+expect_answer 0 short-seats --wedges 3 --stair-width 1000 --narrow-end 20
+expect_answer 0 seat-of-25 --wedges 3 --stair-width 1000 --narrow-end 31
 expect_answer 0 pointed --shape quarter-wedges --stair-width 1100 --narrow-end 0 --opening-width 2600
 expect_answer 0 chosen-landing --steps 14 --going 250 --below 5
 expect_answer 0 chosen-wedges --wedges 4 --below 2

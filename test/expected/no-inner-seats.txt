@@ -78,3 +78,4 @@ Inner 1     5     0    52   887
 Inner 2     5     0    57   887
 Inner 2    10    57    66  1788
 Steps with no inner seat, which need other support there: 6, 7, 8, 9
+Steps with under 25 of inner seat, which need other support there: 10
