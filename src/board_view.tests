@@ -52,6 +52,14 @@ test "the wedges with no seat are named, on a line for each side that has any" {
   expect outer.at.y + 3.2 < inner.at.y < 255.0
 }
 
+test "the size of a short wedge board isn't covered by the next one's" {
+  drawing = draw(design(Job { ..house(), length: 1850, width: 2200, opening_length: 3000 }))
+  [first, second, _] = labels(drawing).filter(label => label.words.starts_with("Outer "))
+    else panic("it's a half turn")
+  expect (first.words, second.words) == ("Outer 1: 1036 x 283", "Outer 2: 2152 x 863")
+  expect not reading.overlap(first.area(), second.area())
+}
+
 // The scale that ends each row's heading, as in "(1:20)".
 fn row_scales(drawing: Str) -> List<Int> {
   labels(drawing)

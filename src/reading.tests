@@ -76,7 +76,7 @@ pub fn bounds(spots: [Spot]) -> Area {
   Area { left: xs[0], right: xs[xs.size - 1], low: ys[0], high: ys[ys.size - 1] }
 }
 
-pub data Label { look: Text, at: Spot, words: Text }
+pub data Label { look: Text, at: Spot, words: Text, is_upright: Bool }
 
 pub fn labels(svg: Str) -> List<Label> {
   svg.lines().filter(line => line.starts_with("<text ")).map(line => {
@@ -84,8 +84,44 @@ pub fn labels(svg: Str) -> List<Label> {
       look: between(line, "class='", "'"),
       at: spot(between(line, "translate(", ")")),
       words: between(line, ">", "<").replace("&#39;", "'"),
+      is_upright: line.contains("rotate(-90)"),
     }
   })
+}
+
+// At least the width of a character in bold Helvetica or Arial, as a share of the font's size.
+fn character_width(character: Char) -> F64 {
+  match character {
+    ' ' | '.' | ',' | ':' | '\'' | '/' | '-' | 'i' | 'l' | 'f' | 't' => 0.34
+    '0'..='9' | 'a' | 'c' | 'e' | 'r' | 's' | 'x' => 0.56
+    'A'..='Z' | 'm' | 'w' => 0.95
+    else => 0.62
+  }
+}
+
+// The paper that a label covers, going by style.html.
+pub fn Label.area(self) -> Area {
+  looks = @look.words().list()
+  size = match @look {
+    "title" => 7.0
+    "heading" => 3.6
+    else => if @look == "level" or looks.has("small") { 2.6 } else { 3.2 }
+  }
+
+  var length = 0.0
+  for character in @words.chars { length += size * character_width(character) }
+  start = match looks[0] {
+    "left" | "title" | "heading" => 0.0
+    "right" | "level" => -length
+    else => -length / 2.0
+  }
+
+  corners = [(start, -size / 2.0), (start + length, size / 2.0)]
+  bounds(corners.map(((x, y)) => if @is_upright { @at.moved(y, -x) } else { @at.moved(x, y) }))
+}
+
+pub fn overlap(a: Area, b: Area) -> Bool {
+  a.left < b.right and b.left < a.right and a.low < b.high and b.low < a.high
 }
 
 // Measures a drawing at the scale that it states. `y_sign` is -1 if y runs up the paper.
