@@ -2,6 +2,7 @@ import ./design { design }
 import ./job { Job }
 import ./reading { Ruler, decimal, labels, number, outlines, rectangle, tables }
 import ./samples { AnyStair, house }
+import ./stair { Shape, lay_out }
 
 test "each mark is labeled with its running measurement" {
   drawing = draw(design(Job { ..house(), height: 535, max_going: 240 }))
@@ -156,4 +157,41 @@ test "no board is drawn over another, and no label over the one before it" (samp
     (before, label) = (ends[at - 1][2], ends[at][2])
     if before.y == label.y { expect label.x - before.x > 3.2 }
   }
+}
+
+// It leaves out the steps' numbers, which are meant to be on the wood.
+fn obscured_below_flights(drawing: Str) -> List<Text> {
+  all = labels(drawing)
+  start = all.find_where(label => label.words.starts_with("Wedges: ")) else panic("they're drawn")
+  end = all.find_where(label => label.look == "title") else panic("there's a title")
+  reading.obscured(drawing, all[start..end].filter(label => label.look != "small"))
+}
+
+type Doublings = Int where 0 <= it <= 5
+
+test "the wedge boards' sizes and marks, and the notes, can be read at any scale" (
+  sample: AnyStair,
+  wider: Doublings,
+  deeper: Doublings,
+) {
+  shape: Shape = if sample.shape.quarters == 1 { :quarter_wedges } else { :half_wedges }
+  offer = AnyStair { ..sample, shape }.offer()
+  job = Job {
+    ..offer.stair.job,
+    stair_width: sample.stair_width << wider,
+    height: min(offer.stair.job.height << deeper, 100_000),
+    throat: sample.throat << deeper,
+    max_riser: 100_000,
+    length: 100_000,
+    width: 100_000,
+    opening_length: 100_000,
+    opening_width: 100_000,
+  }
+
+  large = limits.approve(lay_out(job, offer.stair.layout)) else panic("it has room")
+  for drawing in [draw(offer), draw(large)] { expect obscured_below_flights(drawing) == [] }
+}
+
+test "four warnings can all be read" {
+  expect obscured_below_flights(draw(samples.most_warnings())) == []
 }

@@ -89,13 +89,13 @@ pub fn labels(svg: Str) -> List<Label> {
   })
 }
 
-// At least the width of a character in bold Helvetica or Arial, as a share of the font's size.
+// The width of a character in Helvetica or Arial, as a share of the font's size and rounded up.
 fn character_width(character: Char) -> F64 {
   match character {
-    ' ' | '.' | ',' | ':' | '\'' | '/' | '-' | 'i' | 'l' | 'f' | 't' => 0.34
-    '0'..='9' | 'a' | 'c' | 'e' | 'r' | 's' | 'x' => 0.56
+    ' ' | '.' | ',' | ':' | '\'' | '/' | 'i' | 'l' | 'f' | 't' => 0.28
+    '-' | 'r' => 0.34
     'A'..='Z' | 'm' | 'w' => 0.95
-    else => 0.62
+    else => 0.56
   }
 }
 
@@ -110,6 +110,7 @@ pub fn Label.area(self) -> Area {
 
   var length = 0.0
   for character in @words.chars { length += size * character_width(character) }
+  if looks.any(look => look is "title" | "heading" | "alert-label") { length *= 1.1 }  // It's bold.
   start = match looks[0] {
     "left" | "title" | "heading" => 0.0
     "right" | "level" => -length
@@ -122,6 +123,22 @@ pub fn Label.area(self) -> Area {
 
 pub fn overlap(a: Area, b: Area) -> Bool {
   a.left < b.right and b.left < a.right and a.low < b.high and b.low < a.high
+}
+
+// The words of each of these labels that leaves the drawing's frame, or comes into the rectangle
+// around another label, a shape or a line.
+pub fn obscured(svg: Str, wanted: [Label]) -> List<Text> {
+  written = labels(svg).map(label => label.area())
+  drawn = paths(svg, ["<polygon ", "<polyline "]).map(path => bounds(path))
+  wanted
+    .filter(label => {
+      area = label.area()
+      is_framed = area.left > 10.0 and area.right < 410.0 and area.low > 10.0 and area.high < 257.0
+      not is_framed
+        or written.count(other => overlap(area, other)) > 1
+        or drawn.any(other => overlap(area, other))
+    })
+    .map(label => label.words)
 }
 
 // Measures a drawing at the scale that it states. `y_sign` is -1 if y runs up the paper.
