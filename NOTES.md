@@ -25,6 +25,7 @@
 13. A verdict on seats names each choice that was assumed.
 14. I'm told exactly when the top seat misses the upper floor, or a wedge has under 25 of seat on a
     side.
+15. Every wedge board's size on `boards.svg` can be read.
 
 ## Other rules
 - `--height` is from subfloor to subfloor. The total rise is that, plus the upper floor's finish,

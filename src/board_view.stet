@@ -18,17 +18,19 @@ pub fn draw(offer: Offer) -> Text {
   wedges = wedge_boards.wedge_boards(stair).filter(board => board.side is :outer)
   rows = flights.size + min(wedges.size, 1)
   warnings = report.seat_warnings(stair).map(words => Note { words, is_warning: true })
+  row_height = (234.0 - sheet.extra_room_for_notes(warnings.size)) / F64(max(rows, 1))
 
   var page = Sheet()
   for row, board in flights {
-    view = begin_row(edit page, row, rows, report.board_heading(board), board.length, board.width)
+    view =
+      begin_row(edit page, row, row_height, report.board_heading(board), board.length, board.width)
     draw_flight(edit page, view, board)
   }
 
   if wedges.map(board => depth(stair, board)).max() is some(deepest) {
     heading = "Wedges: the outer boards, which stand level. The inner ones are in marks.txt"
     total = wedges.sum(board => length(board) + gap) - gap
-    view = begin_row(edit page, rows - 1, rows, heading, total, deepest)
+    view = begin_row(edit page, rows - 1, row_height, heading, total, deepest)
     draw_wedges(edit page, view, stair, wedges)
   }
 
@@ -44,8 +46,7 @@ pub fn draw(offer: Offer) -> Text {
 }
 
 // Writes a row's heading, and returns a view for its wood that leaves room for the labels.
-fn begin_row(edit page: Sheet, row: Int, rows: Int, heading: Str, wide: Int, deep: Int) -> View {
-  height = 234.0 / F64(rows)
+fn begin_row(edit page: Sheet, row: Int, height: F64, heading: Str, wide: Int, deep: Int) -> View {
   start = 14.0 + height * F64(row)
   paper = Area { left: 25.0, right: 395.0, low: start + 22.0, high: start + height - 22.0 }
   subject = Area { left: 0.0, right: F64(wide), low: 0.0, high: F64(deep) }
@@ -61,7 +62,8 @@ fn mark_label(along: F64, inset: F64) -> Text {
 }
 
 // Labels each mark below a board's edge at the paper's `y`. Crowded labels move to the right.
-fn label_below(edit page: Sheet, y: F64, marks: [(Spot, Text)]) {
+// Returns the first x that's free for another.
+fn label_below(edit page: Sheet, y: F64, marks: [(Spot, Text)]) -> F64 {
   var free = 0.0
   for (at, label) in marks.sorted_by(mark => mark.0.x) {
     end = Spot { x: max(at.x, free), y: y + 3.0 }
@@ -70,6 +72,8 @@ fn label_below(edit page: Sheet, y: F64, marks: [(Spot, Text)]) {
     page.text("right small", end.moved(0.0, 1.0), label, is_upright: true)
     free = end.x + label_spacing
   }
+
+  free
 }
 
 fn draw_flight(edit page: Sheet, view: View, board: Board) {
@@ -89,7 +93,7 @@ fn draw_flight(edit page: Sheet, view: View, board: Board) {
     }
   }
 
-  label_below(edit page, view.at(0.0, F64(board.width)).y, below)
+  _ = label_below(edit page, view.at(0.0, F64(board.width)).y, below)
 }
 
 fn length(board: WedgeBoard) -> Int { board.seats[board.seats.size - 1].end }
@@ -101,31 +105,34 @@ fn depth(stair: Stair, board: WedgeBoard) -> Int {
   top(board) - max(board.seats[0].height - stair.job.throat, 0)
 }
 
-fn draw_wedges(edit page: Sheet, view: View, stair: Stair, wedges: [WedgeBoard]) {
-  var left = 0
+// At a small scale, a board's labels reach past its gap, and the next board starts after them.
+fn draw_wedges(edit page: Sheet, row: View, stair: Stair, wedges: [WedgeBoard]) {
+  var left = row.at(0.0, 0.0).x
   for board in wedges {
-    right = F64(left + length(board))
+    view = row.starting_at(left)
+    right = F64(length(board))
     bottom = F64(depth(stair, board))
-    page.shape("structure", view.rectangle(F64(left), right, 0.0, bottom))
+    page.shape("structure", view.rectangle(0.0, right, 0.0, bottom))
 
-    var outline: List<Spot> = [view.at(right, bottom), view.at(F64(left), bottom)]
+    var outline: List<Spot> = [view.at(right, bottom), view.at(0.0, bottom)]
     for seat in board.seats {
       inset = F64(top(board) - seat.height)
-      outline.append([view.at(F64(left + seat.start), inset), view.at(F64(left + seat.end), inset)])
+      outline.append([view.at(F64(seat.start), inset), view.at(F64(seat.end), inset)])
     }
 
     page.shape("turn", outline)
     var marks = List<(Spot, Text)>()
     for seat in board.seats {
       inset = top(board) - seat.height
-      marks.push((view.at(F64(left + seat.end), F64(inset)), mark_label(F64(seat.end), F64(inset))))
-      middle = view.at(F64(left) + F64(seat.start + seat.end) / 2.0, F64(inset))
+      marks.push((view.at(F64(seat.end), F64(inset)), mark_label(F64(seat.end), F64(inset))))
+      middle = view.at(F64(seat.start + seat.end) / 2.0, F64(inset))
       page.text("small", middle.moved(0.0, 1.9), "{seat.step}")
     }
 
-    label_below(edit page, view.at(0.0, bottom).y, marks)
+    past_marks = label_below(edit page, view.at(0.0, bottom).y, marks)
     size = "{board.title}: {length(board)} x {depth(stair, board)}"
-    page.text("left", view.at(F64(left), 0.0).moved(0.0, -3.0), size)
-    left += length(board) + gap
+    page.text("left", view.at(0.0, 0.0).moved(0.0, -3.0), size)
+    past_size = left + sheet.text_width(size) + label_spacing
+    left = max(view.at(right + F64(gap), 0.0).x, max(past_marks, past_size))
   }
 }

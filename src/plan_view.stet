@@ -11,9 +11,6 @@ pub type Hand = left | right
 // How many straight pieces draw the arc over one wedge. They stray by less than the line's width.
 const arc_pieces = 15
 
-// The length on the paper that a label needs for each of its characters.
-const letter_width = 1.6
-
 fn spot(view: View, point: Point) -> Spot { view.at(F64(point.x), F64(point.y)) }
 
 fn corner(view: View, x: Int, y: Int) -> Spot { spot(view, Point { x, y }) }
@@ -192,7 +189,7 @@ fn draw_clear_floor(edit page: Sheet, view: View, stair: Stair, through: Spot) {
 // A label that's too long for its dimension goes beside the stair, just past the nosing. That's at
 // `to_nosing` on the paper from the dimension's other end.
 fn label_shift(label: Str, to_nosing: F64) -> F64 {
-  needed = letter_width * F64(label.size)
+  needed = sheet.text_width(label)
   if to_nosing.abs() >= needed { return 0.0 }
   (to_nosing + if to_nosing < 0.0 { -needed } else { needed }) / 2.0
 }

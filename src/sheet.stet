@@ -47,6 +47,9 @@ pub fn View.at(self, x: F64, y: F64) -> Spot {
   @origin.moved(x / F64(@scale), (if @y_is_up { -y } else { y }) / F64(@scale))
 }
 
+// The same view, moved across so that the building's x of 0 is at the paper's `x`.
+pub fn View.starting_at(self, x: F64) -> View { View { ..self, origin: Spot { ..@origin, x } } }
+
 pub fn View.rectangle(self, left: F64, right: F64, low: F64, high: F64) -> List<Spot> {
   [@at(left, low), @at(right, low), @at(right, high), @at(left, high)]
 }
@@ -75,6 +78,9 @@ pub fn Sheet.circle(edit self, look: Str, at: Spot, radius: F64) {
     "<circle class='{look}' cx='{number(at.x)}' cy='{number(at.y)}' r='{number(radius)}'/>\n"
   )
 }
+
+// The length on the paper that a label needs.
+pub fn text_width(words: Str) -> F64 { 1.6 * F64(words.size) }
 
 // Upright text reads from the bottom of the sheet to the top.
 pub fn Sheet.text(edit self, look: Str, at: Spot, words: Str, is_upright: Bool = false) {
@@ -122,6 +128,9 @@ fn Sheet.dimension(edit self, a: Spot, b: Spot, start: Spot, end: Spot) {
 pub data Note { words: Text, is_warning: Bool = false }
 
 const note_spacing = 4.5
+
+// Every drawing leaves room for one line of notes. This is what it has to give up for more.
+pub fn extra_room_for_notes(lines: Int) -> F64 { note_spacing * F64(max(lines - 1, 0)) }
 
 // Two columns of notes, which each end just above the title block.
 pub fn Sheet.notes(edit self, left: [Note], right: [Note] = []) {
