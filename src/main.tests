@@ -494,6 +494,21 @@ test "wedges on seats of 7 and 14 are named in the text and on the boards' sheet
   })
 }
 
+test "the side view has a fault in headroom, and says whose headroom it shows" with scenarios {
+  with_tool(() => {
+    options = "--headroom 2040 --going 270 --below 6 {even_seats}"
+    expect run_command("{small_house} {options} --out sheets").exit_code == 4
+    for words in [
+      "Wrong: headroom of 2039 is below --headroom 2040",
+      "Assumed, so check against your plan: --shape quarter-landing",
+      "headroom 2040",
+      "The headroom in the drawing and the title block is the offered stair's.",
+    ] {
+      expect saved_words("side.svg").has(words)
+    }
+  })
+}
+
 fn saved_left_turns(options: Str) -> Int {
   expect run_command("{house} --out sheets {options}").exit_code == 0
   left_turns(read_file("sheets/plan.svg") else panic("it's saved"))
