@@ -3,6 +3,7 @@ import ./job { Job, Length }
 import ./reading { Ruler, dimensions, labels, lines, outlines, rectangle }
 import ./samples { AnyStair, ceiling_of, house }
 import ./choices
+import ./stair { lay_out }
 
 test "it shows each step's level, the total rise and the tightest headroom" {
   drawing = draw(design(house()))
@@ -213,20 +214,24 @@ test "a top seat misses the floor at its underside, and meets it at its subfloor
 
 type Off = Int where -40 <= it <= 40
 
+// The verdict on seats that are off by these amounts, in turn. It's none for any that the command
+// rejects as a wrong option.
+fn judge_seats(offer: Offer, offs: [Off; 5]) -> Verdict? {
+  stair = offer.stair
+  figures = List.filled_by(stair.layout.count - 1, at => stair.seat_height(at + 1) + offs[at % 5])
+  if figures.is_empty() or figures.any(seat => seat < 1) { return none }
+  student = seats.Seats { figures: figures.filter_map(seat => Length.of(seat)) }
+  if student.step_heights(stair.job).any(height => height < 1) { return none }
+  seats.judge(offer, student)
+}
+
 test "after a fault, each seat that's off is drawn in red at its height, with its Off" (
   sample: AnyStair,
   offs: [Off; 5],
 ) {
   offer = sample.offer()
   stair = offer.stair
-  figures = List.filled_by(stair.layout.count - 1, at => stair.seat_height(at + 1) + offs[at % 5])
-
-  // The command rejects these as a wrong option.
-  if figures.is_empty() or figures.any(seat => seat < 1) { return }
-  student = seats.Seats { figures: figures.filter_map(seat => Length.of(seat)) }
-  if student.step_heights(stair.job).any(height => height < 1) { return }
-
-  verdict = seats.judge(offer, student)
+  verdict = judge_seats(offer, offs) else return
   (plain, drawing) = (draw(offer), draw(offer, verdict))
   if verdict.passes() {
     expect drawing == plain
@@ -237,7 +242,7 @@ test "after a fault, each seat that's off is drawn in red at its height, with it
   red = copy lines(drawing, "alert")[lines(plain, "alert").size..]
   words = labels(drawing)
     .filter(label => label.look == "alert-label" and not label.words.starts_with("headroom"))
-  wrong = List.filled_by(figures.size, at => at).filter(at => offs[at % 5] != 0)
+  wrong = List.filled_by(stair.layout.count - 1, at => at).filter(at => offs[at % 5] != 0)
   expect red.size == wrong.size
     and words.map(label => label.words) == wrong.map(at => "{offs[at % 5]}")
 
@@ -247,5 +252,43 @@ test "after a fault, each seat that's off is drawn in red at its height, with it
     expect side_ruler(drawing).finds(red[drawn], [(cuts[at], level), (cuts[at + 1], level)])
     expect red[drawn][0].x < words[drawn].at.x < red[drawn][1].x
     expect (words[drawn].at.y - red[drawn][0].y).abs() < 3.0
+  }
+}
+
+fn expect_readable_verdict(offer: Offer, verdict: Verdict?) {
+  drawing = draw(offer, verdict)
+  notes = labels(drawing).filter(label => label.look.starts_with("left") and label.at.y < 257.0)
+  expect reading.obscured(drawing, notes) == []
+
+  words = notes.sorted_by(note => note.at.y).map(note => note.words)
+  expect words.filter(line => ["Assumed", "Wrong", "pass"].any(word => line.contains(word)))
+    == reading.lines_after(report.offer_text(offer, verdict), reading.seats_header)
+  expect words.any(line => line.ends_with("is the offered stair's.")) == (verdict is not none)
+}
+
+test "it has the printed verdict word for word, and its notes can be read" (
+  sample: AnyStair,
+  offs: [Off; 5],
+) {
+  offer = sample.offer()
+  for verdict in [judge_seats(offer, offs), judge_seats(offer, [0; 5]), none] {
+    expect_readable_verdict(offer, verdict)
+  }
+}
+
+test "the most notes stay clear of a drawing that fills the sheet" {
+  low = Job { ..house(), height: 536, floor_depth: 100, opening_width: 1000, headroom: 100 }
+  small = design(low, :quarter_landing, choices.Choices { steps: 3, below: 1 })
+  verdict = seats.judge(small, seats.Seats { figures: [400, 401] })
+  expect not verdict.is_even and verdict.breaches.size == 4
+
+  // The headroom sets the drawing's height. At a small scale, the rise's label hangs below the
+  // floor.
+  for unit in [10, 200] {
+    for units in 100..=270 {
+      job = Job { ..low, opening_width: 3000, headroom: unit * units }
+      offer = limits.approve(lay_out(job, small.stair.layout)) else panic("it's below the opening")
+      expect_readable_verdict(offer, verdict)
+    }
   }
 }
