@@ -22,7 +22,8 @@
     stair breaks none of my limits.
 11. I'm never offered a stair with less clear floor than I asked for.
 12. The Clear floor line gives the distance that I'd measure on the plan.
-13. A verdict on seats names each choice that was assumed.
+13. A verdict on seats names each choice that was assumed, and is the same in the text and on the
+    side view.
 14. I'm told exactly when the top seat misses the upper floor, or a wedge has under 25 of seat on a
     side.
 15. Every wedge board's size on `boards.svg` can be read.
@@ -96,4 +97,6 @@
   upper floor. A "Wrong:" line gives the worst figure for its limit.
 - `side.svg` draws a student's seats in red only after a fault, and not if they're off but pass. The
   rest of it, including its headroom, is the offered stair's.
+- Notes go between a drawing and its title block, clear of it and of each other. The drawing takes a
+  smaller scale if they need the room. On `side.svg`, a verdict is in red only after a fault.
 - Output that couldn't be written exits with 3, even if the seats have a fault.

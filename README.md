@@ -103,7 +103,8 @@ its text with:
 It judges the offered plan with their seats and your finishes, so seats can be off and still pass.
 Their steps have to be within a millimeter of each other, and keep `--min-riser`, `--max-riser`,
 `--tread` and `--headroom`. After a fault the sheets are still saved, and `side.svg` shows each seat
-that's off in red, with its Off.
+that's off in red, with its Off. Pass or fail, that sheet has every line that follows the YOUR SEATS
+table, and says that the headroom it shows is the offered stair's.
 
 **It can't know what the student drew,** so the verdict only holds if their plan is the offered one.
 The Assumed line lists each of `--shape`, `--going`, `--below` and `--wedges` that you didn't give,

@@ -295,10 +295,11 @@ test "the saved side view shows seats that are off only after a fault" with scen
     expect run_command("{three_steps} --out failed --seats 165,340").exit_code == 4
     for name in drawings {
       plain = read_file("plain/{name}")
-      expect read_file("passed/{name}") == plain
+      expect (read_file("passed/{name}") == plain) == (name != "side.svg")
       expect (read_file("failed/{name}") == plain) == (name != "side.svg")
     }
 
+    expect read_file("passed/side.svg") is some(passed) and not passed.contains("class='alert")
     side = read_file("failed/side.svg") else panic("it's saved")
     expect reading.labels(side)
         .filter(label => label.look == "alert-label")

@@ -146,6 +146,11 @@ pub data Ruler { origin: Spot, scale: Int, y_sign: F64 = 1.0 }
 
 pub fn stated_scale(svg: Str) -> Int { number(between(svg, ">Scale 1:", " on A3")) }
 
+// Where a spot is in the building.
+pub fn Ruler.place(self, at: Spot) -> (F64, F64) {
+  ((at.x - @origin.x) * F64(@scale), (at.y - @origin.y) * @y_sign * F64(@scale))
+}
+
 // Whether the spots are at these places in the building. A sheet's numbers are rounded to a
 // hundredth of a millimeter, and the origin is one of them.
 pub fn Ruler.finds(self, spots: [Spot], places: [(F64, F64)]) -> Bool {

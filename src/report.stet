@@ -170,7 +170,8 @@ fn assumed_option(assumption: Assumption) -> Text {
   }
 }
 
-fn verdict_lines(verdict: Verdict) -> List<Text> {
+// All that follows the YOUR SEATS table. The side view has the same lines.
+pub fn verdict_lines(verdict: Verdict) -> List<Text> {
   var lines = List<Text>()
   assumed = verdict.assumed.map(assumed_option).join(" ")
   if not assumed.is_empty() { lines.push("Assumed, so check against your plan: {assumed}") }

@@ -4,7 +4,7 @@ import ./headroom
 import ./limits { Offer }
 import ./report
 import ./seats { Row, Verdict }
-import ./sheet { Area, Note, Sheet, Spot, View, drawing_area, scale_to_fit }
+import ./sheet { Area, Note, Sheet, View, drawing_area, scale_to_fit }
 import ./stair { Stair }
 import ./unrolled
 
@@ -22,7 +22,9 @@ pub fn draw(offer: Offer, verdict: Verdict? = none) -> Text {
     high: F64(job.total_rise() + job.headroom),
   }
 
-  paper = Area { ..drawing_area, low: 22.0, high: 238.0 }
+  (left_notes, right_notes) = (drawing_notes(stair, verdict), verdict_notes(verdict))
+  given_up = sheet.extra_room_for_notes(max(left_notes.size, right_notes.size))
+  paper = Area { ..drawing_area, low: 22.0, high: 238.0 - given_up }
   view = View(subject, paper, scale_to_fit(subject, paper))
 
   var page = Sheet()
@@ -35,9 +37,19 @@ pub fn draw(offer: Offer, verdict: Verdict? = none) -> Text {
     draw_seats_that_are_off(edit page, view, stair, nosings, judged.rows)
   }
 
-  var notes = List<Note>(), warnings = List<Note>()
-  if report.top_seat_warning(stair) is some(words) {
-    warnings.push(Note { words, is_warning: true })
+  page.notes(left_notes, right_notes)
+  page.finish("Side view", "1:{view.scale}", report.summary(stair))
+}
+
+fn drawing_notes(stair: Stair, verdict: Verdict?) -> List<Note> {
+  var notes = List<Note>()
+  if report.top_seat_warning(stair) is some(words) { notes.push(Note { words, is_warning: true }) }
+  if verdict is some(judged) {
+    words = "The headroom in the drawing and the title block is the offered stair's."
+    notes.push(Note { words })
+    if not judged.passes() {
+      notes.push(Note { words: "Your seats that are off are in red, each with its Off." })
+    }
   }
 
   if stair.layout.shape is not :straight {
@@ -46,8 +58,12 @@ pub fn draw(offer: Offer, verdict: Verdict? = none) -> Text {
     notes.push(Note { words })
   }
 
-  page.notes(notes, warnings)
-  page.finish("Side view", "1:{view.scale}", report.summary(stair))
+  notes
+}
+
+fn verdict_notes(verdict: Verdict?) -> List<Note> {
+  judged = verdict else return []
+  report.verdict_lines(judged).map(words => Note { words, is_warning: not judged.passes() })
 }
 
 // The line of the nosings, and the band above it that has to be clear.
@@ -143,12 +159,6 @@ fn draw_seats_that_are_off(
     page.line("alert", [front, back])
     page.text("alert-label", front.moved((back.x - front.x) / 2.0, 2.8), "{row.off}")
   }
-
-  page.text(
-    "left",
-    Spot { x: 16.0, y: 247.0 },
-    "Your seats that are off are in red, each with its Off.",
-  )
 }
 
 fn draw_dimensions(edit page: Sheet, view: View, stair: Stair, subject: Area) {

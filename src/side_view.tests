@@ -3,6 +3,7 @@ import ./job { Job, Length }
 import ./reading { Ruler, dimensions, labels, lines, outlines, rectangle }
 import ./samples { AnyStair, ceiling_of, house }
 import ./choices
+import ./sheet { Spot }
 import ./stair { lay_out }
 
 test "it shows each step's level, the total rise and the tightest headroom" {
@@ -27,7 +28,7 @@ test "a stair with no straight tread is drawn with a stride of at least --min-go
 // Measures from the finished lower floor, below the first nosing.
 fn side_ruler(drawing: Str) -> Ruler {
   pitch = lines(drawing, "guide")[0]
-  origin = sheet.Spot { x: pitch[1].x, y: pitch[0].y }
+  origin = Spot { x: pitch[1].x, y: pitch[0].y }
   Ruler { origin, scale: reading.stated_scale(drawing), y_sign: -1.0 }
 }
 
@@ -225,6 +226,31 @@ fn judge_seats(offer: Offer, offs: [Off; 5]) -> Verdict? {
   seats.judge(offer, student)
 }
 
+// A verdict's notes can move the drawing or change its scale, so this compares by measuring.
+fn expect_same_stair(drawing: Str, plain: Str) {
+  words = labels(drawing).map(label => label.words)
+  expect labels(plain).all(label => label.words.starts_with("Scale ") or words.has(label.words))
+
+  (ruler, plain_ruler) = (side_ruler(drawing), side_ruler(plain))
+  (found, expected) = (spots_to_scale(drawing), spots_to_scale(plain))
+  expect found.size == expected.size
+  rounding = 0.0101 * F64(ruler.scale + plain_ruler.scale)
+  for at, spot in found {
+    (a, b) = (ruler.place(spot), plain_ruler.place(expected[at]))
+    expect (a.0 - b.0).abs() < rounding and (a.1 - b.1).abs() < rounding
+  }
+}
+
+// The lower floor and the dimensions have a fixed size on the paper, so they're left out.
+fn spots_to_scale(drawing: Str) -> List<Spot> {
+  var paths = outlines(drawing, ["clearance", "turn", "wood", "finish"])
+    + outlines(drawing, ["structure"])[1..]
+    + lines(drawing, "guide")
+    + lines(drawing, "opening")
+  if drawing.contains(">ceiling ") { paths.push(lines(drawing, "alert")[0]) }
+  paths.flat_map(path => path)
+}
+
 test "after a fault, each seat that's off is drawn in red at its height, with its Off" (
   sample: AnyStair,
   offs: [Off; 5],
@@ -233,16 +259,15 @@ test "after a fault, each seat that's off is drawn in red at its height, with it
   stair = offer.stair
   verdict = judge_seats(offer, offs) else return
   (plain, drawing) = (draw(offer), draw(offer, verdict))
-  if verdict.passes() {
-    expect drawing == plain
-    return
-  }
-
-  expect reading.is_on_the_paper(drawing) and plain.lines().all(line => drawing.contains(line))
+  expect_same_stair(drawing, plain)
+  expect reading.is_on_the_paper(drawing)
+  expect drawing.contains("are in red") != verdict.passes()
   red = copy lines(drawing, "alert")[lines(plain, "alert").size..]
   words = labels(drawing)
     .filter(label => label.look == "alert-label" and not label.words.starts_with("headroom"))
-  wrong = List.filled_by(stair.layout.count - 1, at => at).filter(at => offs[at % 5] != 0)
+  wrong = List
+    .filled_by(stair.layout.count - 1, at => at)
+    .filter(at => offs[at % 5] != 0 and not verdict.passes())
   expect red.size == wrong.size
     and words.map(label => label.words) == wrong.map(at => "{offs[at % 5]}")
 
