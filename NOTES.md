@@ -4,6 +4,8 @@
 - **Should a half turn's nearest miss be shown with deeper treads, if those would leave its clear
   floor?** Here it's at `--going` or else `--min-going`, like every nearest miss. So it names
   `--clear-floor`, and not the limit that the deeper treads would break, such as `--length`.
+- **Should the Assumed line give `--going` for a stair that's all wedges?** It doesn't, as there's no
+  straight tread. But `--going` still sets the wedges' depth, so a student's may differ unremarked.
 
 ## Rules that must always hold
 1. The step heights add up exactly to the total rise.
@@ -13,13 +15,14 @@
    clear floor or headroom.
 4. When there's no stair, I'm told which limit was broken.
 5. The stair only turns if it must or I ask it to, and I'm not refused while a stair of a known
-   shape, with every choice that I gave, would fit.
+   shape, with every choice that I gave and the program's own step heights, would fit.
 6. A board that's cut to the marks carries the steps where the drawings show them.
 7. I'm never offered a wedge that breaks my depth limits on the walking line.
 8. On each side of the stair, every wedge has a seat or is named as having none, and never both.
 9. An offered stair has every choice that I gave.
-10. A student's seats pass exactly when their finished steps differ by at most a millimeter and their
-    stair breaks none of my limits.
+10. A student's seats pass exactly when their finished steps differ by at most a millimeter and, on
+    the offered plan, break none of my limits. They aren't judged after a refusal, even one by a
+    millimeter.
 11. I'm never offered a stair with less clear floor than I asked for.
 12. The Clear floor line gives the distance that I'd measure on the plan.
 13. A verdict on seats names each choice that was assumed, and is the same in the text and on the
@@ -79,10 +82,11 @@
 - A step has to be higher than `--tread` is thick.
 - The upper flight's boards stand on the turn's frame, which has to carry on below their feet.
 - A wedge board stops at the lower subfloor, even if that leaves less than `--throat` below a seat.
-- Each part of a wedge board carries the highest wedge whose riser has crossed it. So a wedge can
-  have no seat on the inner side, if the risers are set back by more than its narrow end, or if it
-  comes to a point. A stair that's only a millimeter or two wide can lose outer seats too, since
-  rounding turns its nosings. Either stair is still offered.
+- A turn's first wedge has any part of a board that no later riser has crossed. Each other part
+  carries the highest wedge whose riser has crossed it. So a wedge can have no seat on the inner
+  side, if the risers are set back by more than its narrow end, or if it comes to a point. A stair
+  that's only a millimeter or two wide can lose outer seats too, since rounding turns its nosings.
+  Either stair is still offered.
 - The wedges with no seat on a side are listed from the bottom up, straight after the WEDGE BOARDS
   table and on `boards.svg`. Then come those whose rows on a side add up to 1 to 24. In each pair the
   outer side's line comes first, and a side that has none has no line.

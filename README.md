@@ -138,7 +138,8 @@ so are the words, tables, drawings and exit codes that report those figures.
   fits with the shallowest that leave it. It's only tested that deeper treads help in no other case.
 - A student's seats pass exactly when their finished steps differ by at most a millimeter, and keep
   the limits on height and headroom. The verdict names each of those limits that's broken and no
-  other. Seats are judged only on the offered plan. After a refusal, they aren't judged.
+  other. Seats are judged only on the offered plan. After a refusal, even by a millimeter, they
+  aren't judged.
 - The assumed choices are the offered stair's. A plan with as many steps that has them, and the ones
   that you gave, has the offered shape, depth of straight treads, place of turn and number of wedges.
   It's only tested that nothing more is listed.
@@ -166,6 +167,8 @@ down to a floor or landing.
 - The marks on the flights' and the wedges' boards, and the throat below them.
 - The printed tables, which are read back and checked against each other.
 - The drawings, which are measured at their stated scales, and the way that the plan turns.
+- The side view has the printed verdict, and never draws the upper floor's finish through a tread or
+  a board. Its notes and the wedge boards' sizes stand clear, if they're set in Helvetica or Arial.
 
 It's also only tested that a full disk, a kill, a power cut or a second run never leaves the sheets
 of two stairs in one folder. An interrupted run can leave empty ones, so run it again.
