@@ -6,7 +6,7 @@ import ./sheet { Area, Note, Sheet, Spot, View, scale_to_fit }
 import ./stair { Stair }
 import ./wedge_boards { WedgeBoard }
 
-// The gap between two wedge boards, in the building's millimeters.
+// The least gap between two wedge boards, in the building's millimeters.
 const gap = 150
 
 // The least distance on the paper between two labels that stand side by side.

@@ -39,8 +39,7 @@ test "a single step says that there's nothing to cut" {
 }
 
 fn warnings(job: Job) -> List<reading.Label> {
-  labels(draw(design(job, :half_wedges)))
-    .filter(label => label.words.starts_with(reading.warning_start))
+  labels(draw(design(job, :half_wedges))).filter(label => label.words.starts_with("Steps with no "))
 }
 
 test "the wedges with no seat are named, on a line for each side that has any" {

@@ -1,9 +1,6 @@
 // Reads the program's output back as a student would, so that tests can check what's on the page.
 import ./sheet { Area, Spot }
 
-// How a line about missing seats begins. Those come straight after a table.
-pub const warning_start = "Steps with no "
-
 // What's below each printed `header`, as far as a blank line. Cells are two or more spaces apart.
 fn sections(printed: Str, header: [Text]) -> List<List<List<Text>>> {
   printed.split_text("\n\n").list().filter_map(section => {
