@@ -337,32 +337,46 @@ test "seats that pass on a shape that wasn't asked for are told which" with scen
   })
 }
 
-// Which of a student's choices are on the command line.
-data Given { shape: Bool, going: Bool, below: Bool, wedges: Bool }
+test "a going is only named as assumed if the offered stair has a straight tread" with scenarios {
+  with_tool(() => {
+    for (given, assumed) in [
+      ("", "--shape straight --going 270"),
+      ("--wedges 3", "--shape quarter-wedges --below 0"),
+    ] {
+      printed = run_command("{house} --height 715 --seats 165,345,525 {given}").stdout
+      expect lines_after(printed, seats_header)
+        == ["Assumed, so check against your plan: {assumed}", "Your seats pass."]
+    }
+  })
+}
 
-// The options that describe a printed stair's plan, each with whether it's one of those given.
-fn plan_options(printed: Str, given: Given) -> List<(Text, Bool)> {
+// The options that describe a printed stair's plan.
+fn plan_options(printed: Str) -> List<Text> {
   treads = reading.tables(printed, steps_header)[0].map(row => row[1])
   described = figure(printed, "Stair") else panic("there's a stair")
   (title, _) = described.cut(',')
   shape = title.replace(" stair", "").replace(" turn with a ", "-").replace(" turn with ", "-")
   wedges = treads.count(tread => tread == "wedge") / if shape.starts_with("half") { 2 } else { 1 }
 
-  var options: List<(Text, Bool)> = [("--shape {shape}", given.shape)]
-  if figure(printed, "Going") is some(going) { options.push(("--going {going}", given.going)) }
+  var options: List<Text> = ["--shape {shape}"]
+  if figure(printed, "Going") is some(going) { options.push("--going {going}") }
   if treads.find_where(tread => tread is "landing" | "wedge") is some(below) {
-    options.push(("--below {below}", given.below))
+    options.push("--below {below}")
   }
 
-  if wedges > 0 { options.push(("--wedges {wedges}", given.wedges)) }
+  if wedges > 0 { options.push("--wedges {wedges}") }
   options
 }
 
-// The command that checks an offer's own seats, with some of its choices.
-fn seats_command(offer: Offer, given: Given) -> Text {
+// The command that checks an offer's own seats, with some of its plan's options.
+fn seats_command(offer: Offer, is_given: [Bool; 4]) -> Text {
   job = offer.stair.job
   figures = List.filled_by(offer.stair.layout.count - 1, at => "{offer.stair.seat_height(at + 1)}")
-  chosen = plan_options(report.offer_text(offer), given).filter(each => each.1).map(each => each.0)
+  var chosen = List<Text>()
+  for at, option in plan_options(report.offer_text(offer)) {
+    if is_given[at] { chosen.push(option) }
+  }
+
   "--height {job.height} --length {job.length} --width {job.width} --floor-depth {job.floor_depth} "
     + "--opening-length {job.opening_length} --opening-width {job.opening_width} "
     + "--stair-width {job.stair_width} --max-riser {job.max_riser} --min-going {job.min_going} "
@@ -373,16 +387,16 @@ fn seats_command(offer: Offer, given: Given) -> Text {
 
 test "a verdict names each choice that wasn't given, and giving those judges the same stair" (
   sample: AnyStair,
-  given: Given,
+  is_given: [Bool; 4],
 ) with scenarios {
   set_time_limit(120s)
   offer = sample.offer()
   if offer.stair.layout.count == 1 { return }  // It has no seats to give.
 
   with_tool(() => {
-    command = seats_command(offer, given)
+    command = seats_command(offer, is_given)
     printed = run_command(command).stdout
-    assumed = plan_options(printed, given).filter(each => not each.1).map(each => each.0).join(" ")
+    assumed = plan_options(printed).filter(option => not command.contains(option)).join(" ")
     if assumed.is_empty() {
       expect lines_after(printed, seats_header) == ["Your seats pass."]
     } else {
