@@ -65,6 +65,12 @@ expect_answer 0 pointed --shape quarter-wedges --stair-width 1100 --narrow-end 0
 expect_answer 0 chosen-landing --steps 14 --going 250 --below 5
 expect_answer 0 chosen-wedges --wedges 4 --below 2
 expect_answer 0 chosen-going --going 300
+expect_answer 0 single-step --height 180 --floor-depth 100
+expect_answer 0 landing-first --length 5000 --opening-length 5000 --below 0 --throat 120
+
+expect_exit 0 --height 2700 --floor-depth 250 --stair-width 900 --length 3000 --width 2600 \
+  --opening-length 3000 --opening-width 2200 --max-riser 200 --min-going 240 --headroom 2000
+diff "$(dirname "$0")/expected/required-only.txt" out
 
 even=166,347,528,709,890,1070,1250,1430,1610,1790,1970,2150,2330,2510
 uneven=195,376,556,736,917,1097,1277,1458,1638,1818,1999,2179,2359,2540
@@ -77,6 +83,7 @@ expect_answer 0 assumed-nothing --floor-depth 191 --shape quarter-landing --goin
   --seats 165,345,525,705,885,1065,1245,1425,1605,1785,1966,2147,2328,2509
 expect_answer 0 assumed-everything --length 1850 --width 2200 \
   --seats 178,371,565,758,951,1144,1338,1531,1724,1917,2110,2304,2497
+expect_answer 0 assumed-all-wedges --height 715 --wedges 3 --seats 165,345,525
 
 expect_answer 0 thin-floor --floor-depth 150
 expect_answer 0 thick-finish --upper-finish 250 --length 5000 --opening-length 5000
@@ -89,6 +96,12 @@ expect_answer 0 clear-half-turn --clear-floor 900
 expect_answer 0 clear-straight --length 4600 --opening-length 3600 --clear-floor 900
 expect_answer 0 clear-wedges --wedges 3 --turn right --clear-floor 400
 expect_answer 0 clear-seats --seats $even --clear-floor 200
+expect_answer 0 clear-deeper --shape half-landing --steps 14 --below 4 --clear-floor 1068
+
+# Deeper treads would leave the clear floor but break --length. The nearest miss is at --min-going.
+expect_exit 1 $house --length 2890 --shape half-landing --clear-floor 1016
+expect_text err "clear floor of 1000 is below --clear-floor 1016"
+[ ! -s out ]
 
 expect_exit 1 $house --shape quarter-landing --steps 15 --going 270 --below 6 --clear-floor 900
 expect_text err "clear floor of 80 is below --clear-floor 900"
@@ -100,6 +113,15 @@ expect_text err "--clear-floor"
 
 expect_exit 1 $house --shape quarter-landing --steps 13 --going 230 --below 5
 expect_text err "--min-going 240"
+[ ! -s out ]
+
+expect_exit 1 $house --min-riser 185 --max-riser 190 --going 230
+expect_text err \
+  "  14 steps: a step 194 high is above --max-riser 190; a step 230 deep is below --min-going 240"
+[ ! -s out ]
+
+expect_exit 2 $house --shape straight --below 0
+expect_text err "--below"
 [ ! -s out ]
 
 expect_exit 2 $house --steps 4 --below 1 --wedges 3
