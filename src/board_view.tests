@@ -1,3 +1,4 @@
+import ./choices { Choices }
 import ./design { design }
 import ./job { Job }
 import ./reading { Ruler, decimal, labels, number, outlines, rectangle, tables }
@@ -30,7 +31,8 @@ test "the board under a first step that's a wedge stops at the subfloor" {
     throat: 140,
   }
 
-  expect draw(design(job, :quarter_wedges)).contains(">Outer 1: 959 x 300</text>")
+  expect draw(design(job, Choices { shape: :quarter_wedges }))
+    .contains(">Outer 1: 959 x 300</text>")
 }
 
 test "a single step says that there's nothing to cut" {
@@ -39,7 +41,8 @@ test "a single step says that there's nothing to cut" {
 }
 
 fn warnings(job: Job) -> List<reading.Label> {
-  labels(draw(design(job, :half_wedges))).filter(label => label.words.starts_with("Steps with no "))
+  labels(draw(design(job, Choices { shape: :half_wedges })))
+    .filter(label => label.words.starts_with("Steps with no "))
 }
 
 test "the wedges with no seat are named, on a line for each side that has any" {

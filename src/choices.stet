@@ -10,16 +10,18 @@ type Below = Int where 0 <= it <= max_steps - 2, "has to be from 0 to 98"
 type Wedges = Int where 3 <= it <= 4, "has to be 3 or 4"
 
 pub data Choices {
+  shape: Shape? = none,      // try only this shape
   steps: StepCount? = none,  // choice: the number of steps, with the one onto the upper floor
   going: Length? = none,     // choice: the depth of the straight treads
   below: Below? = none,      // choice: the number of straight treads below the turn
   wedges: Wedges? = none,    // choice: 3 or 4 wedges to each quarter turn
 }
 
-pub Choices is cli.Cli
+pub Choices is cli.Cli { shape as "--shape" }
 
 pub spec fn has_choices(layout: Layout, choices: Choices) -> Bool {
-  (if choices.steps is some(steps) { layout.count == steps })
+  (if choices.shape is some(shape) { layout.shape == shape })
+    and (if choices.steps is some(steps) { layout.count == steps })
     and (if choices.going is some(going) { layout.going == going })
     and (if choices.below is some(below) { layout.shape.quarters > 0 and layout.lower == below })
     and (if choices.wedges is some(wedges) {
@@ -41,9 +43,11 @@ pub fn Choices.allow(self, layout: Layout) -> Bool {
     and layout.fan.wedges == (@wedges else layout.fan.wedges)
 }
 
-// Whether a shape has the turn and the wedges that the choices are about.
+// Whether a shape is any that's chosen, and has the turn and the wedges that the choices are about.
 pub fn Choices.suit(self, shape: Shape) -> Bool {
-  (@below is none or shape is not :straight) and (@wedges is none or shape.has_wedges)
+  shape == (@shape else shape)
+    and (@below is none or shape is not :straight)
+    and (@wedges is none or shape.has_wedges)
 }
 
 // The smallest turn that the choices allow, with the treads below it. Its steps aren't counted yet.
@@ -68,19 +72,13 @@ pub fn Choices.shortest(self, shape: Shape, going: Length) -> Layout {
 }
 
 // The shapes that can have the choices, in the order that they're preferred.
-pub fn Choices.shapes(self, only: Shape?) -> List<Shape> {
-  claim every shape in result { shape == (only else shape) }
+pub fn Choices.shapes(self) -> List<Shape> {
+  claim every shape in result { shape == (@shape else shape) }
   claim every layout: Layout {
-    if has_choices(layout, self)
-        and layout.upper() >= 0
-        and layout.shape == (only else layout.shape) {
-      result.has(layout.shape)
-    }
+    if has_choices(layout, self) and layout.upper() >= 0 { result.has(layout.shape) }
   }
 
-  Shape.all.filter(shape => {
-    shape == (only else shape) and @suit(shape) and @fewest_steps(shape) <= (@steps else max_steps)
-  })
+  Shape.all.filter(shape => @suit(shape) and @fewest_steps(shape) <= (@steps else max_steps))
 }
 
 // A choice that the program made, because it wasn't given.
@@ -95,18 +93,14 @@ spec fn Assumption.is_true_of(self, layout: Layout) -> Bool {
   }
 }
 
-spec fn is_as_given(layout: Layout, only: Shape?, choices: Choices) -> Bool {
-  layout.shape == (only else layout.shape) and has_choices(layout, choices)
-}
-
 // What the offered layout adds to the choices, leaving out any part that it doesn't have.
-pub fn Choices.assumed(self, only: Shape?, offered: Layout) -> List<Assumption> {
+pub fn Choices.assumed(self, offered: Layout) -> List<Assumption> {
   claim every assumption in result { assumption.is_true_of(offered) }
 
   // A student who finds them all true of their own plan has drawn the one that was judged.
   claim every drawn: Layout {
-    if is_as_given(offered, only, self)
-        and is_as_given(drawn, only, self)
+    if has_choices(offered, self)
+        and has_choices(drawn, self)
         and drawn.count == offered.count
         and every assumption in result { assumption.is_true_of(drawn) } {
       drawn.shape == offered.shape
@@ -117,7 +111,7 @@ pub fn Choices.assumed(self, only: Shape?, offered: Layout) -> List<Assumption> 
   }
 
   var made = List<Assumption>()
-  if only is none { made.push(:shape(offered.shape)) }
+  if @shape is none { made.push(:shape(offered.shape)) }
   if @going is none and offered.has_straight_tread() { made.push(:going(offered.going)) }
   if @below is none and offered.shape is not :straight { made.push(:below(offered.lower)) }
   if @wedges is none and offered.shape.has_wedges { made.push(:wedges(offered.fan.wedges)) }

@@ -46,20 +46,19 @@ spec fn can_walk_off(job: Job, placed: Stair, distance: Int) -> Bool {
   }
 }
 
-// Fails with the nearest miss of each shape. With `only`, no other shape is tried.
-pub fn design(job: Job, only: Shape? = none, choices: Choices = Choices {}) -> Offer {
-  require not choices.shapes(only).is_empty()
+// Fails with the nearest miss of each shape that can have the choices.
+pub fn design(job: Job, choices: Choices = Choices {}) -> Offer {
+  require not choices.shapes().is_empty()
 
   // An offer keeps its own job's limits, so that has to be the job that was given.
   claim if succeeds { result.stair.job == job }
-  claim if succeeds and only is some(asked) { result.stair.layout.shape == asked }
   claim if succeeds { has_choices(result.stair.layout, choices) }
   claim if succeeds and job.clear_floor is some(least) { can_walk_off(job, result.stair, least) }
 
   // If a compact layout with the choices fits, there's a stair, and its shape is that one or a
   // better one.
   claim every layout: Layout {
-    if is_compact(only else layout.shape, layout.count, layout.going, layout)
+    if is_compact(layout.shape, layout.count, layout.going, layout)
         and is_first_going(job, choices, layout)
         and has_choices(layout, choices)
         and fits(job, layout) {
@@ -67,7 +66,7 @@ pub fn design(job: Job, only: Shape? = none, choices: Choices = Choices {}) -> O
     }
   }
 
-  shapes = choices.shapes(only)
+  shapes = choices.shapes()
   counts: List<StepCount> = if choices.steps is some(count) { [count] } else { allowed_counts(job) }
   if counts.is_empty() {
     fail Refusal { misses: height_misses(job, choices, shapes[0]) }

@@ -5,8 +5,8 @@ fn in_space(length: Length, width: Length) -> Layout {
   design(Job { ..house(), length, width }).stair.layout
 }
 
-fn misses(job: Job, only: Shape? = none, choices: Choices = Choices {}) -> List<Miss> {
-  _ = design(job, only, choices) catch refusal { return refusal.misses }
+fn misses(job: Job, choices: Choices = Choices {}) -> List<Miss> {
+  _ = design(job, choices) catch refusal { return refusal.misses }
   []
 }
 
@@ -55,11 +55,12 @@ test "a tie in comfort goes to fewer wedges, and then to even flights" {
   // Four wedges fit as well, and would leave the flights with five treads each.
   even = Layout { shape: :quarter_wedges, count: 15, going: 270, lower: 5, fan: :four }
   expect fits(house(), even)
-  expect design(house(), :quarter_wedges).stair.layout == Layout { ..even, fan: :three }
+  expect design(house(), Choices { shape: :quarter_wedges }).stair.layout
+    == Layout { ..even, fan: :three }
 }
 
 test "a shape can be asked for" {
-  expect design(house(), :half_wedges).stair.layout.shape == :half_wedges
+  expect design(house(), Choices { shape: :half_wedges }).stair.layout.shape == :half_wedges
 }
 
 test "limits on height that no number of steps meets are both named" {
@@ -84,8 +85,10 @@ test "a small opening is refused for headroom, in every shape" {
 }
 
 test "a turn with more wedges than there are steps is refused for their height" {
-  [miss] = misses(Job { ..house(), height: 700, opening_length: 4000 }, :half_wedges)
-    else panic("one shape was tried")
+  [miss] = misses(
+    Job { ..house(), height: 700, opening_length: 4000 },
+    Choices { shape: :half_wedges },
+  ) else panic("one shape was tried")
   expect miss.breaches.has(Breach { limit: :min_riser, actual: 100, allowed: 150 })
 }
 
@@ -160,7 +163,8 @@ fn Site.job(self) -> Job {
 test "no wedge that's offered breaks the limits on depth where people walk" (site: Site) {
   // There's plenty of room, so that it's the limits on depth that decide.
   job = Job { ..site.job(), length: 9000, width: 9000, opening_length: 9000, opening_width: 9000 }
-  offer = design(job, each(Shape.quarter_wedges, Shape.half_wedges)) catch _ { return }
+  shape = each(Shape.quarter_wedges, Shape.half_wedges)
+  offer = design(job, Choices { shape }) catch _ { return }
   expect F64(site.min_going) <= wedge_depth(offer.stair) <= F64(site.min_going + site.slack)
 }
 
@@ -213,12 +217,12 @@ test "the search finds what trying every layout finds" (site: Site, only: Shape?
       .filter(layout => limits.approve(lay_out(job, layout)) is not none)
       .min_by(layout => preference(job, layout))
     if best is some(layout) {
-      expect design(job, only).stair == lay_out(job, layout)
+      expect design(job, Choices { shape: only }).stair == lay_out(job, layout)
       return
     }
   }
 
-  expect not misses(job, only).is_empty()
+  expect not misses(job, Choices { shape: only }).is_empty()
 }
 
 // How many limits were broken, and by how many millimeters in all.
@@ -232,7 +236,7 @@ test "a refusal gives the breaches of a real layout, and none comes nearer" (
 ) {
   job = site.job()
   layouts = all_layouts(job, shape, site.min_going)
-  [miss] = misses(job, shape) else return
+  [miss] = misses(job, Choices { shape }) else return
   if layouts.is_empty() { return }
 
   tried = layouts.map(layout => (Int(layout.count), limits.breaches(lay_out(job, layout))))
@@ -250,58 +254,59 @@ test "any of the README's 190 quarter landings can be chosen" {
   expect good.size == 190
   for layout in good {
     choices = Choices { steps: layout.count, going: layout.going, below: layout.lower }
-    expect design(job, none, choices).stair.layout == layout
+    expect design(job, choices).stair.layout == layout
   }
 }
 
 fn limits_named(miss: Miss) -> List<Limit> { miss.breaches.map(breach => breach.limit) }
 
 test "a chosen going never relaxes a limit" {
-  expect design(house(), none, Choices { going: 240 }).stair.layout.going == 240
-  expect design(house(), none, Choices { going: 320 }).stair.layout.going == 320
+  expect design(house(), Choices { going: 240 }).stair.layout.going == 240
+  expect design(house(), Choices { going: 320 }).stair.layout.going == 320
   for (going, limit) in [(239, Limit.min_going), (321, Limit.max_going)] {
-    found = misses(house(), none, Choices { going })
+    found = misses(house(), Choices { going })
     expect found.size == 5 and found.all(miss => limits_named(miss).has(limit))
   }
 }
 
 test "a stair with no straight tread is only held to the depths that it has" {
   low = Job { ..house(), height: 360, floor_depth: 100 }
-  expect design(low, none, Choices { going: 100 }).stair.layout.shape == :quarter_landing
+  expect design(low, Choices { going: 100 }).stair.layout.shape == :quarter_landing
 }
 
 test "a short going doesn't give headroom to a stair with no straight tread" {
   // The ceiling ends 100 in front of the landing, which is within a stride of --min-going.
   low = Job { ..house(), height: 360, floor_depth: 100, opening_width: 1000, headroom: 200 }
-  refused = misses(low, :quarter_landing)
+  refused = misses(low, Choices { shape: :quarter_landing })
   expect refused.map(limits_named) == [[:headroom]]
-  expect misses(low, :quarter_landing, Choices { going: 100 }) == refused
+  expect misses(low, Choices { shape: :quarter_landing, going: 100 }) == refused
 }
 
 test "with chosen steps of the wrong height, each shape that can have them gets a miss" {
-  found = misses(house(), none, Choices { steps: 6, going: 230 })
+  found = misses(house(), Choices { steps: 6, going: 230 })
   expect found.filter_map(miss => miss.shape) == Shape.all[..4]
   expect found.all(miss => miss.count == 6 and limits_named(miss) == [:max_riser, :min_going])
 }
 
 test "a turn that's chosen too high up misses with the fewest steps that hold it" {
-  expect misses(house(), none, Choices { below: 20 }).map(miss => miss.count) == [22, 22, 24, 27]
-  expect misses(house(), none, Choices { below: 20, wedges: 4 }).map(miss => miss.count) == [25, 29]
-  expect misses(house(), none, Choices { below: 95 }).map(miss => miss.count) == [97, 97, 99]
+  expect misses(house(), Choices { below: 20 }).map(miss => miss.count) == [22, 22, 24, 27]
+  expect misses(house(), Choices { below: 20, wedges: 4 }).map(miss => miss.count) == [25, 29]
+  expect misses(house(), Choices { below: 95 }).map(miss => miss.count) == [97, 97, 99]
 }
 
 test "if no number of steps keeps the limits on height, those that are named have the choices" {
   job = Job { ..house(), min_riser: 185, max_riser: 190 }
-  expect misses(job, none, Choices { going: 250, below: 12 }) == misses(job)
-  expect misses(job, none, Choices { below: 13 }) == misses(job)[1..]
-  expect misses(job, none, Choices { below: 20, wedges: 4 }).map(miss => miss.count) == [25]
-  expect misses(job, none, Choices { going: 230 }).map(limits_named)
+  expect misses(job, Choices { going: 250, below: 12 }) == misses(job)
+  expect misses(job, Choices { below: 13 }) == misses(job)[1..]
+  expect misses(job, Choices { below: 20, wedges: 4 }).map(miss => miss.count) == [25]
+  expect misses(job, Choices { going: 230 }).map(limits_named)
     == [[:max_riser, :min_going], [:min_riser, :min_going]]
 
   // A single step has no tread, and a shape that's asked for doesn't change the numbers.
-  expect misses(Job { ..job, height: 300 }, none, Choices { going: 330 }).map(limits_named)
+  expect misses(Job { ..job, height: 300 }, Choices { going: 330 }).map(limits_named)
     == [[:max_riser], [:min_riser, :max_going]]
-  expect misses(Job { ..job, height: 300 }, :half_wedges).map(miss => miss.count) == [1, 2]
+  expect misses(Job { ..job, height: 300 }, Choices { shape: :half_wedges }).map(miss => miss.count)
+    == [1, 2]
 }
 
 // A student's choices, drawn near enough to a site's own figures that they often fit.
@@ -310,8 +315,9 @@ data Wishes { more_steps: Nudge?, more_going: Slack?, below: Below?, fan: Fan? }
 type Nudge = Int where -1 <= it <= 3
 type Below = Int where 0 <= it <= 9
 
-fn Wishes.choices(self, job: Job) -> Choices {
+fn Wishes.choices(self, job: Job, shape: Shape?) -> Choices {
   Choices {
+    shape,
     steps: @more_steps.map(more => max(job.total_rise().ceil_div(200) + more, 1)),
     going: @more_going.map(more => job.min_going + more - 2),
     below: @below,
@@ -341,18 +347,18 @@ fn all_chosen(job: Job, shape: Shape, choices: Choices, deepest: Int) -> List<st
     .filter(placed => shows(placed, choices))
 }
 
-fn expect_the_best_of_all(job: Job, only: Shape?, choices: Choices, deepest: Int) {
-  for shape in preferred_shapes.filter(each => only is none or only == each) {
+fn expect_the_best_of_all(job: Job, choices: Choices, deepest: Int) {
+  for shape in preferred_shapes.filter(each => choices.shape is none or choices.shape == each) {
     best = all_chosen(job, shape, choices, deepest)
       .filter(placed => limits.breaches(placed).is_empty())
       .min_by(placed => preference(job, placed.layout))
     if best is some(placed) {
-      expect design(job, only, choices).stair == placed
+      expect design(job, choices).stair == placed
       return
     }
   }
 
-  expect choices.shapes(only).is_empty() or not misses(job, only, choices).is_empty()
+  expect choices.shapes().is_empty() or not misses(job, choices).is_empty()
 }
 
 test "with choices, the search finds what trying every layout finds" (
@@ -362,7 +368,7 @@ test "with choices, the search finds what trying every layout finds" (
 ) {
   set_time_limit(120s)
   job = site.job()
-  expect_the_best_of_all(job, only, wishes.choices(job), site.min_going + site.slack)
+  expect_the_best_of_all(job, wishes.choices(job, only), site.min_going + site.slack)
 }
 
 test "a nearest miss has the choices and all its breaches, and none comes nearer" (
@@ -371,12 +377,12 @@ test "a nearest miss has the choices and all its breaches, and none comes nearer
   wishes: Wishes,
 ) {
   job = site.job()
-  choices = wishes.choices(job)
+  choices = wishes.choices(job, shape)
   stairs = all_chosen(job, shape, choices, site.min_going)
-  if choices.steps is not none { expect choices.shapes(shape).is_empty() == stairs.is_empty() }
+  if choices.steps is not none { expect choices.shapes().is_empty() == stairs.is_empty() }
   if stairs.is_empty() { return }
 
-  [miss] = misses(job, shape, choices) else return
+  [miss] = misses(job, choices) else return
   tried = stairs.map(placed => (Int(placed.layout.count), limits.breaches(placed)))
   expect miss.shape == shape and tried.has((miss.count, miss.breaches))
   expect tried.all(((_, broken)) => distance(broken) >= distance(miss.breaches))
@@ -384,30 +390,29 @@ test "a nearest miss has the choices and all its breaches, and none comes nearer
 
 test "a half turn's treads are deepened if that's what leaves the clear floor" {
   // Its upper flight has four more treads than its lower, so it leaves 40 and four goings.
-  choices = Choices { steps: 14, below: 4 }
+  choices = Choices { shape: :half_landing, steps: 14, below: 4 }
   for (clear_floor, going) in [(1000, 244), (1001, 244), (1016, 244), (1017, 245), (1068, 257)] {
     job = Job { ..readme_job(), clear_floor: Length(clear_floor) }
-    expect design(job, :half_landing, choices).stair.layout.going == going
+    expect design(job, choices).stair.layout.going == going
   }
 }
 
 test "treads are never deepened past another limit, or away from a chosen going" {
-  choices = Choices { steps: 14, below: 4 }
+  choices = Choices { shape: :half_landing, steps: 14, below: 4 }
   job = Job { ..readme_job(), clear_floor: 1068 }
   for refused in [
-    misses(Job { ..job, clear_floor: 1069 }, :half_landing, choices),
-    misses(Job { ..job, max_going: 256 }, :half_landing, choices),
-    misses(job, :half_landing, Choices { ..choices, going: 256 }),
+    misses(Job { ..job, clear_floor: 1069 }, choices),
+    misses(Job { ..job, max_going: 256 }, choices),
+    misses(job, Choices { ..choices, going: 256 }),
   ] {
     expect refused.map(limits_named) == [[:clear_floor]]
   }
 }
 
 test "deeper treads don't help a half turn whose flights are as long as each other" {
-  choices = Choices { steps: 14, below: 6 }
-  expect misses(Job { ..house(), clear_floor: 40 }, :half_landing, choices) == []
-  expect misses(Job { ..house(), clear_floor: 41 }, :half_landing, choices).map(limits_named)
-    == [[:clear_floor]]
+  choices = Choices { shape: :half_landing, steps: 14, below: 6 }
+  expect misses(Job { ..house(), clear_floor: 40 }, choices) == []
+  expect misses(Job { ..house(), clear_floor: 41 }, choices).map(limits_named) == [[:clear_floor]]
 }
 
 test "a stair that only just fits is found from its clear floor" (sample: AnyStair, less: Slack) {
@@ -421,11 +426,12 @@ test "a stair that only just fits is found from its clear floor" (sample: AnySta
 
   clear_floor = Length.of(limits.clear_floor(lay_out(job, placed.layout))) else return
   choices = Choices {
+    shape: sample.shape,
     steps: placed.layout.count,
     below: if sample.shape is :straight { none } else { placed.layout.lower },
   }
 
-  found = design(Job { ..job, clear_floor }, sample.shape, choices).stair
+  found = design(Job { ..job, clear_floor }, choices).stair
   expect limits.clear_floor(found) >= clear_floor
 }
 
@@ -439,8 +445,8 @@ test "with a clear floor, the search finds what trying every layout finds" (
 ) {
   set_time_limit(120s)
   job = Job { ..site.job(), clear_floor }
-  choices = wishes.map(some_wishes => some_wishes.choices(job)) else Choices {}
-  expect_the_best_of_all(job, only, choices, site.min_going + site.slack)
+  choices = wishes.map(given => given.choices(job, only)) else Choices { shape: only }
+  expect_the_best_of_all(job, choices, site.min_going + site.slack)
 }
 
 type Treads = Int where 0 <= it <= 5
@@ -466,5 +472,5 @@ test "a half turn that needs deeper treads is what trying every layout finds" (
     clear_floor: site.job().setback() + longer_by * (site.min_going + deeper_by),
   }
 
-  expect_the_best_of_all(job, shape, Choices {}, site.min_going + site.slack)
+  expect_the_best_of_all(job, Choices { shape }, site.min_going + site.slack)
 }

@@ -14,12 +14,10 @@ import ./report
 import ./rise { StepCount }
 import ./seats { Seats, Verdict }
 import ./side_view
-import ./stair { Shape }
 
 // Works out a stair for an opening. Every length is in whole millimeters.
 data Options {
   job: Job,
-  shape: Shape?,  // try only this shape
   choices: Choices,
   seats: Seats?,  // a student's Seat figures to check, from the bottom up, without the last step's
   turn: Hand = :left,  // which way the stair turns as you climb it
@@ -27,7 +25,7 @@ data Options {
 }
 
 Options is cli.Cli {
-  shape as "--shape", seats as "--seats N,N,...", turn as "--turn", out as "-o --out FOLDER"
+  seats as "--seats N,N,...", turn as "--turn", out as "-o --out FOLDER"
 }
 
 const no_stair: u8 = 1
@@ -53,9 +51,9 @@ fn steps_of(student: Seats, options: Options) -> StepCount {
 fn read_options() -> Options {
   var options = cli.read<Options>("stairs")
   if options.seats is some(student) { options.choices.steps = steps_of(student, options) }
-  if options.choices.shapes(options.shape).is_empty() {
+  if options.choices.shapes().is_empty() {
     steps_option = if options.seats is none { "--steps" } else { "--seats" }
-    fail wrong_option(report.no_shape_text(options.choices, options.shape, steps_option))
+    fail wrong_option(report.no_shape_text(options.choices, steps_option))
   }
 
   options
@@ -80,7 +78,7 @@ fn save_sheets(folder: Path, offer: Offer, verdict: Verdict?, hand: Hand) {
 
 fn main() -> u8 {
   options = read_options() catch e { return cli.report(e) }
-  offer = design.design(options.job, options.shape, options.choices) catch refusal {
+  offer = design.design(options.job, options.choices) catch refusal {
     io.print_error("stairs: {report.refusal_text(refusal)}")
     if options.out is some(folder) {
       io.print_error("Nothing was saved, so any sheets in {folder.text()} are from an earlier run.")
@@ -89,8 +87,7 @@ fn main() -> u8 {
     return no_stair
   }
 
-  verdict =
-    options.seats.map(student => seats.judge(offer, student, options.shape, options.choices))
+  verdict = options.seats.map(student => seats.judge(offer, student, options.choices))
   {
     if options.out is some(folder) { save_sheets(folder.path(), offer, verdict, options.turn) }
     io.write_stdout(report.offer_text(offer, verdict))

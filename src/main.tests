@@ -472,7 +472,10 @@ test "each sheet is saved under its own name, and replaces an earlier run's" wit
   with_tool(() => {
     expect run_command("{house} --out sheets --height 1000").exit_code == 0
     expect run_command("{house} --out sheets --shape half-wedges").exit_code == 0
-    offer = design.design(samples.house(), :half_wedges) catch _ { panic("it fits") }
+    offer = design.design(samples.house(), Choices { shape: :half_wedges }) catch _ {
+      panic("it fits")
+    }
+
     expect read_file("sheets/marks.txt") == report.offer_text(offer)
     expect read_file("sheets/plan.svg") == plan_view.draw(offer, :left)
     expect read_file("sheets/side.svg") == side_view.draw(offer)

@@ -1,3 +1,4 @@
+import ./choices { Choices }
 import ./design { design }
 import ./job { Job, Length }
 import ./reading { Ruler, dimensions, labels, lines, outlines, rectangle }
@@ -120,9 +121,10 @@ fn stated_radius(plan: Str) -> F64? {
 }
 
 test "the plan gives the walking line's radius, to the half millimeter" {
-  expect draw(design(house(), :quarter_wedges), :left).contains("86 from the inner side")
+  expect draw(design(house(), Choices { shape: :quarter_wedges }), :left)
+    .contains("86 from the inner side")
   for (stair_width, radius) in [(900, 536.0), (901, 536.5)] {
-    plan = draw(design(Job { ..house(), stair_width }, :quarter_wedges), :left)
+    plan = draw(design(Job { ..house(), stair_width }, Choices { shape: :quarter_wedges }), :left)
     expect stated_radius(plan) == radius
   }
 }

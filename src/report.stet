@@ -242,8 +242,10 @@ pub fn refusal_text(refusal: Refusal) -> Text {
 }
 
 // Why no shape can have the choices. `steps_option` is the option that gave any number of steps.
-pub fn no_shape_text(choices: Choices, only: Shape?, steps_option: Str) -> Text {
-  shape = only else Shape.all.first_where(each => choices.suit(each)) else panic("wedges suit any")
+pub fn no_shape_text(choices: Choices, steps_option: Str) -> Text {
+  shape = choices.shape
+    else Shape.all.first_where(each => choices.suit(each))
+    else panic("wedges suit any")
   asked = shape_option(shape)
   if not choices.suit(shape) {
     option = if choices.wedges is none { "--below" } else { "--wedges" }
@@ -251,7 +253,7 @@ pub fn no_shape_text(choices: Choices, only: Shape?, steps_option: Str) -> Text 
   }
 
   var given = List<Text>()
-  if only is not none { given.push(asked) }
+  if choices.shape is not none { given.push(asked) }
   if choices.below is some(below) { given.push("--below {below}") }
   if choices.wedges is some(wedges) { given.push("--wedges {wedges}") }
   allowed = if choices.steps is some(steps) {

@@ -174,7 +174,7 @@ test "a wedge is named exactly when its rows on a side add up to under 25" (
   for offer in [
     sample.offer(),
     near_pivot.offer(),
-    design(tiny, :half_wedges, Choices { steps: 15, going, below: 2 }),
+    design(tiny, Choices { shape: :half_wedges, steps: 15, going, below: 2 }),
   ] {
     printed = offer_text(offer)
     expect reading.lines_after(printed, reading.wedges_header) == warnings_for(printed)
@@ -194,7 +194,7 @@ test "one wedge with no seat gets the same words" {
 }
 
 test "wedges with no outer seat are named first" {
-  offer = design(samples.sliver(), :half_wedges)
+  offer = design(samples.sliver(), Choices { shape: :half_wedges })
   expect_seated_or_named(offer)
   expect offer_text(offer).lines().last_items(2) == [
     "Steps with no outer seat, which need other support there: 4, 5, 6, 7, 8",
@@ -223,11 +223,11 @@ test "a board's heading gives its size, and what it stands on" {
 
 test "the summary gives a landing's size, and a going only if there's a straight tread" {
   low = Job { ..house(), height: 360, floor_depth: 100 }
-  quarter = offer_text(design(low, :quarter_landing))
+  quarter = offer_text(design(low, Choices { shape: :quarter_landing }))
   expect figure(quarter, "Stair") == "quarter turn with a landing, 900 wide"
   expect figure(quarter, "Landing") == "900 x 900" and figure(quarter, "Going") is none
 
-  half = offer_text(design(house(), :half_landing))
+  half = offer_text(design(house(), Choices { shape: :half_landing }))
   expect figure(half, "Stair") == "half turn with a landing, 900 wide"
   expect figure(half, "Landing") == "900 x 1800" and figure(half, "Going") == "270"
   expect figure(half, "Wedges") is none

@@ -46,7 +46,7 @@ pub fn sliver() -> Job {
 // A stair that has missing seats and short ones, on both sides.
 pub fn most_warnings() -> Offer {
   job = Job { ..sliver(), min_going: 2, nosing: 0 }
-  design(job, :half_wedges, Choices { steps: 15, going: 2, below: 2, wedges: 4 })
+  design(job, Choices { shape: :half_wedges, steps: 15, going: 2, below: 2, wedges: 4 })
 }
 
 type Going = Int where 200 <= it <= 350

@@ -4,7 +4,6 @@ import ./headroom
 import ./job { Job, Length }
 import ./limits { Breach, Limit, Offer, can_stand, names, quotes_the_job }
 import ./rise { StepCount, max_steps }
-import ./stair { Shape }
 
 // A student's Seat figures, from the bottom up, for every step but the last.
 pub data Seats { figures: List<Length> } where 1 <= figures.size < max_steps
@@ -76,13 +75,8 @@ spec fn Seats.keep_height(self, job: Job, limit: Limit) -> Bool {
 }
 
 // The limits on depth and space are about the plan, which is the offer's and so keeps them.
-// `only` and `choices` are as much of that plan as was given.
-pub fn judge(
-  offer: Offer,
-  seats: Seats,
-  only: Shape? = none,
-  choices: Choices = Choices {},
-) -> Verdict {
+// `choices` are as much of that plan as was given, and the verdict assumes the rest.
+pub fn judge(offer: Offer, seats: Seats, choices: Choices) -> Verdict {
   require seats.count() == offer.stair.layout.count
   require seats.step_heights(offer.stair.job).all(height => height >= 1)
 
@@ -131,7 +125,7 @@ pub fn judge(
 
   Verdict {
     rows,
-    assumed: choices.assumed(only, stair.layout),
+    assumed: choices.assumed(stair.layout),
     is_even: heights.all(a => heights.all(b => a - b <= 1)),
     breaches: limits.breaches_by_heights(job, heights) + limits.headroom_breaches(job, pitch),
   }

@@ -4,8 +4,8 @@ import ./stair { Stair }
 
 // Three steps of 180, 181 and 180, whose seats are 165 and 346.
 fn three_steps(job: Job, first: Length, second: Length) -> Verdict {
-  offer = design(Job { ..job, height: 536 }, none, Choices { steps: 3 })
-  judge(offer, Seats { figures: [first, second] })
+  offer = design(Job { ..job, height: 536 }, Choices { steps: 3 })
+  judge(offer, Seats { figures: [first, second] }, Choices {})
 }
 
 fn broken(verdict: Verdict) -> List<(Limit, Int, Int)> {
@@ -64,7 +64,7 @@ test "the sheet's own seats pass, and none is off" (sample: AnyStair) {
   offer = sample.offer()
   if offer.stair.layout.count == 1 { return }
 
-  verdict = judge(offer, Seats { figures: sheet_seats(offer.stair) })
+  verdict = judge(offer, Seats { figures: sheet_seats(offer.stair) }, Choices {})
   expect verdict.passes() and verdict.rows.all(row => row.off == 0)
   expect verdict.rows.map(row => row.height) == offer.stair.step_heights()
 }
@@ -78,7 +78,7 @@ test "seats that are another sheet's have that sheet's headroom" (sample: AnySta
   if layout.count == 1 or higher.level(layout.count - 1) >= job.total_rise() { return }
   if headroom.over_span(job, higher.pitch[higher.pitch.size - 2]) is not none { return }
 
-  found = judge(offer, Seats { figures: sheet_seats(higher) }).breaches
+  found = judge(offer, Seats { figures: sheet_seats(higher) }, Choices {}).breaches
   expect found.filter(breach => breach.limit is :headroom)
     == limits.breaches(higher).filter(breach => breach.limit is :headroom)
 }

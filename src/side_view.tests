@@ -1,8 +1,8 @@
+import ./choices { Choices }
 import ./design { design }
 import ./job { Job, Length }
 import ./reading { Ruler, dimensions, labels, lines, outlines, rectangle }
 import ./samples { AnyStair, ceiling_of, house }
-import ./choices
 import ./sheet { Spot }
 import ./stair { lay_out }
 
@@ -21,8 +21,8 @@ test "a stair that's all below the opening has no ceiling to measure to" {
 
 test "a stair with no straight tread is drawn with a stride of at least --min-going" {
   low = Job { ..house(), height: 360, floor_depth: 100, opening_width: 1000, headroom: 100 }
-  expect draw(design(low, :quarter_landing, choices.Choices { going: 100 }))
-    == draw(design(low, :quarter_landing, choices.Choices { going: 240 }))
+  expect draw(design(low, Choices { shape: :quarter_landing, going: 100 }))
+    == draw(design(low, Choices { shape: :quarter_landing, going: 240 }))
 }
 
 // Measures from the finished lower floor, below the first nosing.
@@ -223,7 +223,7 @@ fn judge_seats(offer: Offer, offs: [Off; 5]) -> Verdict? {
   if figures.is_empty() or figures.any(seat => seat < 1) { return none }
   student = seats.Seats { figures: figures.filter_map(seat => Length.of(seat)) }
   if student.step_heights(stair.job).any(height => height < 1) { return none }
-  seats.judge(offer, student)
+  seats.judge(offer, student, Choices {})
 }
 
 // A verdict's notes can move the drawing or change its scale, so this compares by measuring.
@@ -303,8 +303,8 @@ test "it has the printed verdict word for word, and its notes can be read" (
 
 test "the most notes stay clear of a drawing that fills the sheet" {
   low = Job { ..house(), height: 536, floor_depth: 100, opening_width: 1000, headroom: 100 }
-  small = design(low, :quarter_landing, choices.Choices { steps: 3, below: 1 })
-  verdict = seats.judge(small, seats.Seats { figures: [400, 401] })
+  small = design(low, Choices { shape: :quarter_landing, steps: 3, below: 1 })
+  verdict = seats.judge(small, seats.Seats { figures: [400, 401] }, Choices {})
   expect not verdict.is_even and verdict.breaches.size == 4
 
   // The headroom sets the drawing's height. At a small scale, the rise's label hangs below the
