@@ -32,13 +32,13 @@ fn Slope.mark(self, name: Str, run: F64, height: F64) -> Mark {
 pub fn flight_boards(stair: Stair) -> List<Board> {
   layout = stair.layout
   var boards = List<Board>()
-  if layout.lower > 0 {
-    boards.push(flight_board(stair, "Lower flight", 1, layout.lower))
+  if layout.below > 0 {
+    boards.push(flight_board(stair, "Lower flight", 1, layout.below))
   }
 
-  if layout.upper() > 0 {
+  if layout.above() > 0 {
     title = if layout.shape is :straight { "Flight" } else { "Upper flight" }
-    boards.push(flight_board(stair, title, layout.count - layout.upper(), layout.count - 1))
+    boards.push(flight_board(stair, title, layout.count - layout.above(), layout.count - 1))
   }
 
   boards

@@ -23,7 +23,7 @@ pub spec fn has_choices(layout: Layout, choices: Choices) -> Bool {
   (if choices.shape is some(shape) { layout.shape == shape })
     and (if choices.steps is some(steps) { layout.count == steps })
     and (if choices.going is some(going) { layout.going == going })
-    and (if choices.below is some(below) { layout.shape.quarters > 0 and layout.lower == below })
+    and (if choices.below is some(below) { layout.shape.quarters > 0 and layout.below == below })
     and (if choices.wedges is some(wedges) {
       layout.shape.has_wedges
         and wedges == match layout.fan {
@@ -39,7 +39,7 @@ pub fn Choices.allow(self, layout: Layout) -> Bool {
   @suit(layout.shape)
     and layout.count == (@steps else layout.count)
     and layout.going == (@going else layout.going)
-    and layout.lower == (@below else layout.lower)
+    and layout.below == (@below else layout.below)
     and layout.fan.wedges == (@wedges else layout.fan.wedges)
 }
 
@@ -56,14 +56,14 @@ fn Choices.turn(self, shape: Shape, going: Length) -> Layout {
     shape,
     count: 1,
     going,
-    lower: @below else 0,
+    below: @below else 0,
     fan: if @wedges == 4 { :four } else { :three },
   }
 }
 
 pub fn Choices.fewest_steps(self, shape: Shape) -> Int {
   turn = @turn(shape, 1)
-  turn.lower + turn.turn_treads() + 1
+  turn.below + turn.turn_treads() + 1
 }
 
 // The layout with nothing above its turn but the step onto the upper floor.
@@ -75,7 +75,7 @@ pub fn Choices.shortest(self, shape: Shape, going: Length) -> Layout {
 pub fn Choices.shapes(self) -> List<Shape> {
   claim every shape in result { shape == (@shape else shape) }
   claim every layout: Layout {
-    if has_choices(layout, self) and layout.upper() >= 0 { result.has(layout.shape) }
+    if has_choices(layout, self) and layout.above() >= 0 { result.has(layout.shape) }
   }
 
   Shape.all.filter(shape => @suit(shape) and @fewest_steps(shape) <= (@steps else max_steps))
@@ -88,7 +88,7 @@ spec fn Assumption.is_true_of(self, layout: Layout) -> Bool {
   match self {
     :shape(shape) => layout.shape == shape
     :going(going) => layout.going == going
-    :below(below) => layout.lower == below
+    :below(below) => layout.below == below
     :wedges(wedges) => layout.fan.wedges == wedges
   }
 }
@@ -105,7 +105,7 @@ pub fn Choices.assumed(self, offered: Layout) -> List<Assumption> {
         and every assumption in result { assumption.is_true_of(drawn) } {
       drawn.shape == offered.shape
         and (drawn.count <= drawn.turn_treads() + 1 or drawn.going == offered.going)
-        and (drawn.shape.quarters == 0 or drawn.lower == offered.lower)
+        and (drawn.shape.quarters == 0 or drawn.below == offered.below)
         and drawn.turn_treads() == offered.turn_treads()
     }
   }
@@ -113,7 +113,7 @@ pub fn Choices.assumed(self, offered: Layout) -> List<Assumption> {
   var made = List<Assumption>()
   if @shape is none { made.push(:shape(offered.shape)) }
   if @going is none and offered.has_straight_tread() { made.push(:going(offered.going)) }
-  if @below is none and offered.shape is not :straight { made.push(:below(offered.lower)) }
+  if @below is none and offered.shape is not :straight { made.push(:below(offered.below)) }
   if @wedges is none and offered.shape.has_wedges { made.push(:wedges(offered.fan.wedges)) }
   made
 }

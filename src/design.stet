@@ -18,8 +18,8 @@ pub data Refusal { misses: List<Miss> } where not misses.is_empty()
 // Whether a layout has this shape, count and going, and no choice that its shape ignores.
 spec fn is_compact(shape: Shape, count: StepCount, going: Length, layout: Layout) -> Bool {
   (layout.shape, layout.count, layout.going) == (shape, count, going)
-    and layout.lower + layout.turn_treads() < count
-    and (shape is not :straight or layout.lower == 0)
+    and layout.below + layout.turn_treads() < count
+    and (shape is not :straight or layout.below == 0)
     and (shape.has_wedges or layout.fan is :three)
 }
 
@@ -134,16 +134,16 @@ fn compact_layouts(shape: Shape, count: StepCount, going: Length) -> List<Layout
   for at, fan in Fan.all {
     if fan is not :three and not shape.has_wedges { continue }
     layout = Layout { shape, count, going, fan }
-    most_below = if shape is :straight { 0 } else { layout.upper() }
-    for lower in 0..most_below + 1 {
+    most_below = if shape is :straight { 0 } else { layout.above() }
+    for below in 0..most_below + 1 {
       invariant every wanted: Layout {
         if is_compact(shape, count, going, wanted)
-            and (Int(wanted.fan) < at or (wanted.fan == fan and wanted.lower < lower)) {
+            and (Int(wanted.fan) < at or (wanted.fan == fan and wanted.below < below)) {
           layouts.has(wanted)
         }
       }
 
-      layouts.push(Layout { ..layout, lower })
+      layouts.push(Layout { ..layout, below })
     }
   }
 
@@ -201,7 +201,7 @@ fn with_clear_floor(job: Job, layout: Layout) -> Layout {
   }
 
   least = job.clear_floor else return layout
-  extra_treads = layout.upper() - layout.lower
+  extra_treads = layout.above() - layout.below
   if layout.shape.quarters < 2 or extra_treads <= 0 { return layout }
   Layout { ..layout, going: max(layout.going, (least - job.setback()).ceil_div(extra_treads)) }
 }
@@ -228,7 +228,7 @@ fn discomfort(job: Job, count: StepCount, going: Length) -> Int {
 
 // Lower is better. Comfort comes first, then fewer treads in the turn, and then even flights.
 fn rank(job: Job, layout: Layout) -> (Int, Int, Int) {
-  unevenness = (layout.upper() - layout.lower).abs()
+  unevenness = (layout.above() - layout.below).abs()
   (discomfort(job, layout.count, layout.going), layout.turn_treads(), unevenness)
 }
 

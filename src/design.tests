@@ -53,7 +53,7 @@ test "a hundred steps are tried, and no more" {
 
 test "a tie in comfort goes to fewer wedges, and then to even flights" {
   // Four wedges fit as well, and would leave the flights with five treads each.
-  even = Layout { shape: :quarter_wedges, count: 15, going: 270, lower: 5, fan: :four }
+  even = Layout { shape: :quarter_wedges, count: 15, going: 270, below: 5, fan: :four }
   expect fits(house(), even)
   expect design(house(), Choices { shape: :quarter_wedges }).stair.layout
     == Layout { ..even, fan: :three }
@@ -180,10 +180,10 @@ fn layouts_within(shape: Shape, counts: (Int, Int), goings: (Int, Int)) -> List<
   var found = List<Layout>()
   for count in counts.0..=counts.1 {
     for fan in fans {
-      for lower in 0..(if shape is :straight { 1 } else { count }) {
+      for below in 0..(if shape is :straight { 1 } else { count }) {
         for going in goings.0..=goings.1 {
-          layout = Layout { shape, count, going, lower, fan }
-          if layout.upper() >= 0 { found.push(layout) }
+          layout = Layout { shape, count, going, below, fan }
+          if layout.above() >= 0 { found.push(layout) }
         }
       }
     }
@@ -198,7 +198,7 @@ fn preference(job: Job, layout: Layout) -> (Int, Int, Int, Int, Int) {
   comfort =
     (total / layout.count - 175).abs() + (2 * total / layout.count + layout.going - 630).abs()
   wedges = if layout.fan is :four { 4 } else { 3 }
-  (comfort, wedges, (layout.upper() - layout.lower).abs(), layout.count, layout.lower)
+  (comfort, wedges, (layout.above() - layout.below).abs(), layout.count, layout.below)
 }
 
 const preferred_shapes: List<Shape> = [
@@ -253,7 +253,7 @@ test "any of the README's 190 quarter landings can be chosen" {
   good = all_layouts(job, :quarter_landing, 320).filter(layout => fits(job, layout))
   expect good.size == 190
   for layout in good {
-    choices = Choices { steps: layout.count, going: layout.going, below: layout.lower }
+    choices = Choices { steps: layout.count, going: layout.going, below: layout.below }
     expect design(job, choices).stair.layout == layout
   }
 }
@@ -428,7 +428,7 @@ test "a stair that only just fits is found from its clear floor" (sample: AnySta
   choices = Choices {
     shape: sample.shape,
     steps: placed.layout.count,
-    below: if sample.shape is :straight { none } else { placed.layout.lower },
+    below: if sample.shape is :straight { none } else { placed.layout.below },
   }
 
   found = design(Job { ..job, clear_floor }, choices).stair

@@ -23,7 +23,7 @@ test "an opening has to be as wide as the stair" {
 }
 
 test "a landing is level, and its far corners count" {
-  half = Layout { shape: :half_landing, count: 15, going: 250, lower: 6 }
+  half = Layout { shape: :half_landing, count: 15, going: 250, below: 6 }
   expect least_for(Job { ..house(), opening_length: 2690 }, half) == none
   expect least_for(Job { ..house(), opening_length: 2689 }, half) == 2435 - 1262
 }
@@ -37,7 +37,7 @@ test "a ceiling that ends within a going of a nosing is measured from its flight
 ) {
   stair = sample.stair()
   ahead = stride % sample.going
-  for number in stair.layout.count - stair.layout.upper()..=stair.layout.count {
+  for number in stair.layout.count - stair.layout.above()..=stair.layout.count {
     opening_length = stair.steps[number - 1].nosing.outer.x + ahead
     if opening_length == 0 { continue }
 

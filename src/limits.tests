@@ -3,7 +3,7 @@ import ./samples { house }
 import ./stair { Layout, Shape, lay_out }
 
 const straight = Layout { shape: :straight, count: 15, going: 250 }
-const wedges = Layout { shape: :quarter_wedges, count: 15, going: 250, lower: 2 }
+const wedges = Layout { shape: :quarter_wedges, count: 15, going: 250, below: 2 }
 
 fn broken(job: Job, layout: Layout) -> List<(Limit, Int, Int)> {
   breaches(lay_out(job, layout)).map(breach => (breach.limit, breach.actual, breach.allowed))
@@ -40,7 +40,7 @@ test "a millimeter past any limit is named" {
 }
 
 test "a half turn's lower flight has to end inside the space" {
-  half = Layout { shape: :half_landing, count: 15, going: 250, lower: 7 }
+  half = Layout { shape: :half_landing, count: 15, going: 250, below: 7 }
   expect broken(house(), half) == [(:overrun, 210, 0)]
 }
 
@@ -50,11 +50,11 @@ test "wedges keep the limits on depth, but a landing may be deeper" {
   // With a gap of 86, they're 277.45 deep.
   expect broken(Job { ..house(), max_going: 278 }, wedges) == []
   expect broken(Job { ..house(), max_going: 277 }, wedges) == [(:max_going, 278, 277)]
-  expect broken(house(), Layout { ..wedges, shape: :quarter_landing, lower: 4 }) == []
+  expect broken(house(), Layout { ..wedges, shape: :quarter_landing, below: 4 }) == []
 }
 
 test "a wedge that's too shallow is caught, even though no such going is tried" {
-  only_wedges = Layout { ..wedges, count: 4, lower: 0 }
+  only_wedges = Layout { ..wedges, count: 4, below: 0 }
   low = Job { ..house(), height: 700 }
   expect broken(Job { ..low, min_going: 277 }, only_wedges) == []
   expect broken(Job { ..low, min_going: 278 }, only_wedges) == [(:min_going, 277, 278)]
@@ -73,7 +73,7 @@ test "a wedge that's too narrow is caught, even though none is laid out that way
 
 test "each shape's clear floor is toward the edge that it faces, and exactly that is enough" {
   // The space is 4500 x 3000, the top nosing is at 40, and the wedges' pivot is 986 from the wall.
-  for (shape, lower, expected) in [
+  for (shape, below, expected) in [
     (Shape.straight, 0, 4500 - 40 - 14 * 250),
     (Shape.quarter_landing, 2, 3000 - 900 - 2 * 250),
     (Shape.quarter_wedges, 2, 3000 - 986 - 2 * 250),
@@ -86,7 +86,7 @@ test "each shape's clear floor is toward the edge that it faces, and exactly tha
     (Shape.half_landing, 0, 40 + 13 * 250),
     (Shape.half_wedges, 0, 40 + 8 * 250),
   ] {
-    layout = Layout { ..straight, shape, lower }
+    layout = Layout { ..straight, shape, below }
     expect broken(Job { ..house(), clear_floor: Length(expected) }, layout) == []
     expect broken(Job { ..house(), clear_floor: Length(expected + 1) }, layout)
       == [(:clear_floor, expected, expected + 1)]
@@ -102,6 +102,6 @@ test "a nosing that's past the edge has no clear floor" {
   expect broken(Job { ..job, length: 3500 }, straight)
     == [(:length, 3540, 3500), (:clear_floor, 0, 1)]
   expect broken(Job { ..job, width: 1400 }, wedges) == [(:width, 1486, 1400), (:clear_floor, 0, 1)]
-  expect broken(job, Layout { ..straight, shape: :half_landing, lower: 7 })
+  expect broken(job, Layout { ..straight, shape: :half_landing, below: 7 })
     == [(:overrun, 210, 0), (:clear_floor, 0, 1)]
 }

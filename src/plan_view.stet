@@ -82,7 +82,7 @@ fn on_arc(view: View, stair: Stair, wedges: F64) -> Spot {
 // The line along which a step's depth is measured. It rounds the wedges as an arc about the pivot.
 fn draw_walking_line(edit page: Sheet, view: View, stair: Stair) {
   var path = List<Spot>()
-  last_wedge = stair.layout.lower + stair.layout.turn_treads()
+  last_wedge = stair.layout.below + stair.layout.turn_treads()
   for at, step in stair.steps {
     if step.kind is :wedge {
       for piece in 0..arc_pieces {

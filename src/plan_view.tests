@@ -146,7 +146,7 @@ test "a compass on the cross, set to the stated radius, follows the UP line" (
   [[start, end], _] = lines(plan, "pivot") else panic("there's one cross")
   center = halfway(start, end)
   layout = offer.stair.layout
-  arc = lines(plan, "walk")[0][layout.lower..layout.lower + layout.turn_treads() * arc_pieces + 1]
+  arc = lines(plan, "walk")[0][layout.below..layout.below + layout.turn_treads() * arc_pieces + 1]
   for at in 1..arc.size {
     for on in [arc[at - 1], halfway(arc[at - 1], arc[at]), arc[at]] {
       // That's a quarter of the line's width on the paper.

@@ -186,7 +186,7 @@ test "a wedge is named exactly when its rows on a side add up to under 25" (
 }
 
 test "one wedge with no seat gets the same words" {
-  layout = Layout { shape: :half_wedges, fan: :four, count: 15, going: 250, lower: 2 }
+  layout = Layout { shape: :half_wedges, fan: :four, count: 15, going: 250, below: 2 }
   expect seat_warnings(lay_out(Job { ..house(), stair_width: 1250, narrow_end: 15 }, layout)) == [
     "Steps with no inner seat, which need other support there: 7",
     "Steps with under 25 of inner seat, which need other support there: 4, 5, 8, 9, 10",
@@ -212,7 +212,7 @@ test "short seats are named after missing ones, with the outer side first" {
 }
 
 test "a board's heading gives its size, and what it stands on" {
-  layout = Layout { shape: :quarter_wedges, fan: :four, count: 8, going: 279, lower: 2 }
+  layout = Layout { shape: :quarter_wedges, fan: :four, count: 8, going: 279, below: 2 }
   offer = limits.approve(lay_out(Job { ..house(), height: 1400, throat: 100 }, layout))
   printed = offer_text(offer else panic("it fits"))
   expect printed.lines().filter(line => line.contains("two boards")) == [
@@ -235,7 +235,7 @@ test "the summary gives a landing's size, and a going only if there's a straight
 
 test "the summary rounds a wedge's sizes down" {
   // The middle wedge spans the corner, so its end is 36 x 36, or 50.9. All three are 277.45 deep.
-  layout = Layout { shape: :quarter_wedges, count: 15, going: 250, lower: 2 }
+  layout = Layout { shape: :quarter_wedges, count: 15, going: 250, below: 2 }
   expect summary(lay_out(house(), layout)).has(("Wedges", "3, 277 deep, 50 at the narrow end"))
 }
 

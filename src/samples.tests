@@ -66,8 +66,8 @@ pub data AnyStair {
   fan: Fan,
   going: Going,
   stair_width: StairWidth,
-  lower: Treads,
-  upper: Treads,
+  below: Treads,
+  above: Treads,
   total_rise: TotalRise,
   lower_finish: Finish,
   upper_finish: Finish,
@@ -83,8 +83,8 @@ pub data AnyStair {
 
 pub fn AnyStair.stair(self) -> Stair {
   turn = Layout { shape: @shape, fan: @fan, count: 1, going: @going }
-  lower = if @shape is :straight { 0 } else { @lower }
-  layout = Layout { ..turn, lower, count: @lower + turn.turn_treads() + @upper + 1 }
+  below = if @shape is :straight { 0 } else { @below }
+  layout = Layout { ..turn, below, count: @below + turn.turn_treads() + @above + 1 }
 
   // The program refuses a ceiling that's on the floor, and a tread that's as thick as its step.
   job = Job {
@@ -111,9 +111,9 @@ pub fn AnyStair.stair(self) -> Stair {
 // The stair, with limits that it keeps and an opening that's grown until there's some headroom.
 pub fn AnyStair.offer(self) -> Offer {
   // A half turn's longer flight has to be its upper one.
-  is_swapped = @shape.quarters == 2 and @lower > @upper
+  is_swapped = @shape.quarters == 2 and @below > @above
   drawn =
-    (if is_swapped { AnyStair { ..self, lower: @upper, upper: @lower } } else { self }).stair()
+    (if is_swapped { AnyStair { ..self, below: @above, above: @below } } else { self }).stair()
   reach = limits.footprint(drawn.steps)
   var job = Job {
     ..drawn.job,

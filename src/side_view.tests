@@ -198,7 +198,7 @@ test "the top seat meets the upper floor's edge or is named, and not both" (samp
   _ = expect_top_seat_held_or_named(sample.offer())
 
   // The seat is a landing's or a wedge's, or a straight stair may have only one step.
-  _ = expect_top_seat_held_or_named(AnyStair { ..sample, upper: 0 }.offer())
+  _ = expect_top_seat_held_or_named(AnyStair { ..sample, above: 0 }.offer())
 }
 
 test "a top seat misses the floor at its underside, and meets it at its subfloor" {

@@ -48,7 +48,7 @@ pub data Layout {
   shape: Shape,
   count: StepCount,   // of steps, where the last is onto the upper floor
   going: Length,      // the depth of a straight tread
-  lower: Size = 0,    // the straight treads below the turn
+  below: Size = 0,    // the straight treads below the turn
   fan: Fan = :three,  // only matters if the shape has wedges
 }
 
@@ -57,9 +57,9 @@ pub fn Layout.turn_treads(self) -> Int {
 }
 
 // The straight treads above the turn, or all of a straight stair's.
-pub fn Layout.upper(self) -> Int { @count - 1 - @turn_treads() - @lower }
+pub fn Layout.above(self) -> Int { @count - 1 - @turn_treads() - @below }
 
-pub fn Layout.has_straight_tread(self) -> Bool { @lower + @upper() > 0 }
+pub fn Layout.has_straight_tread(self) -> Bool { @below + @above() > 0 }
 
 // How far the line of the nosings carries on in front of a flight. With no straight tread, nothing
 // holds a chosen going to --min-going, and a shorter stride mustn't buy the stair its headroom.
@@ -277,24 +277,24 @@ pub spec fn starts_square(stair: Stair) -> Bool {
 }
 
 pub spec fn half_turn_start(job: Job, layout: Layout, going: Int) -> Int {
-  job.setback() + (layout.upper() - layout.lower) * going
+  job.setback() + (layout.above() - layout.below) * going
 }
 
 pub fn lay_out(job: Job, layout: Layout) -> Stair {
-  require layout.upper() >= 0
+  require layout.above() >= 0
   claim result.job == job and result.layout == layout
   claim is_whole(result)
   claim starts_square(result)
 
   // The top riser is fixed to the opening's edge, so the top nosing juts out by the setback.
   gap = pivot_gap(job, layout)
-  at = Point { x: job.setback() + layout.upper() * layout.going, y: gap + job.stair_width }
+  at = Point { x: job.setback() + layout.above() * layout.going, y: gap + job.stair_width }
   pivot = Pivot { at, inner: gap, outer: gap + job.stair_width }
   lowest_leg = layout.shape.quarters
 
   var steps = List<Step>()
-  spec foot = pivot.square_edge(lowest_leg, layout.lower * layout.going)
-  for treads in reverse 1..=layout.lower {
+  spec foot = pivot.square_edge(lowest_leg, layout.below * layout.going)
+  for treads in reverse 1..=layout.below {
     invariant if steps.size > 0 { steps[0].nosing == foot }
 
     nosing = pivot.square_edge(lowest_leg, treads * layout.going)
@@ -306,7 +306,7 @@ pub fn lay_out(job: Job, layout: Layout) -> Stair {
       invariant if steps.size > 0 {
         steps[0].nosing == foot
       } else {
-        layout.lower == 0 and leg == lowest_leg
+        layout.below == 0 and leg == lowest_leg
       }
 
       steps.append(pivot.wedges(leg, layout.fan))
@@ -316,20 +316,20 @@ pub fn lay_out(job: Job, layout: Layout) -> Stair {
     steps.push(Step { kind: :landing, nosing: pivot.square_edge(lowest_leg, 0), corners })
   }
 
-  for treads in 0..layout.upper() {
+  for treads in 0..layout.above() {
     invariant if steps.size > 0 {
       steps[0].nosing == foot
     } else {
-      layout.lower == 0 and lowest_leg == 0 and treads == 0
+      layout.below == 0 and lowest_leg == 0 and treads == 0
     }
 
     steps.push(Step { kind: :straight, nosing: pivot.square_edge(0, -treads * layout.going) })
   }
 
-  top = pivot.square_edge(0, -layout.upper() * layout.going)
+  top = pivot.square_edge(0, -layout.above() * layout.going)
   steps.push(Step { kind: :upper_floor, nosing: top })
   stride = layout.stride(job)
-  approach = pivot.square_edge(lowest_leg, layout.lower * layout.going + stride)
+  approach = pivot.square_edge(lowest_leg, layout.below * layout.going + stride)
   pitch = pitch_surface(job, stride, approach, steps, rise.levels(job, layout.count))
   Stair { job, layout, pivot, steps, pitch }
 }

@@ -15,12 +15,12 @@ test "a straight stair runs along the wall, and its top nosing juts into the ope
 }
 
 test "a quarter landing is a square" {
-  expect nosings(Layout { shape: :quarter_landing, count: 4, going: 250, lower: 1 })
+  expect nosings(Layout { shape: :quarter_landing, count: 4, going: 250, below: 1 })
     == [(290, 1150, 1190, 1150), (290, 900, 1190, 900), (290, 900, 290, 0), (40, 900, 40, 0)]
 }
 
 test "a half turn comes back beside itself" {
-  expect nosings(Layout { shape: :half_landing, count: 4, going: 250, lower: 1 })
+  expect nosings(Layout { shape: :half_landing, count: 4, going: 250, below: 1 })
     == [(40, 900, 40, 1800), (290, 900, 290, 1800), (290, 900, 290, 0), (40, 900, 40, 0)]
 }
 

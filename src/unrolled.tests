@@ -3,7 +3,7 @@ import ./samples { AnyStair, ceiling_of, house, wedge_depth }
 import ./stair { Layout, Shape, lay_out }
 
 test "a landing is as long as the walk around it" {
-  stair = lay_out(house(), Layout { shape: :half_landing, count: 4, going: 250, lower: 1 })
+  stair = lay_out(house(), Layout { shape: :half_landing, count: 4, going: 250, below: 1 })
   expect nosings(stair) == [0.0, 250.0, 2050.0, 2300.0]
 }
 

@@ -126,9 +126,9 @@ pub proof fn an_unlisted_wedge_has_enough_seat(
 
 fn boards_on(stair: Stair, side: Side) -> List<WedgeBoard> {
   setback = stair.job.setback()
-  last_wedge = stair.layout.lower + stair.layout.turn_treads()
+  last_wedge = stair.layout.below + stair.layout.turn_treads()
   pieces = legs(stair, side)
-  var found = List<WedgeBoard>(), step = stair.layout.lower + 1
+  var found = List<WedgeBoard>(), step = stair.layout.below + 1
   for at, leg in pieces {
     // The turn's boards reach from riser cut to riser cut, a setback behind the nosings.
     origin = if at == 0 { setback } else { 0 }

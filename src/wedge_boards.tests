@@ -2,7 +2,7 @@ import ./job { Job }
 import ./samples { AnyStair, house }
 import ./stair { Layout, lay_out }
 
-const turn = Layout { shape: :quarter_wedges, fan: :four, count: 15, going: 250, lower: 2 }
+const turn = Layout { shape: :quarter_wedges, fan: :four, count: 15, going: 250, below: 2 }
 
 fn cuts(job: Job, layout: Layout = turn) -> List<List<(Int, Int, Int)>> {
   wedge_boards(lay_out(job, layout))
@@ -97,7 +97,7 @@ test "each seat begins at its own riser, and ends before any higher one" (sample
   stair = sample.stair()
   job = stair.job
   setback = F64(job.nosing + job.riser_board)
-  above_turn = stair.layout.lower + stair.layout.turn_treads()
+  above_turn = stair.layout.below + stair.layout.turn_treads()
   for side in Side.all {
     found = wedge_boards(stair).filter(board => board.side == side)
     expected = places(stair, side)
@@ -107,7 +107,7 @@ test "each seat begins at its own riser, and ends before any higher one" (sample
     // A side that turns its corner before the first riser passes in front of some risers, and there
     // a seat just carries on.
     is_tight = expected.size == sample.shape.quarters
-    var reached = stair.layout.lower + 1
+    var reached = stair.layout.below + 1
     for at, board in found {
       expect board.title == "{side.title} {at + 1}"
       for seat in board.seats {
