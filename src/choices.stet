@@ -3,7 +3,7 @@
 import cli
 import ./job { Length }
 import ./rise { StepCount, max_steps }
-import ./stair { Layout, Shape }
+import ./stair { Fan, Layout, Shape }
 
 // The turn and the step onto the upper floor take at least two steps.
 type Below = Int where 0 <= it <= max_steps - 2, "has to be from 0 to 98"
@@ -50,25 +50,18 @@ pub fn Choices.suit(self, shape: Shape) -> Bool {
     and (@wedges is none or shape.has_wedges)
 }
 
-// The smallest turn that the choices allow, with the treads below it. Its steps aren't counted yet.
-fn Choices.turn(self, shape: Shape, going: Length) -> Layout {
-  Layout {
-    shape,
-    count: 1,
-    going,
-    below: @below else 0,
-    fan: if @wedges == 4 { :four } else { :three },
-  }
+fn Choices.smallest_fan(self) -> Fan {
+  if @wedges == 4 { :four } else { :three }
 }
 
+// The treads below the turn, the turn itself, and the step onto the upper floor.
 pub fn Choices.fewest_steps(self, shape: Shape) -> Int {
-  turn = @turn(shape, 1)
-  turn.below + turn.turn_treads() + 1
+  (@below else 0) + shape.turn_treads(@smallest_fan()) + 1
 }
 
-// The layout with nothing above its turn but the step onto the upper floor.
-pub fn Choices.shortest(self, shape: Shape, going: Length) -> Layout {
-  Layout { ..@turn(shape, going), count: @fewest_steps(shape) }
+// The layout whose turn is as low and as small as the choices allow.
+pub fn Choices.lowest_turn(self, shape: Shape, count: StepCount, going: Length) -> Layout {
+  Layout { shape, count, going, below: @below else 0, fan: @smallest_fan() }
 }
 
 // The shapes that can have the choices, in the order that they're preferred.

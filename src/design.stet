@@ -282,7 +282,9 @@ fn nearest_miss(job: Job, choices: Choices, shape: Shape, counts: [StepCount]) -
   var layouts = candidates(job, choices, shape, counts)
   if layouts.is_empty() {
     // The turn and the treads below it are more steps than the limits on their height allow.
-    layouts.push(choices.shortest(shape, choices.going else job.min_going))
+    layouts.push(
+      choices.lowest_turn(shape, choices.fewest_steps(shape), choices.going else job.min_going)
+    )
   }
 
   misses = layouts.map(layout => {

@@ -82,9 +82,9 @@ pub data AnyStair {
 }
 
 pub fn AnyStair.stair(self) -> Stair {
-  turn = Layout { shape: @shape, fan: @fan, count: 1, going: @going }
+  count = @below + @shape.turn_treads(@fan) + @above + 1
   below = if @shape is :straight { 0 } else { @below }
-  layout = Layout { ..turn, below, count: @below + turn.turn_treads() + @above + 1 }
+  layout = Layout { shape: @shape, count, going: @going, below, fan: @fan }
 
   // The program refuses a ceiling that's on the floor, and a tread that's as thick as its step.
   job = Job {

@@ -43,6 +43,11 @@ pub fn Fan.depth(self, diameter: Diameter) -> Int {
   diameter * @half_sine / trillion
 }
 
+// A turn is its wedges or its one landing.
+pub fn Shape.turn_treads(self, fan: Fan) -> Int {
+  if @has_wedges { @quarters * fan.wedges } else { min(@quarters, 1) }
+}
+
 // The choices that fix a stair.
 pub data Layout {
   shape: Shape,
@@ -52,9 +57,7 @@ pub data Layout {
   fan: Fan = :three,  // only matters if the shape has wedges
 }
 
-pub fn Layout.turn_treads(self) -> Int {
-  if @shape.has_wedges { @shape.quarters * @fan.wedges } else { min(@shape.quarters, 1) }
-}
+pub fn Layout.turn_treads(self) -> Int { @shape.turn_treads(@fan) }
 
 // The straight treads above the turn, or all of a straight stair's.
 pub fn Layout.above(self) -> Int { @count - 1 - @turn_treads() - @below }
