@@ -226,10 +226,12 @@ fn discomfort(job: Job, count: StepCount, going: Length) -> Int {
   (stride - ideal_stride).abs() + (job.total_rise() / count - ideal_rise).abs()
 }
 
-// Lower is better. Comfort comes first, then fewer treads in the turn, and then even flights.
-fn rank(job: Job, layout: Layout) -> (Int, Int, Int) {
-  unevenness = (layout.above() - layout.below).abs()
-  (discomfort(job, layout.count, layout.going), layout.turn_treads(), unevenness)
+// Lower is better. Comfort comes first, then fewer treads in the turn, even flights, fewer steps
+// and the lower turn. No two of a shape's layouts tie, so the order of the search doesn't matter.
+fn rank(job: Job, layout: Layout) -> (Int, Int, Int, Int, Int) {
+  Layout { count, going, below, .. } = layout
+  unevenness = (layout.above() - below).abs()
+  (discomfort(job, count, going), layout.turn_treads(), unevenness, count, below)
 }
 
 // The candidates, each with the shallowest treads that could leave its clear floor.
@@ -278,6 +280,7 @@ fn most_comfortable(job: Job, choices: Choices, shape: Shape, counts: [StepCount
 }
 
 // The layout that breaks the fewest limits, by the fewest millimeters. None of them may fit.
+// A tie goes to the first that's listed: fewer steps, then fewer wedges, and then the lower turn.
 fn nearest_miss(job: Job, choices: Choices, shape: Shape, counts: [StepCount]) -> Miss {
   var layouts = candidates(job, choices, shape, counts)
   if layouts.is_empty() {

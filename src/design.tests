@@ -59,6 +59,28 @@ test "a tie in comfort goes to fewer wedges, and then to even flights" {
     == Layout { ..even, fan: :three }
 }
 
+test "a tie after that goes to fewer steps, and then to the lower turn" {
+  // These steps are so low that 75 to 85 of them round to the same comfort. Any even number of them
+  // has even flights.
+  ramp = Job { ..house(), height: 294, tread: 0, min_riser: none, max_riser: 4 }
+  roomy = Job {
+    ..ramp,
+    length: 30_000,
+    width: 30_000,
+    opening_length: 30_000,
+    opening_width: 30_000,
+  }
+
+  expect design(roomy, Choices { shape: :quarter_landing }).stair.layout.count == 76
+
+  // Its 13 straight treads are as even with seven below the landing as with six.
+  higher = Layout { shape: :quarter_landing, count: 15, going: 270, below: 7 }
+  job = Job { ..house(), opening_width: 3000 }
+  expect fits(job, higher)
+  expect design(job, Choices { shape: :quarter_landing }).stair.layout
+    == Layout { ..higher, below: 6 }
+}
+
 test "a shape can be asked for" {
   expect design(house(), Choices { shape: :half_wedges }).stair.layout.shape == :half_wedges
 }
