@@ -1,4 +1,7 @@
 // Chooses the stair: the first shape that fits, in its most comfortable layout that fits.
+//
+// For each shape, `chosen_layouts` lists every number of steps and way to turn that the choices
+// allow. `with_best_going` then settles each one's going, or finds that it can't fit.
 import ./choices { Choices, has_choices }
 import ./job { Job, Length }
 import ./limits { Breach, Limit, Offer }
@@ -15,23 +18,27 @@ pub data Miss { shape: Shape?, count: StepCount, breaches: List<Breach> }
 
 pub data Refusal { misses: List<Miss> } where not misses.is_empty()
 
-// Whether a layout has this shape, count and going, and no choice that its shape ignores.
-spec fn is_compact(shape: Shape, count: StepCount, going: Length, layout: Layout) -> Bool {
-  (layout.shape, layout.count, layout.going) == (shape, count, going)
-    and layout.below + layout.turn_treads() < count
-    and (shape is not :straight or layout.below == 0)
-    and (shape.has_wedges or layout.fan is :three)
+// Whether a layout has enough steps for its turn, and sets nothing that its shape ignores.
+spec fn is_well_formed(layout: Layout) -> Bool {
+  layout.below + layout.turn_treads() < layout.count
+    and (layout.shape is not :straight or layout.below == 0)
+    and (layout.shape.has_wedges or layout.fan is :three)
 }
 
 // Whether a layout's going is one that the search has to try. That's any that's chosen. Otherwise
 // it's --min-going, or a deeper one if a half turn would lack its clear floor at a millimeter less.
-spec fn is_first_going(job: Job, choices: Choices, layout: Layout) -> Bool {
+spec fn has_going_to_try(job: Job, choices: Choices, layout: Layout) -> Bool {
   layout.going == (choices.going else job.min_going)
     or (choices.going is none
       and layout.going > job.min_going
       and layout.shape.quarters == 2
       and job.clear_floor is some(least)
       and half_turn_start(job, layout, layout.going - 1) < least)
+}
+
+// The layouts that the search mustn't overlook.
+spec fn must_try(job: Job, choices: Choices, layout: Layout) -> Bool {
+  is_well_formed(layout) and has_going_to_try(job, choices, layout) and has_choices(layout, choices)
 }
 
 // Whether someone who steps off either end of step 1, square to its nosing, is still in the space
@@ -55,13 +62,9 @@ pub fn design(job: Job, choices: Choices = Choices {}) -> Offer {
   claim if succeeds { has_choices(result.stair.layout, choices) }
   claim if succeeds and job.clear_floor is some(least) { can_walk_off(job, result.stair, least) }
 
-  // If a compact layout with the choices fits, there's a stair, and its shape is that one or a
-  // better one.
+  // If a layout that has to be tried fits, there's a stair, of that shape or a better one.
   claim every layout: Layout {
-    if is_compact(layout.shape, layout.count, layout.going, layout)
-        and is_first_going(job, choices, layout)
-        and has_choices(layout, choices)
-        and fits(job, layout) {
+    if must_try(job, choices, layout) and fits(job, layout) {
       succeeds and Int(result.stair.layout.shape) <= Int(layout.shape)
     }
   }
@@ -123,11 +126,12 @@ fn height_misses(job: Job, choices: Choices, first: Shape) -> List<Miss> {
   })
 }
 
-// Every place and way that a shape can turn.
-fn compact_layouts(shape: Shape, count: StepCount, going: Length) -> List<Layout> {
+// Every place and fan that a shape's turn can have. A straight stair has just one layout.
+fn ways_to_turn(shape: Shape, count: StepCount, going: Length) -> List<Layout> {
   claim every layout in result { layout.shape == shape }
-  claim every layout: Layout {
-    if is_compact(shape, count, going, layout) { result.has(layout) }
+  claim every below: Size, fan: Fan {
+    wanted = Layout { shape, count, going, below, fan }
+    if is_well_formed(wanted) { result.has(wanted) }
   }
 
   var layouts = List<Layout>()
@@ -137,7 +141,8 @@ fn compact_layouts(shape: Shape, count: StepCount, going: Length) -> List<Layout
     most_below = if shape is :straight { 0 } else { layout.above() }
     for below in 0..most_below + 1 {
       invariant every wanted: Layout {
-        if is_compact(shape, count, going, wanted)
+        if (wanted.shape, wanted.count, wanted.going) == (shape, count, going)
+            and is_well_formed(wanted)
             and (Int(wanted.fan) < at or (wanted.fan == fan and wanted.below < below)) {
           layouts.has(wanted)
         }
@@ -150,20 +155,20 @@ fn compact_layouts(shape: Shape, count: StepCount, going: Length) -> List<Layout
   layouts
 }
 
-// The layouts that have the choices, with the shallowest treads that are allowed unless those are
-// chosen too.
-fn candidates(job: Job, choices: Choices, shape: Shape, counts: [StepCount]) -> List<Layout> {
+// The search starts from the shallowest treads that are allowed, unless their depth is chosen.
+fn starting_going(job: Job, choices: Choices) -> Length { choices.going else job.min_going }
+
+// A shape's layouts that have the choices, all at the starting going.
+fn chosen_layouts(job: Job, choices: Choices, shape: Shape, counts: [StepCount]) -> List<Layout> {
   claim every layout in result { layout.shape == shape and has_choices(layout, choices) }
   claim every layout: Layout {
-    if is_compact(shape, layout.count, choices.going else job.min_going, layout)
-        and has_choices(layout, choices)
-        and counts.has(layout.count) {
-      result.has(layout)
+    if layout.shape == shape and counts.has(layout.count) and must_try(job, choices, layout) {
+      result.has(Layout { ..layout, going: starting_going(job, choices) })
     }
   }
 
   counts
-    .flat_map(count => compact_layouts(shape, count, choices.going else job.min_going))
+    .flat_map(count => ways_to_turn(shape, count, starting_going(job, choices)))
     .filter(layout => choices.allow(layout))
 }
 
@@ -188,7 +193,7 @@ fn ideal_going(job: Job, count: StepCount) -> Length {
 // Deepens the treads just enough to leave the clear floor, if deeper ones leave more. They do in a
 // half turn whose upper flight is the longer, as each of its extra treads moves step 1 back a
 // going.
-fn with_clear_floor(job: Job, layout: Layout) -> Layout {
+fn deepened_for_clear_floor(job: Job, layout: Layout) -> Layout {
   claim result == Layout { ..layout, going: result.going }
   claim every going: Length {
     if layout.shape.quarters == 2
@@ -208,7 +213,7 @@ fn with_clear_floor(job: Job, layout: Layout) -> Layout {
 
 // Deepens the treads of a layout that fits, as near to the ideal as still fits. Deeper treads only
 // push a stair outward and deepen its wedges, so once one going is too deep, all deeper ones are.
-fn deepened(job: Job, layout: Layout) -> Layout {
+fn deepened_for_comfort(job: Job, layout: Layout) -> Layout {
   claim result == Layout { ..layout, going: result.going }
 
   var low = layout.going, high = ideal_going(job, layout.count)
@@ -218,6 +223,17 @@ fn deepened(job: Job, layout: Layout) -> Layout {
   }
 
   Layout { ..layout, going: low }
+}
+
+// The same layout at the most comfortable going that fits, or none if no going does. A chosen going
+// is the only one that's tried.
+fn with_best_going(job: Job, choices: Choices, start: Layout) -> Layout? {
+  if choices.going is not none {
+    return if fits(job, start) { start } else { none }
+  }
+
+  shallowest = deepened_for_clear_floor(job, start)
+  if fits(job, shallowest) { deepened_for_comfort(job, shallowest) } else { none }
 }
 
 // How many millimeters the stride and the rise are from the ideal.
@@ -234,59 +250,27 @@ fn rank(job: Job, layout: Layout) -> (Int, Int, Int, Int, Int) {
   (discomfort(job, count, going), layout.turn_treads(), unevenness, count, below)
 }
 
-// The candidates, each with the shallowest treads that could leave its clear floor.
-fn first_tries(job: Job, choices: Choices, shape: Shape, counts: [StepCount]) -> List<Layout> {
-  claim every layout in result { layout.shape == shape and has_choices(layout, choices) }
-  claim every layout: Layout {
-    if is_compact(shape, layout.count, layout.going, layout)
-        and is_first_going(job, choices, layout)
-        and has_choices(layout, choices)
-        and counts.has(layout.count)
-        and fits(job, layout) {
-      result.has(layout)
-    }
-  } by {
-    if is_compact(shape, layout.count, layout.going, layout)
-        and is_first_going(job, choices, layout)
-        and has_choices(layout, choices)
-        and counts.has(layout.count)
-        and fits(job, layout) {
-      spec start = Layout { ..layout, going: choices.going else job.min_going }
-      prove candidates(job, choices, shape, counts).has(start)
-      prove if choices.going is none { with_clear_floor(job, start) == layout }
-    }
-  }
-
-  found = candidates(job, choices, shape, counts)
-  if choices.going is none { found.map(layout => with_clear_floor(job, layout)) } else { found }
-}
-
 fn most_comfortable(job: Job, choices: Choices, shape: Shape, counts: [StepCount]) -> Layout? {
   claim if result is some(layout) { layout.shape == shape and has_choices(layout, choices) }
   claim every layout: Layout {
-    if is_compact(shape, layout.count, layout.going, layout)
-        and is_first_going(job, choices, layout)
-        and has_choices(layout, choices)
-        and counts.has(layout.count)
-        and fits(job, layout) {
-      result is not none
+    if layout.shape == shape and counts.has(layout.count) and must_try(job, choices, layout) {
+      if fits(job, layout) { result is not none }
     }
   }
 
-  first_tries(job, choices, shape, counts)
-    .filter(layout => fits(job, layout))
-    .map(layout => if choices.going is none { deepened(job, layout) } else { layout })
+  chosen_layouts(job, choices, shape, counts)
+    .filter_map(start => with_best_going(job, choices, start))
     .min_by(layout => rank(job, layout))
 }
 
 // The layout that breaks the fewest limits, by the fewest millimeters. None of them may fit.
 // A tie goes to the first that's listed: fewer steps, then fewer wedges, and then the lower turn.
 fn nearest_miss(job: Job, choices: Choices, shape: Shape, counts: [StepCount]) -> Miss {
-  var layouts = candidates(job, choices, shape, counts)
+  var layouts = chosen_layouts(job, choices, shape, counts)
   if layouts.is_empty() {
     // The turn and the treads below it are more steps than the limits on their height allow.
     layouts.push(
-      choices.lowest_turn(shape, choices.fewest_steps(shape), choices.going else job.min_going)
+      choices.lowest_turn(shape, choices.fewest_steps(shape), starting_going(job, choices))
     )
   }
 
