@@ -50,6 +50,9 @@ pub fn Choices.suit(self, shape: Shape) -> Bool {
     and (@wedges is none or shape.has_wedges)
 }
 
+// Whether they give a turn's place or its wedges. A shape alone doesn't.
+pub fn Choices.describe_a_turn(self) -> Bool { @below is not none or @wedges is not none }
+
 fn Choices.smallest_fan(self) -> Fan {
   if @wedges == 4 { :four } else { :three }
 }

@@ -97,35 +97,6 @@ fn allowed_counts(job: Job) -> List<StepCount> {
   counts
 }
 
-// The two numbers of steps that come nearest, where one is too steep and the next too low. They
-// have to hold any turn that's chosen, and of the shapes that can, `first` needs the fewest.
-fn height_misses(job: Job, choices: Choices, first: Shape) -> List<Miss> {
-  enough = job.total_rise().ceil_div(job.max_riser)
-  fewest = if choices.below is none and choices.wedges is none {
-    1
-  } else {
-    choices.fewest_steps(first)
-  }
-
-  counts: List<StepCount> = if enough > max_steps {
-    [max_steps]
-  } else if enough > fewest {
-    [enough - 1, enough]
-  } else {
-    [fewest]
-  }
-
-  counts.map(count => {
-    var breaches = limits.height_breaches(job, count)
-    has_straight_tread = count > choices.fewest_steps(first) or (choices.below else 0) > 0
-    if has_straight_tread and choices.going is some(going) {
-      breaches.append(limits.going_breaches(job, going))
-    }
-
-    Miss { shape: none, count, breaches }
-  })
-}
-
 // Every place and fan that a shape's turn can have. A straight stair has just one layout.
 fn ways_to_turn(shape: Shape, count: StepCount, going: Length) -> List<Layout> {
   claim every layout in result { layout.shape == shape }
@@ -261,6 +232,25 @@ fn most_comfortable(job: Job, choices: Choices, shape: Shape, counts: [StepCount
   chosen_layouts(job, choices, shape, counts)
     .filter_map(start => with_best_going(job, choices, start))
     .min_by(layout => rank(job, layout))
+}
+
+// The numbers of steps on each side of --max-riser, where one is too steep and the next too low.
+// There's only one if the other would be below `fewest` or above the most that are tried.
+fn nearest_counts(job: Job, fewest: StepCount) -> List<StepCount> {
+  enough = job.total_rise().ceil_div(job.max_riser)
+  if enough > max_steps { return [max_steps] }
+  if enough > fewest { [enough - 1, enough] } else { [fewest] }
+}
+
+// The misses if no number of steps keeps the limits on height. They name no shape, but have to hold
+// any turn that's chosen. Of the shapes that can, `first` needs the fewest steps.
+fn height_misses(job: Job, choices: Choices, first: Shape) -> List<Miss> {
+  fewest = if choices.describe_a_turn() { choices.fewest_steps(first) } else { 1 }
+  nearest_counts(job, fewest).map(count => {
+    layout = choices.lowest_turn(first, count, starting_going(job, choices))
+    breaches = limits.height_breaches(job, count) + limits.going_breaches(job, layout)
+    Miss { shape: none, count, breaches }
+  })
 }
 
 // The layout that breaks the fewest limits, by the fewest millimeters. None of them may fit.

@@ -3,7 +3,7 @@ import ./geometry { Edge, Point, squared_distance, squared_half_mm_between }
 import ./headroom
 import ./job { Job }
 import ./rise { StepCount }
-import ./stair { Span, Stair, Step, chord_reaches, is_whole }
+import ./stair { Layout, Span, Stair, Step, chord_reaches, is_whole }
 
 pub type Limit =
   | min_riser
@@ -228,10 +228,12 @@ pub fn breaches_by_heights(job: Job, heights: [Int]) -> List<Breach> {
     + at_least(:tread, lowest, job.tread + 1)
 }
 
-// The limits that a straight tread of this depth breaks, whatever stair it's in.
-pub fn going_breaches(job: Job, going: Int) -> List<Breach> {
+// The limits on depth that a layout's straight treads break, wherever they're placed.
+pub fn going_breaches(job: Job, layout: Layout) -> List<Breach> {
   claim quotes_the_job(job, result)
 
+  if not layout.has_straight_tread() { return [] }
+  going = layout.going
   at_least(:min_going, going, job.min_going) + at_most(:max_going, going, job.max_going else going)
 }
 
