@@ -4,9 +4,10 @@
 // allow. `with_best_going` then settles each one's going, or finds that it can't fit.
 import ./choices { Choices, has_choices }
 import ./job { Job, Length }
-import ./limits { Breach, Limit, Offer }
+import ./limits { Breach, Offer }
 import ./rise { StepCount, max_steps }
-import ./stair { Fan, Layout, Shape, Stair, half_turn_start, lay_out }
+import ./rules { Limit, can_walk_off }
+import ./stair { Fan, Layout, Shape, half_turn_start, lay_out }
 
 // The carpenter's rule of thumb is that two rises and a going make one stride.
 const ideal_stride = 630
@@ -39,18 +40,6 @@ spec fn has_going_to_try(job: Job, choices: Choices, layout: Layout) -> Bool {
 // The layouts that the search mustn't overlook.
 spec fn must_try(job: Job, choices: Choices, layout: Layout) -> Bool {
   is_well_formed(layout) and has_going_to_try(job, choices, layout) and has_choices(layout, choices)
-}
-
-// Whether someone who steps off either end of step 1, square to its nosing, is still in the space
-// after this far. It goes by the way that the nosing lies, and knows nothing of the shapes.
-spec fn can_walk_off(job: Job, placed: Stair, distance: Int) -> Bool {
-  first = placed.steps.first() else return false
-  ends = first.nosing
-  x = distance * (ends.inner.y - ends.outer.y).sign()
-  y = distance * (ends.outer.x - ends.inner.x).sign()
-  (x == 0) != (y == 0) and every end in [ends.inner, ends.outer] {
-    0 <= end.x + x <= job.length and 0 <= end.y + y <= job.width
-  }
 }
 
 // Fails with the nearest miss of each shape that can have the choices.
@@ -86,7 +75,7 @@ pub fn design(job: Job, choices: Choices = Choices {}) -> Offer {
 
 fn allowed_counts(job: Job) -> List<StepCount> {
   claim every count: StepCount {
-    if every limit: Limit { limits.keeps_height(job, count, limit) } { result.has(count) }
+    if every limit: Limit { rules.keeps_height(job, count, limit) } { result.has(count) }
   }
 
   var counts = List<StepCount>()
@@ -144,9 +133,9 @@ fn chosen_layouts(job: Job, choices: Choices, shape: Shape, counts: [StepCount])
 }
 
 fn fits(job: Job, layout: Layout) -> Bool {
-  claim result == limits.keeps_limits(lay_out(job, layout))
+  claim result == rules.keeps_limits(lay_out(job, layout))
   claim if result {
-    every limit: Limit { limits.keeps_height(job, layout.count, limit) }
+    every limit: Limit { rules.keeps_height(job, layout.count, limit) }
   }
 
   claim if result and layout.shape.quarters == 2 and job.clear_floor is some(least) {

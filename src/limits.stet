@@ -3,20 +3,12 @@ import ./geometry { Edge, Point, squared_distance, squared_half_mm_between }
 import ./headroom
 import ./job { Job }
 import ./rise { StepCount }
-import ./stair { Layout, Span, Stair, Step, chord_reaches, is_whole }
-
-pub type Limit =
-  | min_riser
-  | max_riser
-  | tread  // a step has to be higher than its tread is thick
-  | min_going
-  | max_going
-  | narrow_end
-  | length
-  | overrun  // a half turn's lower flight can pass the end of the space where the stair arrives
-  | width
-  | clear_floor
-  | headroom
+import ./rules {
+  Limit, can_stand, edge_is_in_space, has_clear_floor, is_allowed_height, is_deep_enough,
+  is_in_space, is_shallow_enough, is_wide_at_narrow_end, keeps, keeps_depth, keeps_height,
+  keeps_limits, keeps_space,
+}
+import ./stair { Layout, Span, Stair, Step, is_whole }
 
 // `actual` is the worst measurement on the stair, rounded away from what's allowed.
 pub data Breach { limit: Limit, actual: Int, allowed: Int }
@@ -30,12 +22,6 @@ pub fn approve(take stair: Stair) -> Offer? {
   claim if result is some(offer) { offer.stair == old stair }
 
   if breaches(stair).is_empty() { Offer { stair } } else { none }
-}
-
-// Whether someone as tall as the headroom limit can stand at this point, at this level.
-pub spec fn can_stand(job: Job, point: Point, level: Int) -> Bool {
-  is_below_opening = 0 <= point.x <= job.opening_length and 0 <= point.y <= job.opening_width
-  is_below_opening or job.lower_finish + level + job.headroom <= job.height - job.floor_depth
 }
 
 // The harm, said of the steps themselves and not of the pitch surface.
@@ -54,111 +40,6 @@ pub proof fn nobody_hits_their_head(offer: Offer, at: Int) {
     can_stand(job, span.start.inner, span.low) and can_stand(job, span.start.outer, span.low)
   } by {
     headroom.is_clear_at_its_start(job, span)
-  }
-}
-
-pub spec fn keeps_limits(stair: Stair) -> Bool {
-  every limit: Limit { keeps(stair, limit) }
-}
-
-// Each limit, in the job's own terms.
-pub spec fn keeps(stair: Stair, limit: Limit) -> Bool {
-  match limit {
-    :min_riser | :max_riser | :tread => keeps_height(stair.job, stair.layout.count, limit)
-    :min_going | :max_going | :narrow_end => keeps_depth(stair, limit)
-    :length | :overrun | :width => keeps_space(stair.job, stair.steps, limit)
-    :clear_floor => if stair.job.clear_floor is some(least) { has_clear_floor(stair, least) }
-    :headroom => every span in stair.pitch { headroom.is_clear(stair.job, span) }
-  }
-}
-
-pub spec fn keeps_height(job: Job, count: StepCount, limit: Limit) -> Bool {
-  every at in 0..count {
-    is_allowed_height(job, rise.level(job, count, at + 1) - rise.level(job, count, at), limit)
-  }
-}
-
-pub spec fn is_allowed_height(job: Job, height: Int, limit: Limit) -> Bool {
-  match limit {
-    :min_riser => height >= (job.min_riser else 0)
-    :max_riser => height <= job.max_riser
-    :tread => height > job.tread
-    else => true
-  }
-}
-
-spec fn keeps_depth(stair: Stair, limit: Limit) -> Bool {
-  Stair { job, steps, .. } = stair
-  every at in 1..steps.size {
-    match limit {
-      :min_going => is_deep_enough(stair, steps[at - 1], steps[at].nosing)
-      :max_going => is_shallow_enough(stair, steps[at - 1], steps[at].nosing)
-      :narrow_end => is_wide_at_narrow_end(job, steps[at - 1], steps[at].nosing)
-      else => true
-    }
-  }
-}
-
-spec fn keeps_space(job: Job, steps: [Step], limit: Limit) -> Bool {
-  every step in steps { is_in_space(job, step, limit) }
-}
-
-// The square of twice the distance between the middles of two edges.
-spec fn doubled_depth_squared(front: Edge, back: Edge) -> Int {
-  x = front.inner.x + front.outer.x - back.inner.x - back.outer.x
-  y = front.inner.y + front.outer.y - back.inner.y - back.outer.y
-  x * x + y * y
-}
-
-// Whether the wedges are at least this deep on the walking line. They never equal a whole length.
-spec fn wedges_reach(stair: Stair, length: Int) -> Bool {
-  chord_reaches(stair.layout.fan, stair.pivot.inner + stair.pivot.outer, length)
-}
-
-spec fn is_deep_enough(stair: Stair, step: Step, back: Edge) -> Bool {
-  job = stair.job
-  if step.kind is :landing { return job.stair_width >= job.min_going }
-  if step.kind is :wedge { return wedges_reach(stair, job.min_going) }
-  doubled_depth_squared(step.nosing, back) >= 4 * job.min_going * job.min_going
-}
-
-spec fn is_shallow_enough(stair: Stair, step: Step, back: Edge) -> Bool {
-  most = stair.job.max_going else return true
-  if step.kind is :wedge { return not wedges_reach(stair, most) }
-  step.kind is :landing or doubled_depth_squared(step.nosing, back) <= 4 * most * most
-}
-
-spec fn is_wide_at_narrow_end(job: Job, step: Step, back: Edge) -> Bool {
-  x = step.nosing.inner.x - back.inner.x
-  y = step.nosing.inner.y - back.inner.y
-  step.kind is not :wedge or x * x + y * y >= job.narrow_end * job.narrow_end
-}
-
-spec fn is_in_space(job: Job, step: Step, limit: Limit) -> Bool {
-  edge_is_in_space(job, step.nosing, limit)
-    and every corner in step.corners { edge_is_in_space(job, corner, limit) }
-}
-
-spec fn edge_is_in_space(job: Job, edge: Edge, limit: Limit) -> Bool {
-  match limit {
-    :length => edge.inner.x <= job.length and edge.outer.x <= job.length
-    :width => edge.inner.y <= job.width and edge.outer.y <= job.width
-    :overrun => edge.inner.x >= 0 and edge.inner.y >= 0 and edge.outer.x >= 0 and edge.outer.y >= 0
-    else => true
-  }
-}
-
-// Whether both ends of step 1's nosing are at least this far from the edge of the space that it
-// faces.
-spec fn has_clear_floor(stair: Stair, least: Int) -> Bool {
-  first = stair.steps.first() else return true
-  Edge { inner, outer } = first.nosing
-  match stair.layout.shape {
-    :straight => inner.x + least <= stair.job.length and outer.x + least <= stair.job.length
-    :quarter_landing | :quarter_wedges => {
-      inner.y + least <= stair.job.width and outer.y + least <= stair.job.width
-    }
-    :half_landing | :half_wedges => inner.x - least >= 0 and outer.x - least >= 0
   }
 }
 

@@ -2,8 +2,9 @@
 import ./choices { Assumption, Choices }
 import ./headroom
 import ./job { Job, Length }
-import ./limits { Breach, Limit, Offer, can_stand, names, quotes_the_job }
+import ./limits { Breach, Offer, names, quotes_the_job }
 import ./rise { StepCount, max_steps }
+import ./rules { Limit, can_stand }
 
 // A student's Seat figures, from the bottom up, for every step but the last.
 pub data Seats { figures: List<Length> } where 1 <= figures.size < max_steps
@@ -71,7 +72,7 @@ spec fn Seats.are_even(self, job: Job) -> Bool {
 }
 
 spec fn Seats.keep_height(self, job: Job, limit: Limit) -> Bool {
-  every step in 1..@figures.size + 2 { limits.is_allowed_height(job, @height(job, step), limit) }
+  every step in 1..@figures.size + 2 { rules.is_allowed_height(job, @height(job, step), limit) }
 }
 
 // The limits on depth and space are about the plan, which is the offer's and so keeps them.
