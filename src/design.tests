@@ -1,4 +1,5 @@
 import ./headroom
+import ./measure
 import ./samples { AnyStair, house, wedge_depth }
 
 fn in_space(length: Length, width: Length) -> Layout {
@@ -121,11 +122,11 @@ test "a layout that only just fits also fits with shallower treads" (
   less: Slack,
 ) {
   stair = sample.offer().stair
-  reach = limits.footprint(stair.steps)
+  reach = measure.footprint(stair.steps)
   var deepest: Int = sample.going
   for at, step in stair.steps {
     if step.kind is not :wedge { continue }
-    deepest = max(deepest, limits.depth_range(stair, step, stair.steps[at + 1].nosing).1)
+    deepest = max(deepest, measure.depth_range(stair, step, stair.steps[at + 1].nosing).1)
   }
 
   going = max(sample.going - less, stair.job.setback() + 1)
@@ -439,14 +440,14 @@ test "deeper treads don't help a half turn whose flights are as long as each oth
 
 test "a stair that only just fits is found from its clear floor" (sample: AnyStair, less: Slack) {
   placed = sample.offer().stair
-  reach = limits.footprint(placed.steps)
+  reach = measure.footprint(placed.steps)
   job = Job {
     ..placed.job,
     length: max(reach.length + if sample.shape is :straight { 300 } else { 0 }, 1),
     min_going: max(sample.going - less, placed.job.setback() + 1),
   }
 
-  clear_floor = Length.of(limits.clear_floor(lay_out(job, placed.layout))) else return
+  clear_floor = Length.of(measure.clear_floor(lay_out(job, placed.layout))) else return
   choices = Choices {
     shape: sample.shape,
     steps: placed.layout.count,
@@ -454,7 +455,7 @@ test "a stair that only just fits is found from its clear floor" (sample: AnySta
   }
 
   found = design(Job { ..job, clear_floor }, choices).stair
-  expect limits.clear_floor(found) >= clear_floor
+  expect measure.clear_floor(found) >= clear_floor
 }
 
 type ClearFloor = Int where 1 <= it <= 2000

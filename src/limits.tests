@@ -94,7 +94,7 @@ test "each shape's clear floor is toward the edge that it faces, and exactly tha
 }
 
 test "a single step's clear floor is from the upper floor's nosing" {
-  expect clear_floor(lay_out(house(), Layout { ..straight, count: 1 })) == 4460
+  expect measure.clear_floor(lay_out(house(), Layout { ..straight, count: 1 })) == 4460
 }
 
 test "a nosing that's past the edge has no clear floor" {

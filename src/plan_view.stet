@@ -1,6 +1,7 @@
 // Draws the stair from above, with the space and the ceiling opening.
 import ./geometry { Edge, Point }
 import ./limits { Offer }
+import ./measure
 import ./report
 import ./sheet { Area, Note, Sheet, Spot, View, drawing_area, scale_to_fit }
 import ./stair { Stair }
@@ -119,7 +120,7 @@ fn draw_pivot(edit page: Sheet, view: View, stair: Stair) {
 // space's are on the other two sides, outside any for the clear floor.
 fn draw_dimensions(edit page: Sheet, view: View, stair: Stair, hand: Hand) {
   job = stair.job
-  reach = limits.footprint(stair.steps)
+  reach = measure.footprint(stair.steps)
   origin = corner(view, 0, 0)
   far = corner(view, max(job.length, job.opening_length), max(job.width, job.opening_width))
   outward = if hand is :left { -9.0 } else { 9.0 }
@@ -178,7 +179,7 @@ fn draw_clear_floor(edit page: Sheet, view: View, stair: Stair, through: Spot) {
     else => (spot(view, outer), corner(view, 0, outer.y))
   }
 
-  label = "clear floor {limits.clear_floor(stair)}"
+  label = "clear floor {measure.clear_floor(stair)}"
   if stair.layout.shape.quarters == 1 {
     page.height_dimension(start, end, through.x, label, shift: label_shift(label, start.y - end.y))
   } else {

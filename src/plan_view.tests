@@ -76,7 +76,7 @@ test "the space and the opening are drawn, and dimensioned" (sample: AnyStair, h
   expect outlines(plan, ["opening"]) is [opening]
     and ruler.finds(opening, from_corner(job.opening_length, job.opening_width))
 
-  reach = limits.footprint(offer.stair.steps)
+  reach = measure.footprint(offer.stair.steps)
   for (words, start, end) in [
     ("stair {reach.length}", (0, 0), (reach.length, 0)),
     ("stair {reach.width}", (0, 0), (0, reach.width)),

@@ -5,6 +5,7 @@ import ./choices { Assumption, Choices }
 import ./design { Miss, Refusal }
 import ./headroom
 import ./limits { Breach, Offer }
+import ./measure
 import ./rise { max_steps }
 import ./seats { Verdict }
 import ./stair { Shape, Stair }
@@ -13,7 +14,7 @@ import ./wedge_boards { Side, barely_seated, least_seat, unseated }
 // The stair's main figures, each with its name.
 pub fn summary(stair: Stair) -> List<(Text, Text)> {
   job = stair.job
-  reach = limits.footprint(stair.steps)
+  reach = measure.footprint(stair.steps)
   var figures: List<(Text, Text)> = [
     ("Stair", "{stair.layout.shape.title}, {job.stair_width} wide"),
     ("Total rise", "{job.total_rise()} between the finished floors"),
@@ -31,7 +32,7 @@ pub fn summary(stair: Stair) -> List<(Text, Text)> {
 
   figures.push(("Floor space", "{reach.length} x {reach.width}, in {job.length} x {job.width}"))
   if job.clear_floor is some(least) {
-    ahead = limits.clear_floor(stair)
+    ahead = measure.clear_floor(stair)
     figures.push(("Clear floor", "{ahead} in front of step 1, and the limit is {least}"))
   }
 
@@ -58,8 +59,8 @@ fn wedge_sizes(stair: Stair) -> Text {
   var depths = List<Int>(), ends = List<Int>()
   for at, step in stair.steps {
     if step.kind is not :wedge { continue }
-    depths.push(limits.depth_range(stair, step, stair.steps[at + 1].nosing).0)
-    ends.push(limits.narrow_end(step, stair.steps[at + 1].nosing))
+    depths.push(measure.depth_range(stair, step, stair.steps[at + 1].nosing).0)
+    ends.push(measure.narrow_end(step, stair.steps[at + 1].nosing))
   }
 
   "{depths.size}, {spread(depths)} deep, {spread(ends)} at the narrow end"

@@ -5,6 +5,7 @@ import ./geometry { Point }
 import ./headroom
 import ./job { Job }
 import ./limits { Offer }
+import ./measure
 import ./stair { Fan, Layout, Shape, Stair, lay_out }
 
 // A house with room for a straight stair. Its total rise is 2,705 mm, and its ceiling is at 2,435.
@@ -114,7 +115,7 @@ pub fn AnyStair.offer(self) -> Offer {
   is_swapped = @shape.quarters == 2 and @below > @above
   drawn =
     (if is_swapped { AnyStair { ..self, below: @above, above: @below } } else { self }).stair()
-  reach = limits.footprint(drawn.steps)
+  reach = measure.footprint(drawn.steps)
   var job = Job {
     ..drawn.job,
     length: reach.length + 300,
