@@ -80,7 +80,7 @@ fn allowed_counts(job: Job) -> List<StepCount> {
 
   var counts = List<StepCount>()
   for count in 1..=max_steps {
-    if limits.height_breaches(job, count).is_empty() { counts.push(count) }
+    if limits.step_count_breaches(job, count).is_empty() { counts.push(count) }
   }
 
   counts
@@ -237,7 +237,7 @@ fn height_misses(job: Job, choices: Choices, first: Shape) -> List<Miss> {
   fewest = if choices.describe_a_turn() { choices.fewest_steps(first) } else { 1 }
   nearest_counts(job, fewest).map(count => {
     layout = choices.lowest_turn(first, count, starting_going(job, choices))
-    breaches = limits.height_breaches(job, count) + limits.going_breaches(job, layout)
+    breaches = limits.step_count_breaches(job, count) + limits.going_breaches(job, layout)
     Miss { shape: none, count, breaches }
   })
 }

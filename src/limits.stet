@@ -35,8 +35,15 @@ pub proof fn nobody_hits_their_head(offer: Offer, at: Int) {
     can_stand(job, corner.inner, level) and can_stand(job, corner.outer, level)
   }
 
-  prove every span in offer.stair.pitch {
-    can_stand(job, span.start.inner, span.low) and can_stand(job, span.start.outer, span.low)
+  can_stand_where_clear(job, offer.stair.pitch)
+}
+
+// Turns the headroom over a pitch surface into headroom at its edges, which include the nosings.
+pub proof fn can_stand_where_clear(job: Job, pitch: [Span]) {
+  claim every span in pitch {
+    if headroom.is_clear(job, span) {
+      can_stand(job, span.start.inner, span.low) and can_stand(job, span.start.outer, span.low)
+    }
   } by {
     headroom.is_clear_at_its_start(job, span)
   }
@@ -72,7 +79,7 @@ pub fn breaches(stair: Stair) -> List<Breach> {
   claim result.is_empty() == keeps_limits(stair)
   claim quotes_the_job(stair.job, result)
 
-  height_breaches(stair.job, stair.layout.count)
+  step_count_breaches(stair.job, stair.layout.count)
     + depth_breaches(stair)
     + space_breaches(stair.job, stair.steps)
     + clear_floor_breaches(stair)
@@ -87,14 +94,16 @@ fn at_most(limit: Limit, actual: Int, allowed: Int) -> List<Breach> {
   if actual > allowed { [Breach { limit, actual, allowed }] } else { [] }
 }
 
-pub fn height_breaches(job: Job, count: StepCount) -> List<Breach> {
+// The limits on height that are broken if the total rise is shared among this many steps.
+pub fn step_count_breaches(job: Job, count: StepCount) -> List<Breach> {
   claim every limit: Limit { names(result, limit) == not keeps_height(job, count, limit) }
   claim quotes_the_job(job, result)
 
-  breaches_by_heights(job, rise.step_heights(job, count))
+  step_height_breaches(job, rise.step_heights(job, count))
 }
 
-pub fn breaches_by_heights(job: Job, heights: [Int]) -> List<Breach> {
+// The limits that steps of these heights break, whether they're the program's or a student's.
+pub fn step_height_breaches(job: Job, heights: [Int]) -> List<Breach> {
   claim every limit: Limit {
     names(result, limit) == not every height in heights { is_allowed_height(job, height, limit) }
   }

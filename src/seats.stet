@@ -116,18 +116,12 @@ pub fn judge(offer: Offer, seats: Seats, choices: Choices) -> Verdict {
   })
 
   pitch = stair.pitch_through(seats.levels(job))
-  prove every span in pitch {
-    if headroom.is_clear(job, span) {
-      can_stand(job, span.start.inner, span.low) and can_stand(job, span.start.outer, span.low)
-    }
-  } by {
-    headroom.is_clear_at_its_start(job, span)
-  }
+  proof limits.can_stand_where_clear(job, pitch)
 
   Verdict {
     rows,
     assumed: choices.assumed(stair.layout),
     is_even: heights.all(a => heights.all(b => a - b <= 1)),
-    breaches: limits.breaches_by_heights(job, heights) + limits.headroom_breaches(job, pitch),
+    breaches: limits.step_height_breaches(job, heights) + limits.headroom_breaches(job, pitch),
   }
 }
