@@ -17,7 +17,7 @@ pub fn draw(offer: Offer) -> Text {
   flights = boards.flight_boards(stair)
   wedges = wedge_boards.wedge_boards(stair).filter(board => board.side is :outer)
   rows = flights.size + min(wedges.size, 1)
-  warnings = report.seat_warnings(stair).map(words => Note { words, is_warning: true })
+  warnings = report.wedge_warnings(stair).map(words => Note { words, is_warning: true })
   row_height = (234.0 - sheet.extra_room_for_notes(warnings.size)) / F64(max(rows, 1))
 
   var page = Sheet()
@@ -96,13 +96,13 @@ fn draw_flight(edit page: Sheet, view: View, board: Board) {
   _ = label_below(edit page, view.at(0.0, F64(board.width)).y, below)
 }
 
-fn length(board: WedgeBoard) -> Int { board.seats[board.seats.size - 1].end }
+fn length(board: WedgeBoard) -> Int { board.notches[board.notches.size - 1].end }
 
-fn top(board: WedgeBoard) -> Int { board.seats[board.seats.size - 1].height }
+fn top(board: WedgeBoard) -> Int { board.notches[board.notches.size - 1].height }
 
 // Enough to leave the throat below the lowest seat, unless the board meets the subfloor first.
 fn depth(stair: Stair, board: WedgeBoard) -> Int {
-  top(board) - max(board.seats[0].height - stair.job.throat, 0)
+  top(board) - max(board.notches[0].height - stair.job.throat, 0)
 }
 
 // At a small scale, a board's labels reach past its gap, and the next board starts after them.
@@ -115,18 +115,18 @@ fn draw_wedges(edit page: Sheet, row: View, stair: Stair, wedges: [WedgeBoard]) 
     page.shape("structure", view.rectangle(0.0, right, 0.0, bottom))
 
     var outline: List<Spot> = [view.at(right, bottom), view.at(0.0, bottom)]
-    for seat in board.seats {
-      inset = F64(top(board) - seat.height)
-      outline.append([view.at(F64(seat.start), inset), view.at(F64(seat.end), inset)])
+    for notch in board.notches {
+      inset = F64(top(board) - notch.height)
+      outline.append([view.at(F64(notch.start), inset), view.at(F64(notch.end), inset)])
     }
 
     page.shape("turn", outline)
     var marks = List<(Spot, Text)>()
-    for seat in board.seats {
-      inset = top(board) - seat.height
-      marks.push((view.at(F64(seat.end), F64(inset)), mark_label(F64(seat.end), F64(inset))))
-      middle = view.at(F64(seat.start + seat.end) / 2.0, F64(inset))
-      page.text("small", middle.moved(0.0, 1.9), "{seat.step}")
+    for notch in board.notches {
+      inset = top(board) - notch.height
+      marks.push((view.at(F64(notch.end), F64(inset)), mark_label(F64(notch.end), F64(inset))))
+      middle = view.at(F64(notch.start + notch.end) / 2.0, F64(inset))
+      page.text("small", middle.moved(0.0, 1.9), "{notch.step}")
     }
 
     past_marks = label_below(edit page, view.at(0.0, bottom).y, marks)

@@ -100,7 +100,7 @@ test "a flight's board is drawn to scale, with the marks that are printed" (samp
   }
 }
 
-test "a wedge's outer board is drawn to scale, with its seats and its throat" (sample: AnyStair) {
+test "a wedge's outer board is drawn to scale, with its notches and its throat" (sample: AnyStair) {
   offer = sample.offer()
   drawing = draw(offer)
   outer = wedge_boards.wedge_boards(offer.stair).filter(board => board.side is :outer)
@@ -109,20 +109,21 @@ test "a wedge's outer board is drawn to scale, with its seats and its throat" (s
   expect drawn.size == outer.size
   for at, board in outer {
     ruler = Ruler { origin: blanks[at][0], scale: row_scales(drawing).last() else 0 }
-    last = board.seats[board.seats.size - 1]
-    insets = board.seats.map(seat => offer.stair.level(last.step) - offer.stair.level(seat.step))
-    (long, deep) = (F64(last.end), F64(insets[0] + min(sample.throat, board.seats[0].height)))
+    last = board.notches[board.notches.size - 1]
+    insets =
+      board.notches.map(notch => offer.stair.level(last.step) - offer.stair.level(notch.step))
+    (long, deep) = (F64(last.end), F64(insets[0] + min(sample.throat, board.notches[0].height)))
     expect drawing.contains(">{board.title}: {long} x {deep}</text>")
     expect ruler.finds(blanks[at], rectangle(0.0, long, 0.0, deep))
     expect ruler.finds(drawn[at][..2], [(long, deep), (0.0, deep)])
-    expect drawn[at].size == 2 + 2 * board.seats.size
-    for index, seat in board.seats {
+    expect drawn[at].size == 2 + 2 * board.notches.size
+    for index, notch in board.notches {
       ends = drawn[at][2 + 2 * index..4 + 2 * index]
       inset = insets[index]
-      expect ruler.finds(ends, [(F64(seat.start), F64(inset)), (F64(seat.end), F64(inset))])
-      expect is_labeled(drawing, ends[1], F64(seat.end), F64(inset))
+      expect ruler.finds(ends, [(F64(notch.start), F64(inset)), (F64(notch.end), F64(inset))])
+      expect is_labeled(drawing, ends[1], F64(notch.end), F64(inset))
       expect labels(drawing).any(label => {
-        label.words == "{seat.step}"
+        label.words == "{notch.step}"
           and ends[0].x <= label.at.x <= ends[1].x
           and 0.0 < label.at.y - ends[0].y < 2.0
       })
@@ -130,7 +131,9 @@ test "a wedge's outer board is drawn to scale, with its seats and its throat" (s
   }
 }
 
-test "no board reaches below the subfloor when its seats are at their heights" (sample: AnyStair) {
+test "no board reaches below the subfloor when its notches are at their heights" (
+  sample: AnyStair,
+) {
   offer = sample.offer()
   for board in boards.flight_boards(offer.stair) {
     expect board.marks.all(mark => mark.height >= 0.0)
@@ -141,7 +144,7 @@ test "no board reaches below the subfloor when its seats are at their heights" (
     if board.side is :inner { continue }
     size = words.first_where(label => label.starts_with("{board.title}: ")) else panic("it's drawn")
     deep = number(size.cut_last(' ').1 else panic("it has a depth"))
-    expect board.seats.any(seat => seat.height >= deep)
+    expect board.notches.any(notch => notch.height >= deep)
   }
 }
 

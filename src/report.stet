@@ -132,7 +132,7 @@ fn support_line(amount: Str, side: Side, steps: [Int]) -> Text? {
 }
 
 // A line for each side of the turn that leaves any wedge with no seat, and then with too little.
-pub fn seat_warnings(stair: Stair) -> List<Text> {
+pub fn wedge_warnings(stair: Stair) -> List<Text> {
   found = wedge_boards.wedge_boards(stair)
   missing = Side.all.filter_map(side => support_line("no", side, unseated(stair, found, side)))
   short = Side.all.filter_map(side => {
@@ -145,12 +145,12 @@ pub fn seat_warnings(stair: Stair) -> List<Text> {
 fn wedge_table(stair: Stair) -> Text {
   var rows: List<List<Text>> = [["Board", "Step", "From", "To", "Seat"]]
   for board in wedge_boards.wedge_boards(stair) {
-    for seat in board.seats {
-      rows.push([board.title, "{seat.step}", "{seat.start}", "{seat.end}", "{seat.height}"])
+    for notch in board.notches {
+      rows.push([board.title, "{notch.step}", "{notch.start}", "{notch.end}", "{notch.height}"])
     }
   }
 
-  warnings = seat_warnings(stair).map(line => "{line}\n").join("")
+  warnings = wedge_warnings(stair).map(line => "{line}\n").join("")
   """
     WEDGE BOARDS
     These stand level along the two sides of the turn, and are numbered from the bottom up.

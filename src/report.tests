@@ -96,8 +96,8 @@ test "the wedge boards' table has each cut, at its step's bare seat" (sample: An
   offer = sample.offer()
   printed = offer_text(offer)
   steps = step_rows(printed)
-  expected = wedge_boards.wedge_boards(offer.stair).flat_map(board => board.seats.map(seat => {
-    [board.title] + [seat.step, seat.start, seat.end, steps[seat.step - 1].seat].map(n => "{n}")
+  expected = wedge_boards.wedge_boards(offer.stair).flat_map(board => board.notches.map(notch => {
+    [board.title] + [notch.step, notch.start, notch.end, steps[notch.step - 1].seat].map(n => "{n}")
   }))
 
   found = tables(printed, reading.wedges_header)
@@ -187,7 +187,7 @@ test "a wedge is named exactly when its rows on a side add up to under 25" (
 
 test "one wedge with no seat gets the same words" {
   layout = Layout { shape: :half_wedges, fan: :four, count: 15, going: 250, below: 2 }
-  expect seat_warnings(lay_out(Job { ..house(), stair_width: 1250, narrow_end: 15 }, layout)) == [
+  expect wedge_warnings(lay_out(Job { ..house(), stair_width: 1250, narrow_end: 15 }, layout)) == [
     "Steps with no inner seat, which need other support there: 7",
     "Steps with under 25 of inner seat, which need other support there: 4, 5, 8, 9, 10",
   ]
@@ -203,7 +203,7 @@ test "wedges with no outer seat are named first" {
 }
 
 test "short seats are named after missing ones, with the outer side first" {
-  expect seat_warnings(samples.most_warnings().stair) == [
+  expect wedge_warnings(samples.most_warnings().stair) == [
     "Steps with no outer seat, which need other support there: 3, 4, 5, 6, 7, 8, 9",
     "Steps with no inner seat, which need other support there: 3, 4, 5, 6, 7, 8, 9",
     "Steps with under 25 of outer seat, which need other support there: 10",

@@ -9,21 +9,21 @@ pub table Side | title: Str {
   inner        | "Inner"
 }
 
-// A level cut that carries a step. `start` and `end` are from the board's lower end, on the face
+// A level cut that carries a wedge. `start` and `end` are from the board's lower end, on the face
 // that's at the side of the stair, and `height` is from the lower subfloor.
-pub data Seat { step: Int, start: Int, end: Int, height: Int } where start < end
+pub data Notch { step: Int, start: Int, end: Int, height: Int } where start < end
 
-pub data WedgeBoard { side: Side, title: Text, seats: List<Seat> } where not seats.is_empty()
+pub data WedgeBoard { side: Side, title: Text, notches: List<Notch> } where not notches.is_empty()
 
-// A straight piece of one side of the turn. It's parallel to a wall.
-type Leg { start: Point, end: Point } where start != end
+// A straight piece of one side of the turn, where a board's face goes. It's parallel to a wall.
+type Face { start: Point, end: Point } where start != end
 
-fn Leg.length(self) -> Int { (@end.x - @start.x).abs() + (@end.y - @start.y).abs() }
+fn Face.length(self) -> Int { (@end.x - @start.x).abs() + (@end.y - @start.y).abs() }
 
-fn Leg.direction(self) -> (Int, Int) { ((@end.x - @start.x).sign(), (@end.y - @start.y).sign()) }
+fn Face.direction(self) -> (Int, Int) { ((@end.x - @start.x).sign(), (@end.y - @start.y).sign()) }
 
-// How far behind a nosing, toward the top of the stair, the point `distance` along this leg is.
-fn Leg.behind(self, nosing: Edge, distance: Int) -> F64 {
+// How far behind a nosing, toward the top of the stair, the point `distance` along this face is.
+fn Face.behind(self, nosing: Edge, distance: Int) -> F64 {
   (dx, dy) = @direction()
   x = @start.x + dx * distance - nosing.inner.x
   y = @start.y + dy * distance - nosing.inner.y
@@ -36,16 +36,16 @@ fn end_of(edge: Edge, side: Side) -> Point {
   if side is :outer { edge.outer } else { edge.inner }
 }
 
-fn legs(stair: Stair, side: Side) -> List<Leg> {
-  var found = List<Leg>()
+fn faces(stair: Stair, side: Side) -> List<Face> {
+  var found = List<Face>()
   for span in stair.pitch {
     start = end_of(span.start, side)
     end = end_of(span.end, side)
     if span.step == 0 or stair.steps[span.step - 1].kind is not :wedge or start == end { continue }
 
-    piece = Leg { start, end }
+    piece = Face { start, end }
     if found.last() is some(last) and last.direction() == piece.direction() {
-      found[found.size - 1] = Leg { start: last.start, end }
+      found[found.size - 1] = Face { start: last.start, end }
     } else {
       found.push(piece)
     }
@@ -61,7 +61,7 @@ pub fn wedge_boards(stair: Stair) -> List<WedgeBoard> {
 
 spec fn has_seat(found: [WedgeBoard], side: Side, step: Int) -> Bool {
   any board in found {
-    board.side == side and any seat in board.seats { seat.step == step }
+    board.side == side and any notch in board.notches { notch.step == step }
   }
 }
 
@@ -87,7 +87,7 @@ pub fn unseated(stair: Stair, found: [WedgeBoard], side: Side) -> List<Int> {
 }
 
 fn WedgeBoard.carries(self, side: Side, step: Int) -> Bool {
-  @side == side and @seats.any(seat => seat.step == step)
+  @side == side and @notches.any(notch => notch.step == step)
 }
 
 // A wedge needs other support on a side where it has less seat than this.
@@ -97,7 +97,11 @@ pub const least_seat = 25
 fn seat_length(found: [WedgeBoard], side: Side, step: Int) -> Int {
   found
     .filter(board => board.side == side)
-    .sum(board => board.seats.filter(seat => seat.step == step).sum(seat => seat.end - seat.start))
+    .sum(
+      board => board.notches
+        .filter(notch => notch.step == step)
+        .sum(notch => notch.end - notch.start)
+    )
 }
 
 // The numbers of the wedges that have some seat on one side, but too little, from the bottom up.
@@ -127,46 +131,46 @@ pub proof fn an_unlisted_wedge_has_enough_seat(
 fn boards_on(stair: Stair, side: Side) -> List<WedgeBoard> {
   setback = stair.job.setback()
   last_wedge = stair.layout.below + stair.layout.turn_treads()
-  pieces = legs(stair, side)
+  pieces = faces(stair, side)
   var found = List<WedgeBoard>(), step = stair.layout.below + 1
-  for at, leg in pieces {
+  for at, face in pieces {
     // The turn's boards reach from riser cut to riser cut, a setback behind the nosings.
     origin = if at == 0 { setback } else { 0 }
-    end = leg.length() + if at == pieces.size - 1 { setback } else { 0 }
-    var seats = List<Seat>(), start = origin
+    end = face.length() + if at == pieces.size - 1 { setback } else { 0 }
+    var notches = List<Notch>(), start = origin
     while start < end {
       // Near the pivot, risers can meet before they reach the side, so the next one to cross it
       // isn't always the next one up.
       next = List
         .filled_by(last_wedge - step, above => step + 1 + above)
         .filter_map(later => {
-          (try riser_cut(leg, stair.steps[later - 1].nosing, setback, start, end), later)
+          (try riser_cut(face, stair.steps[later - 1].nosing, setback, start, end), later)
         })
         .min()
 
       (stop, next_step) = next else (end, step)
       if stop > start {
         height = stair.seat_height(step)
-        seats.push(Seat { step, start: start - origin, end: stop - origin, height })
+        notches.push(Notch { step, start: start - origin, end: stop - origin, height })
       }
 
       step = next_step
       start = stop
     }
 
-    if not seats.is_empty() {
-      found.push(WedgeBoard { side, title: "{side.title} {found.size + 1}", seats })
+    if not notches.is_empty() {
+      found.push(WedgeBoard { side, title: "{side.title} {found.size + 1}", notches })
     }
   }
 
   found
 }
 
-// Where the riser that's `setback` behind a nosing crosses a leg, between `start` and `end`. It's
+// Where the riser that's `setback` behind a nosing crosses a face, between `start` and `end`. It's
 // none if it doesn't cross there.
-fn riser_cut(leg: Leg, nosing: Edge, setback: Int, start: Int, end: Int) -> Int? {
-  at_start = leg.behind(nosing, start) - F64(setback)
-  at_end = leg.behind(nosing, end) - F64(setback)
+fn riser_cut(face: Face, nosing: Edge, setback: Int, start: Int, end: Int) -> Int? {
+  at_start = face.behind(nosing, start) - F64(setback)
+  at_end = face.behind(nosing, end) - F64(setback)
   if at_start >= 0.0 { return start }
   if at_end < 0.0 { return none }
   start + nearest_mm(F64(end - start) * at_start / (at_start - at_end))

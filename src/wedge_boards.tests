@@ -6,7 +6,7 @@ const turn = Layout { shape: :quarter_wedges, fan: :four, count: 15, going: 250,
 
 fn cuts(job: Job, layout: Layout = turn) -> List<List<(Int, Int, Int)>> {
   wedge_boards(lay_out(job, layout))
-    .map(board => board.seats.map(seat => (seat.step, seat.start, seat.end)))
+    .map(board => board.notches.map(notch => (notch.step, notch.start, notch.end)))
 }
 
 test "with no setback, the cuts are below the nosings" {
@@ -40,19 +40,22 @@ test "each wedge, and nothing else, is carried on both sides at its height" (sam
   stair = AnyStair { ..sample, nosing: 25, riser_board: 15, narrow_end: 50 }.stair()
   job = stair.job
   for side in Side.all {
-    seats = wedge_boards(stair).filter(board => board.side == side).flat_map(board => board.seats)
-    expect seats.all(seat => seat.height - job.lower_finish + job.tread == stair.level(seat.step))
-    expect seats.map(seat => seat.step).is_sorted()
+    notches =
+      wedge_boards(stair).filter(board => board.side == side).flat_map(board => board.notches)
+    expect notches.all(
+      notch => notch.height - job.lower_finish + job.tread == stair.level(notch.step)
+    )
+    expect notches.map(notch => notch.step).is_sorted()
     for at, step in stair.steps {
-      expect seats.any(seat => seat.step == at + 1) == (step.kind is :wedge)
+      expect notches.any(notch => notch.step == at + 1) == (step.kind is :wedge)
     }
   }
 }
 
-test "a board's seats follow one another with no gaps" (sample: AnyStair) {
+test "a board's notches follow one another with no gaps" (sample: AnyStair) {
   for board in wedge_boards(sample.stair()) {
-    expect board.seats[0].start == 0
-    for at in 1..board.seats.size { expect board.seats[at].start == board.seats[at - 1].end }
+    expect board.notches[0].start == 0
+    for at in 1..board.notches.size { expect board.notches[at].start == board.notches[at - 1].end }
   }
 }
 
@@ -93,7 +96,7 @@ fn Place.behind(self, mark: Int, nosing: Edge) -> F64 {
     - F64(@start.y + @dy * mark - nosing.inner.y) * heading.cos()
 }
 
-test "each seat begins at its own riser, and ends before any higher one" (sample: AnyStair) {
+test "each notch begins at its own riser, and ends before any higher one" (sample: AnyStair) {
   stair = sample.stair()
   job = stair.job
   setback = F64(job.nosing + job.riser_board)
@@ -101,29 +104,29 @@ test "each seat begins at its own riser, and ends before any higher one" (sample
   for side in Side.all {
     found = wedge_boards(stair).filter(board => board.side == side)
     expected = places(stair, side)
-    expect found.map(board => board.seats[board.seats.size - 1].end)
+    expect found.map(board => board.notches[board.notches.size - 1].end)
       == expected.map(place => place.length)
 
     // A side that turns its corner before the first riser passes in front of some risers, and there
-    // a seat just carries on.
+    // a notch just carries on.
     is_tight = expected.size == sample.shape.quarters
     var reached = stair.layout.below + 1
     for at, board in found {
       expect board.title == "{side.title} {at + 1}"
-      for seat in board.seats {
-        expect reached <= seat.step <= above_turn and seat.start < seat.end
-        expect seat.height - job.lower_finish + job.tread == stair.level(seat.step)
-        for mark in [seat.start, seat.end] {
-          if not is_tight or (seat.step > reached and mark == seat.start) {
-            expect expected[at].behind(mark, stair.steps[seat.step - 1].nosing) > setback - 0.51
+      for notch in board.notches {
+        expect reached <= notch.step <= above_turn and notch.start < notch.end
+        expect notch.height - job.lower_finish + job.tread == stair.level(notch.step)
+        for mark in [notch.start, notch.end] {
+          if not is_tight or (notch.step > reached and mark == notch.start) {
+            expect expected[at].behind(mark, stair.steps[notch.step - 1].nosing) > setback - 0.51
           }
 
-          for higher in stair.steps[seat.step..above_turn + 1] {
+          for higher in stair.steps[notch.step..above_turn + 1] {
             expect expected[at].behind(mark, higher.nosing) < setback + 0.51
           }
         }
 
-        reached = seat.step
+        reached = notch.step
       }
     }
   }
