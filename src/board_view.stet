@@ -3,7 +3,6 @@ import ./boards { Board, nearest_tenth }
 import ./limits { Offer }
 import ./report
 import ./sheet { Area, Note, Sheet, Spot, View, scale_to_fit }
-import ./stair { Stair }
 import ./wedge_boards { WedgeBoard }
 
 // The least gap between two wedge boards, in the building's millimeters.
@@ -14,6 +13,7 @@ const label_spacing = 3.6
 
 pub fn draw(offer: Offer) -> Text {
   stair = offer.stair
+  throat = stair.job.throat
   flights = boards.flight_boards(stair)
   wedges = wedge_boards.wedge_boards(stair).filter(board => board.side is :outer)
   rows = flights.size + min(wedges.size, 1)
@@ -27,11 +27,11 @@ pub fn draw(offer: Offer) -> Text {
     draw_flight(edit page, view, board)
   }
 
-  if wedges.map(board => depth(stair, board)).max() is some(deepest) {
+  if wedges.map(board => board.depth(throat)).max() is some(deepest) {
     heading = "Wedges: the outer boards, which stand level. The inner ones are in marks.txt"
-    total = wedges.sum(board => length(board) + gap) - gap
+    total = wedges.sum(board => board.length() + gap) - gap
     view = begin_row(edit page, rows - 1, row_height, heading, total, deepest)
-    draw_wedges(edit page, view, stair, wedges)
+    draw_wedges(edit page, view, wedges, throat)
   }
 
   if rows == 0 {
@@ -96,41 +96,32 @@ fn draw_flight(edit page: Sheet, view: View, board: Board) {
   _ = label_below(edit page, view.at(0.0, F64(board.width)).y, below)
 }
 
-fn length(board: WedgeBoard) -> Int { board.notches[board.notches.size - 1].end }
-
-fn top(board: WedgeBoard) -> Int { board.notches[board.notches.size - 1].height }
-
-// Enough to leave the throat below the lowest seat, unless the board meets the subfloor first.
-fn depth(stair: Stair, board: WedgeBoard) -> Int {
-  top(board) - max(board.notches[0].height - stair.job.throat, 0)
-}
-
 // At a small scale, a board's labels reach past its gap, and the next board starts after them.
-fn draw_wedges(edit page: Sheet, row: View, stair: Stair, wedges: [WedgeBoard]) {
+fn draw_wedges(edit page: Sheet, row: View, wedges: [WedgeBoard], throat: Int) {
   var left = row.at(0.0, 0.0).x
   for board in wedges {
     view = row.starting_at(left)
-    right = F64(length(board))
-    bottom = F64(depth(stair, board))
+    right = F64(board.length())
+    bottom = F64(board.depth(throat))
     page.shape("structure", view.rectangle(0.0, right, 0.0, bottom))
 
     var outline: List<Spot> = [view.at(right, bottom), view.at(0.0, bottom)]
     for notch in board.notches {
-      inset = F64(top(board) - notch.height)
+      inset = F64(board.top() - notch.height)
       outline.append([view.at(F64(notch.start), inset), view.at(F64(notch.end), inset)])
     }
 
     page.shape("turn", outline)
     var marks = List<(Spot, Text)>()
     for notch in board.notches {
-      inset = top(board) - notch.height
+      inset = board.top() - notch.height
       marks.push((view.at(F64(notch.end), F64(inset)), mark_label(F64(notch.end), F64(inset))))
       middle = view.at(F64(notch.start + notch.end) / 2.0, F64(inset))
       page.text("small", middle.moved(0.0, 1.9), "{notch.step}")
     }
 
     past_marks = label_below(edit page, view.at(0.0, bottom).y, marks)
-    size = "{board.title}: {length(board)} x {depth(stair, board)}"
+    size = "{board.title}: {board.length()} x {board.depth(throat)}"
     page.text("left", view.at(0.0, 0.0).moved(0.0, -3.0), size)
     past_size = left + sheet.text_width(size) + label_spacing
     left = max(view.at(right + F64(gap), 0.0).x, max(past_marks, past_size))

@@ -9,7 +9,8 @@ import ./measure
 import ./rise { max_steps }
 import ./seats { Verdict }
 import ./stair { Shape, Stair }
-import ./wedge_boards { Side, barely_seated, least_seat, unseated }
+import ./wedge_boards { Side }
+import ./wedge_support { barely_seated, least_seat, unseated }
 
 // The stair's main figures, each with its name.
 pub fn summary(stair: Stair) -> List<(Text, Text)> {

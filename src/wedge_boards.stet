@@ -15,6 +15,14 @@ pub data Notch { step: Int, start: Int, end: Int, height: Int } where start < en
 
 pub data WedgeBoard { side: Side, title: Text, notches: List<Notch> } where not notches.is_empty()
 
+pub fn WedgeBoard.length(self) -> Int { @notches[@notches.size - 1].end }
+
+// The height of its top edge above the lower subfloor.
+pub fn WedgeBoard.top(self) -> Int { @notches[@notches.size - 1].height }
+
+// Enough to leave the throat below the lowest notch, unless the board meets the subfloor first.
+pub fn WedgeBoard.depth(self, throat: Int) -> Int { @top() - max(@notches[0].height - throat, 0) }
+
 // A straight piece of one side of the turn, where a board's face goes. It's parallel to a wall.
 type Face { start: Point, end: Point } where start != end
 
@@ -57,75 +65,6 @@ fn faces(stair: Stair, side: Side) -> List<Face> {
 // The outer side's boards from the bottom up, and then the inner side's.
 pub fn wedge_boards(stair: Stair) -> List<WedgeBoard> {
   Side.all.flat_map(side => boards_on(stair, side))
-}
-
-spec fn has_seat(found: [WedgeBoard], side: Side, step: Int) -> Bool {
-  any board in found {
-    board.side == side and any notch in board.notches { notch.step == step }
-  }
-}
-
-// The numbers of the wedges that none of these boards carries on one side, from the bottom up.
-pub fn unseated(stair: Stair, found: [WedgeBoard], side: Side) -> List<Int> {
-  // Every wedge has a seat or is listed, and never both. Nothing else is listed.
-  claim every at in 0..stair.steps.size {
-    if stair.steps[at].kind is :wedge { result.has(at + 1) != has_seat(found, side, at + 1) }
-  }
-
-  claim every step in result {
-    1 <= step <= stair.steps.size and stair.steps[step - 1].kind is :wedge
-  }
-
-  var steps = List<Int>()
-  for at, step in stair.steps {
-    if step.kind is :wedge and not found.any(board => board.carries(side, at + 1)) {
-      steps.push(at + 1)
-    }
-  }
-
-  steps
-}
-
-fn WedgeBoard.carries(self, side: Side, step: Int) -> Bool {
-  @side == side and @notches.any(notch => notch.step == step)
-}
-
-// A wedge needs other support on a side where it has less seat than this.
-pub const least_seat = 25
-
-// How much seat a step has on one side, over all of these boards.
-fn seat_length(found: [WedgeBoard], side: Side, step: Int) -> Int {
-  found
-    .filter(board => board.side == side)
-    .sum(
-      board => board.notches
-        .filter(notch => notch.step == step)
-        .sum(notch => notch.end - notch.start)
-    )
-}
-
-// The numbers of the wedges that have some seat on one side, but too little, from the bottom up.
-pub fn barely_seated(stair: Stair, found: [WedgeBoard], side: Side) -> List<Int> {
-  claim every at in 0..stair.steps.size {
-    result.has(at + 1) == (1 <= seat_length(found, side, at + 1) <= 24)
-  }
-
-  List
-    .filled_by(stair.steps.size, at => at + 1)
-    .filter(step => 0 < seat_length(found, side, step) < least_seat)
-}
-
-// The harm is a wedge that falls between the two lists, and rests on too little with no warning.
-pub proof fn an_unlisted_wedge_has_enough_seat(
-  stair: Stair,
-  found: [WedgeBoard],
-  side: Side,
-  step: Int,
-) {
-  require 1 <= step <= stair.steps.size, stair.steps[step - 1].kind is :wedge
-  claim unseated(stair, found, side).has(step)
-    or barely_seated(stair, found, side).has(step)
-    or seat_length(found, side, step) >= 25
 }
 
 fn boards_on(stair: Stair, side: Side) -> List<WedgeBoard> {
