@@ -11,6 +11,9 @@ const gap = 150
 // The least distance on the paper between two labels that stand side by side.
 const label_spacing = 3.6
 
+// The paper that a row keeps above its wood and below it, for its heading and its labels.
+const label_room = 22.0
+
 pub fn draw(offer: Offer) -> Text {
   stair = offer.stair
   throat = stair.job.throat
@@ -18,7 +21,7 @@ pub fn draw(offer: Offer) -> Text {
   wedges = wedge_boards.wedge_boards(stair).filter(board => board.side is :outer)
   rows = flights.size + min(wedges.size, 1)
   warnings = report.wedge_warnings(stair).map(words => Note { words, is_warning: true })
-  row_height = (234.0 - sheet.extra_room_for_notes(warnings.size)) / F64(max(rows, 1))
+  row_height = (sheet.drawing_bottom(warnings.size) - sheet.drawing_top) / F64(max(rows, 1))
 
   var page = Sheet()
   for row, board in flights {
@@ -47,8 +50,14 @@ pub fn draw(offer: Offer) -> Text {
 
 // Writes a row's heading, and returns a view for its wood that leaves room for the labels.
 fn begin_row(edit page: Sheet, row: Int, height: F64, heading: Str, wide: Int, deep: Int) -> View {
-  start = 14.0 + height * F64(row)
-  paper = Area { left: 25.0, right: 395.0, low: start + 22.0, high: start + height - 22.0 }
+  start = sheet.drawing_top + height * F64(row)
+  paper = Area {
+    left: 25.0,
+    right: 395.0,
+    low: start + label_room,
+    high: start + height - label_room,
+  }
+
   subject = Area { left: 0.0, right: F64(wide), low: 0.0, high: F64(deep) }
   scale = scale_to_fit(subject, paper)
   view =

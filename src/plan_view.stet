@@ -3,7 +3,7 @@ import ./geometry { Edge, Point }
 import ./limits { Offer }
 import ./measure
 import ./report
-import ./sheet { Area, Note, Sheet, Spot, View, drawing_area, scale_to_fit }
+import ./sheet { Area, Note, Sheet, Spot, View, scale_to_fit }
 import ./stair { Stair }
 
 // The way that someone turns as they climb. One plan is the other's mirror image.
@@ -11,6 +11,12 @@ pub type Hand = left | right
 
 // How many straight pieces draw the arc over one wedge. They stray by less than the line's width.
 const arc_pieces = 15
+
+// The distance on the paper from one row of dimensions to the next. There can be two rows below the
+// plan and two above it, where the outer one's label needs room too.
+const row_spacing = 9.0
+const room_below = 2.0 * row_spacing
+const room_above = room_below + 3.0
 
 fn spot(view: View, point: Point) -> Spot { view.at(F64(point.x), F64(point.y)) }
 
@@ -27,7 +33,8 @@ pub fn draw(offer: Offer, hand: Hand) -> Text {
   job = offer.stair.job
   right = F64(max(job.length, job.opening_length))
   subject = Area { left: 0.0, right, low: 0.0, high: F64(max(job.width, job.opening_width)) }
-  view = View(subject, drawing_area, scale_to_fit(subject, drawing_area), hand is :right)
+  paper = sheet.view_area(room_above, room_below, note_lines: 1)
+  view = View(subject, paper, scale_to_fit(subject, paper), hand is :right)
 
   var page = Sheet()
   page.shape("space", view.rectangle(0.0, F64(job.length), 0.0, F64(job.width)))
@@ -123,7 +130,7 @@ fn draw_dimensions(edit page: Sheet, view: View, stair: Stair, hand: Hand) {
   reach = measure.footprint(stair.steps)
   origin = corner(view, 0, 0)
   far = corner(view, max(job.length, job.opening_length), max(job.width, job.opening_width))
-  outward = if hand is :left { -9.0 } else { 9.0 }
+  outward = if hand is :left { -row_spacing } else { row_spacing }
 
   page.width_dimension(
     origin,
@@ -134,7 +141,7 @@ fn draw_dimensions(edit page: Sheet, view: View, stair: Stair, hand: Hand) {
   page.height_dimension(
     origin,
     corner(view, 0, reach.width),
-    origin.x - 18.0,
+    origin.x - 2.0 * row_spacing,
     "stair {reach.width}",
   )
 
@@ -150,16 +157,16 @@ fn draw_dimensions(edit page: Sheet, view: View, stair: Stair, hand: Hand) {
   page.height_dimension(
     origin,
     corner(view, 0, width),
-    origin.x - 27.0,
+    origin.x - 3.0 * row_spacing,
     "opening {width}",
     "opening-label",
   )
 
-  var lines = far.moved(9.0, -outward)
+  var lines = far.moved(row_spacing, -outward)
   if job.clear_floor is not none {
     draw_clear_floor(edit page, view, stair, lines)
     lines = if stair.layout.shape.quarters == 1 {
-      lines.moved(9.0, 0.0)
+      lines.moved(row_spacing, 0.0)
     } else {
       lines.moved(0.0, -outward)
     }

@@ -11,8 +11,30 @@ pub fn Spot.moved(self, x: F64, y: F64) -> Spot { Spot { x: @x + x, y: @y + y } 
 // A rectangle, either on the paper or in the building.
 pub data Area { left: F64, right: F64, low: F64, high: F64 }
 
-// The part of the paper that leaves room around it for dimensions and the title block.
-pub const drawing_area = Area { left: 45.0, right: 375.0, low: 35.0, high: 230.0 }
+// Down the paper come the drawing, its notes and the title block. Each is placed from the next.
+const title_block_top = 257.0
+const last_note = title_block_top - 5.0
+const note_spacing = 4.5
+const gap_above_notes = 4.0
+
+// A drawing, with its labels and dimensions, lies between this and `drawing_bottom`.
+pub const drawing_top = 14.0
+
+// Every drawing leaves room for one line of notes, and gives up more if there are more.
+pub fn drawing_bottom(note_lines: Int) -> F64 {
+  last_note - note_spacing * F64(max(note_lines - 1, 0)) - gap_above_notes
+}
+
+// The paper for a view of the stair. It leaves room at the sides for dimensions, and as much
+// `above` and `below` as the view asks for.
+pub fn view_area(above: F64, below: F64, note_lines: Int) -> Area {
+  Area {
+    left: 45.0,
+    right: 375.0,
+    low: drawing_top + above,
+    high: drawing_bottom(note_lines) - below,
+  }
+}
 
 // The largest of the usual scales at which `subject` fits in `paper`, as the n of 1:n.
 pub fn scale_to_fit(subject: Area, paper: Area) -> Int {
@@ -127,16 +149,11 @@ fn Sheet.dimension(edit self, a: Spot, b: Spot, start: Spot, end: Spot) {
 // A line of explanation, or a warning in red. It has half of the sheet's width.
 pub data Note { words: Text, is_warning: Bool = false }
 
-const note_spacing = 4.5
-
-// Every drawing leaves room for one line of notes. This is what it has to give up for more.
-pub fn extra_room_for_notes(lines: Int) -> F64 { note_spacing * F64(max(lines - 1, 0)) }
-
 // Two columns of notes, which each end just above the title block.
 pub fn Sheet.notes(edit self, left: [Note], right: [Note] = []) {
   for (x, column) in [(16.0, left), (215.0, right)] {
     for at, note in column {
-      spot = Spot { x, y: 252.0 - note_spacing * F64(column.size - 1 - at) }
+      spot = Spot { x, y: last_note - note_spacing * F64(column.size - 1 - at) }
       @text(if note.is_warning { "left alert-label" } else { "left" }, spot, note.words)
     }
   }
@@ -144,12 +161,12 @@ pub fn Sheet.notes(edit self, left: [Note], right: [Note] = []) {
 
 // Adds the border and the title block, which lists `figures` in columns of four.
 pub fn Sheet.finish(take self, title: Str, scale: Str, figures: [(Text, Text)]) -> Text {
-  @line("border", [Spot { x: 10.0, y: 257.0 }, Spot { x: 410.0, y: 257.0 }])
-  @text("title", Spot { x: 16.0, y: 267.0 }, title)
-  @text("left", Spot { x: 16.0, y: 275.5 }, "Scale {scale} on A3")
-  @text("left", Spot { x: 16.0, y: 281.0 }, "All lengths are in millimeters")
+  @line("border", [Spot { x: 10.0, y: title_block_top }, Spot { x: 410.0, y: title_block_top }])
+  @text("title", Spot { x: 16.0, y: title_block_top + 10.0 }, title)
+  @text("left", Spot { x: 16.0, y: title_block_top + 18.5 }, "Scale {scale} on A3")
+  @text("left", Spot { x: 16.0, y: title_block_top + 24.0 }, "All lengths are in millimeters")
   for at, (name, value) in figures {
-    spot = Spot { x: 125.0 + 135.0 * F64(at / 4), y: 264.0 + 5.5 * F64(at % 4) }
+    spot = Spot { x: 125.0 + 135.0 * F64(at / 4), y: title_block_top + 7.0 + 5.5 * F64(at % 4) }
     @text("right", spot, "{name}:")
     @text("left", spot.moved(2.0, 0.0), value)
   }

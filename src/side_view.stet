@@ -4,12 +4,17 @@ import ./headroom
 import ./limits { Offer }
 import ./report
 import ./seats { Row, Verdict }
-import ./sheet { Area, Note, Sheet, View, drawing_area, scale_to_fit }
+import ./sheet { Area, Note, Sheet, View, scale_to_fit }
 import ./stair { Stair }
 import ./unrolled
 
 // How much of each floor is shown beyond the stair.
 const margin = 400.0
+
+// The paper that's kept above the view for the headroom limit's label, and below it for the lower
+// floor. At a small scale, the total rise's label hangs down past that floor.
+const room_above = 8.0
+const room_below = 10.0
 
 pub fn draw(offer: Offer, verdict: Verdict? = none) -> Text {
   stair = offer.stair
@@ -23,8 +28,7 @@ pub fn draw(offer: Offer, verdict: Verdict? = none) -> Text {
   }
 
   (left_notes, right_notes) = (drawing_notes(stair, verdict), verdict_notes(verdict))
-  given_up = sheet.extra_room_for_notes(max(left_notes.size, right_notes.size))
-  paper = Area { ..drawing_area, low: 22.0, high: 238.0 - given_up }
+  paper = sheet.view_area(room_above, room_below, max(left_notes.size, right_notes.size))
   view = View(subject, paper, scale_to_fit(subject, paper))
 
   var page = Sheet()
