@@ -93,10 +93,10 @@ pub fn clear_floor(stair: Stair) -> Int {
   }
 
   Edge { inner, outer } = stair.steps[0].nosing
-  ahead = match stair.layout.shape.quarters {
-    0 => stair.job.length - max(inner.x, outer.x)
-    1 => stair.job.width - max(inner.y, outer.y)
-    else => min(inner.x, outer.x)
+  ahead = match stair.layout.shape.facing() {
+    :end_of_length => stair.job.length - max(inner.x, outer.x)
+    :end_of_width => stair.job.width - max(inner.y, outer.y)
+    :start_of_length => min(inner.x, outer.x)
   }
 
   max(ahead, 0)

@@ -162,14 +162,10 @@ fn draw_dimensions(edit page: Sheet, view: View, stair: Stair, hand: Hand) {
     "opening-label",
   )
 
-  var lines = far.moved(row_spacing, -outward)
+  next_row = Spot { x: row_spacing, y: -outward }
+  var lines = far.moved(next_row.x, next_row.y)
   if job.clear_floor is not none {
-    draw_clear_floor(edit page, view, stair, lines)
-    lines = if stair.layout.shape.quarters == 1 {
-      lines.moved(row_spacing, 0.0)
-    } else {
-      lines.moved(0.0, -outward)
-    }
+    lines = draw_clear_floor(edit page, view, stair, lines, next_row)
   }
 
   end = corner(view, job.length, job.width)
@@ -177,20 +173,34 @@ fn draw_dimensions(edit page: Sheet, view: View, stair: Stair, hand: Hand) {
   page.height_dimension(corner(view, job.length, 0), end, lines.x, "space {job.width}")
 }
 
-// Dimensions the floor from step 1's nosing to the edge ahead, on a line through `through`.
-fn draw_clear_floor(edit page: Sheet, view: View, stair: Stair, through: Spot) {
+// The walk from one end of step 1's nosing to the edge of the space ahead.
+fn walk_to_edge(stair: Stair) -> (Point, Point) {
   Edge { inner, outer } = stair.steps[0].nosing
-  (start, end) = match stair.layout.shape.quarters {
-    0 => (spot(view, inner), corner(view, stair.job.length, inner.y))
-    1 => (spot(view, outer), corner(view, outer.x, stair.job.width))
-    else => (spot(view, outer), corner(view, 0, outer.y))
+  match stair.layout.shape.facing() {
+    :end_of_length => (inner, Point { ..inner, x: stair.job.length })
+    :end_of_width => (outer, Point { ..outer, y: stair.job.width })
+    :start_of_length => (outer, Point { ..outer, x: 0 })
   }
+}
 
+// Dimensions that walk on whichever of the two lines through `lines` runs beside it. Returns where
+// the free lines then cross, with that one moved out by `next_row`.
+fn draw_clear_floor(
+  edit page: Sheet,
+  view: View,
+  stair: Stair,
+  lines: Spot,
+  next_row: Spot,
+) -> Spot {
+  (nosing, edge) = walk_to_edge(stair)
+  (start, end) = (spot(view, nosing), spot(view, edge))
   label = "clear floor {measure.clear_floor(stair)}"
-  if stair.layout.shape.quarters == 1 {
-    page.height_dimension(start, end, through.x, label, shift: label_shift(label, start.y - end.y))
+  if nosing.x == edge.x {
+    page.height_dimension(start, end, lines.x, label, shift: label_shift(label, start.y - end.y))
+    lines.moved(next_row.x, 0.0)
   } else {
-    page.width_dimension(start, end, through.y, label, shift: label_shift(label, start.x - end.x))
+    page.width_dimension(start, end, lines.y, label, shift: label_shift(label, start.x - end.x))
+    lines.moved(0.0, next_row.y)
   }
 }
 

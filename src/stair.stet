@@ -14,6 +14,17 @@ pub table Shape   | quarters: Int | has_wedges: Bool | title: Str {
   half_wedges     | 2             | true             | "half turn with wedges"
 }
 
+// The edge of the space that's ahead of someone who walks down off step 1.
+pub type Facing = end_of_length | end_of_width | start_of_length
+
+pub fn Shape.facing(self) -> Facing {
+  match self {
+    :straight => :end_of_length
+    :quarter_landing | :quarter_wedges => :end_of_width
+    :half_landing | :half_wedges => :start_of_length
+  }
+}
+
 // Twelve places are enough to round every wedge's sizes as their exact values would be rounded.
 const trillion = 1_000_000_000_000
 
