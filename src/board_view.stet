@@ -93,10 +93,10 @@ fn draw_flight(edit page: Sheet, view: View, board: Board) {
   for mark in board.marks {
     at = view.at(mark.along, mark.inset)
     label = mark_label(nearest_tenth(mark.along), nearest_tenth(mark.inset))
-    if mark.name.strip_prefix("tip ") is some(step) {
+    if mark.corner is :tip(step) {
       page.circle("solid", at, 0.45)
       page.text("left small", at.moved(0.0, -2.0), label, is_upright: true)
-      page.text("small", at.moved(0.0, 3.5), step)
+      page.text("small", at.moved(0.0, 3.5), "{step}")
     } else {
       below.push((at, label))
     }

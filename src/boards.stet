@@ -5,10 +5,23 @@
 // when a square is stepped along it.
 import ./stair { Stair }
 
+// The corners of a board's outline. Each step's notch has a tip and a back, with the step's number.
+pub type Corner = toe | tip(Int) | back(Int) | head | heel
+
+pub fn Corner.title(self) -> Text {
+  match self {
+    :toe => "toe"
+    :tip(step) => "tip {step}"
+    :back(step) => "back {step}"
+    :head => "head"
+    :heel => "heel"
+  }
+}
+
 // A point on a board's face. `run` and `height` place it as the board stands, from the toe of its
 // foot. `along` and `inset` place it as the board lies on the bench, from its lower end and in from
 // its top edge.
-pub data Mark { name: Text, run: F64, height: F64, along: F64, inset: F64 }
+pub data Mark { corner: Corner, run: F64, height: F64, along: F64, inset: F64 }
 
 pub data Board {
   title: Text,
@@ -23,9 +36,9 @@ pub data Board {
 type Slope { sine: F64, cosine: F64 }
 
 // A mark whose inset is from a line through the toe, until the board's edge is known.
-fn Slope.mark(self, name: Str, run: F64, height: F64) -> Mark {
+fn Slope.mark(self, corner: Corner, run: F64, height: F64) -> Mark {
   along = run * @cosine + height * @sine
-  Mark { name, run, height, along, inset: run * @sine - height * @cosine }
+  Mark { corner, run, height, along, inset: run * @sine - height * @cosine }
 }
 
 // The flight below any turn stands on the lower subfloor, and the one above it on the turn's frame.
@@ -49,12 +62,12 @@ fn flight_board(stair: Stair, title: Str, first_step: Int, last_step: Int) -> Bo
   rise = F64(stair.job.total_rise()) / F64(stair.layout.count)
   slope = Slope { sine: rise / rise.hypot(going), cosine: going / rise.hypot(going) }
 
-  var marks: List<Mark> = [slope.mark("toe", 0.0, 0.0)]
+  var marks: List<Mark> = [slope.mark(:toe, 0.0, 0.0)]
   for step in first_step..=last_step {
     run = F64(step - first_step) * going
     height = F64(stair.seat_height(step) - stair.seat_height(first_step - 1))
-    marks.push(slope.mark("tip {step}", run, height))
-    marks.push(slope.mark("back {step}", run + going, height))
+    marks.push(slope.mark(:tip(step), run, height))
+    marks.push(slope.mark(:back(step), run + going, height))
   }
 
   // The steps can differ by a millimeter, so the top edge goes through the tip that's furthest out.
@@ -74,9 +87,9 @@ fn flight_board(stair: Stair, title: Str, first_step: Int, last_step: Int) -> Bo
 // short board they meet each other first.
 fn underside(slope: Slope, head_run: F64, bottom_edge: F64) -> List<Mark> {
   heel_run = bottom_edge / slope.sine
-  if heel_run >= head_run { return [slope.mark("heel", head_run, 0.0)] }
+  if heel_run >= head_run { return [slope.mark(:heel, head_run, 0.0)] }
   head_height = (head_run - heel_run) * slope.sine / slope.cosine
-  [slope.mark("head", head_run, head_height), slope.mark("heel", heel_run, 0.0)]
+  [slope.mark(:head, head_run, head_height), slope.mark(:heel, heel_run, 0.0)]
 }
 
 fn round_up(length: F64) -> Int { length.ceil().to_int() else panic("a length is finite") }

@@ -7,15 +7,18 @@ test "the marks of a 3-4-5 stair are the ones worked out by hand" {
   // 180 + 15 - 30 = 165 high.
   stair = lay_out(Job { ..house(), height: 535 }, Layout { shape: :straight, count: 3, going: 240 })
   [board] = flight_boards(stair) else panic("there's one flight")
-  expect board.marks.map(mark => (mark.name, nearest_mm(mark.along), nearest_mm(mark.inset))) == [
-    ("toe", 0, 132),
-    ("tip 1", 99, 0),
-    ("back 1", 291, 144),
-    ("tip 2", 399, 0),
-    ("back 2", 591, 144),
-    ("head", 524, 234),
-    ("heel", 136, 234),
-  ]
+  expect board.marks.map(
+    mark => (mark.corner.title(), nearest_mm(mark.along), nearest_mm(mark.inset))
+  )
+    == [
+      ("toe", 0, 132),
+      ("tip 1", 99, 0),
+      ("back 1", 291, 144),
+      ("tip 2", 399, 0),
+      ("back 2", 591, 144),
+      ("head", 524, 234),
+      ("heel", 136, 234),
+    ]
   expect (board.length, board.width) == (591, 234)
 }
 
@@ -49,8 +52,8 @@ test "a board that's cut to the printed marks puts each tread in its place" (sam
     below = board.first_step - 1
     base = if below == 0 { -job.lower_finish } else { stair.level(below) - job.tread }
     for step in board.first_step..=board.last_step {
-      for end, name in ["tip {step}", "back {step}"] {
-        mark = board.marks.first_where(each => each.name == name) else panic("it's marked")
+      for end, corner in [Corner.tip(step), :back(step)] {
+        mark = board.marks.first_where(each => each.corner == corner) else panic("it's marked")
         along = nearest_tenth(mark.along)
         inset = nearest_tenth(mark.inset) - board.marks[0].inset
         run = along * angle.cos() + inset * angle.sin()
@@ -71,7 +74,7 @@ test "every mark is on the board, and the throat is left below the notches" (sam
 
     // No wood is asked for beyond the throat, below the deepest notch or the toe. A notch that's a
     // whole number deep, as at a pitch of 3 in 4, can be rounded up by a full millimeter.
-    corners = board.marks.filter(mark => mark.name == "toe" or mark.name.starts_with("back"))
+    corners = board.marks.filter(mark => mark.corner is :toe | :back(_))
     for mark in corners { expect board.width - nearest_mm(mark.inset) >= sample.throat }
     expect corners.any(mark => F64(board.width) - mark.inset < F64(sample.throat + 1) + 1e-9)
   }
@@ -81,19 +84,19 @@ test "a board's foot is cut level and its head plumb, as far as its bottom edge"
   sample: AnyStair,
 ) {
   for board in flight_boards(sample.stair()) {
-    last = board.marks.find_where(mark => mark.name == "back {board.last_step}")
+    last = board.marks.find_where(mark => mark.corner == :back(board.last_step))
       else panic("it's marked")
     back = board.marks[last]
     match board.marks[last + 1..] {
       [head, heel] => {
-        expect (head.name, heel.name) == ("head", "heel")
+        expect (head.corner, heel.corner) == (:head, :heel)
         expect head.run == back.run and 0.0 < head.height < back.height
         expect heel.height == 0.0 and 0.0 < heel.run < back.run
         for mark in [head, heel] { expect (mark.inset - F64(board.width)).abs() < 1e-6 }
       }
 
       // On a short board the two cuts meet.
-      [heel] => expect (heel.name, heel.run, heel.height) == ("heel", back.run, 0.0)
+      [heel] => expect (heel.corner, heel.run, heel.height) == (:heel, back.run, 0.0)
       else => panic("the notches are followed by the head and the heel")
     }
   }

@@ -114,7 +114,7 @@ fn board_table(board: Board) -> Text {
   for mark in board.marks {
     lying = [mark.along, mark.inset].map(length => nearest_tenth(length).to_fixed(1))
     standing = [mark.run, mark.height].map(length => "{nearest_mm(length)}")
-    rows.push([mark.name] + lying + standing)
+    rows.push([mark.corner.title()] + lying + standing)
   }
 
   """
