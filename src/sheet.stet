@@ -76,7 +76,9 @@ pub fn View.rectangle(self, left: F64, right: F64, low: F64, high: F64) -> List<
   [@at(left, low), @at(right, low), @at(right, high), @at(left, high)]
 }
 
-// Each `look` below is a class in style.html.
+// Each `look` below is one or more SVG classes, with spaces between. Most have a rule in
+// style.html. "label", "tick", "border" and "pivot" have none, so they're drawn as plain text or
+// lines, and only say what a part is.
 pub type Sheet { parts: List<Html> }
 
 pub fn Sheet.new() -> Sheet { Sheet { parts: [] } }
