@@ -191,89 +191,15 @@ test "no wedge that's offered breaks the limits on depth where people walk" (sit
   expect F64(site.min_going) <= wedge_depth(offer.stair) <= F64(site.min_going + site.slack)
 }
 
-// Every layout whose steps are from 150 to 200 high, with every going up to `deepest`.
-fn all_layouts(job: Job, shape: Shape, deepest: Int) -> List<Layout> {
-  total = job.height + job.upper_finish - job.lower_finish
-  layouts_within(shape, (total.ceil_div(200), total / 150), (job.min_going, deepest))
-}
-
-// Every layout whose count and going are in these ranges, including their ends.
-fn layouts_within(shape: Shape, counts: (Int, Int), goings: (Int, Int)) -> List<Layout> {
-  fans: List<Fan> = if shape.has_wedges { [:three, :four] } else { [:three] }
-  var found = List<Layout>()
-  for count in counts.0..=counts.1 {
-    for fan in fans {
-      for below in 0..(if shape is :straight { 1 } else { count }) {
-        for going in goings.0..=goings.1 {
-          layout = Layout { shape, count, going, below, fan }
-          if layout.above() >= 0 { found.push(layout) }
-        }
-      }
-    }
-  }
-
-  found
-}
-
-// The order that NOTES.md gives. It's written apart from `rank`, so that a slip can't change both.
-fn preference(job: Job, layout: Layout) -> (Int, Int, Int, Int, Int) {
-  total = job.height + job.upper_finish - job.lower_finish
-  comfort =
-    (total / layout.count - 175).abs() + (2 * total / layout.count + layout.going - 630).abs()
-  wedges = if layout.fan is :four { 4 } else { 3 }
-  (comfort, wedges, (layout.above() - layout.below).abs(), layout.count, layout.below)
-}
-
-const preferred_shapes: List<Shape> = [
-  :straight,
-  :quarter_landing,
-  :half_landing,
-  :quarter_wedges,
-  :half_wedges,
-]
-
-test "the search finds what trying every layout finds" (site: Site, only: Shape?) {
-  set_time_limit(120s)
-  job = site.job()
-  for shape in preferred_shapes.filter(each => only is none or only == each) {
-    best = all_layouts(job, shape, site.min_going + site.slack)
-      .filter(layout => limits.approve(lay_out(job, layout)) is not none)
-      .min_by(layout => preference(job, layout))
-    if best is some(layout) {
-      expect design(job, Choices { shape: only }).stair == lay_out(job, layout)
-      return
-    }
-  }
-
-  expect not misses(job, Choices { shape: only }).is_empty()
-}
-
-// How many limits were broken, and by how many millimeters in all.
-fn distance(broken: [Breach]) -> (Int, Int) {
-  (broken.size, broken.sum(each => max(each.actual, each.allowed) - min(each.actual, each.allowed)))
-}
-
-test "a refusal gives the breaches of a real layout, and none comes nearer" (
-  site: Site,
-  shape: Shape,
-) {
-  job = site.job()
-  layouts = all_layouts(job, shape, site.min_going)
-  [miss] = misses(job, Choices { shape }) else return
-  if layouts.is_empty() { return }
-
-  tried = layouts.map(layout => (Int(layout.count), limits.breaches(lay_out(job, layout))))
-  expect miss.shape == shape and tried.has((miss.count, miss.breaches))
-  expect tried.all(((_, broken)) => distance(broken) >= distance(miss.breaches))
-}
-
 fn readme_job() -> Job {
   Job { ..house(), length: 3000, width: 2600, opening_length: 3000 }
 }
 
 test "any of the README's 190 quarter landings can be chosen" {
   job = readme_job()
-  good = all_layouts(job, :quarter_landing, 320).filter(layout => fits(job, layout))
+  good = all_stairs(job, :quarter_landing, Choices {})
+    .map(placed => placed.layout)
+    .filter(layout => fits(job, layout))
   expect good.size == 190
   for layout in good {
     choices = Choices { steps: layout.count, going: layout.going, below: layout.below }
@@ -360,19 +286,47 @@ fn shows(placed: stair.Stair, choices: Choices) -> Bool {
 }
 
 // Every stair of a shape with the choices. Its steps are from 150 to 200 high unless they're
-// chosen, and its going is from --min-going to `deepest` unless that is.
-fn all_chosen(job: Job, shape: Shape, choices: Choices, deepest: Int) -> List<stair.Stair> {
+// chosen, and its going is from --min-going to --max-going unless that is.
+fn all_stairs(job: Job, shape: Shape, choices: Choices) -> List<stair.Stair> {
   total = job.height + job.upper_finish - job.lower_finish
-  counts = (choices.steps else total.ceil_div(200), choices.steps else total / 150)
-  goings = (choices.going else job.min_going, choices.going else deepest)
-  layouts_within(shape, counts, goings)
-    .map(layout => lay_out(job, layout))
-    .filter(placed => shows(placed, choices))
+  deepest = job.max_going else panic("these jobs have a deepest going")
+  fans: List<Fan> = if shape.has_wedges { [:three, :four] } else { [:three] }
+  var found = List<stair.Stair>()
+  for count in (choices.steps else total.ceil_div(200))..=(choices.steps else total / 150) {
+    for fan in fans {
+      for below in 0..(if shape is :straight { 1 } else { count }) {
+        for going in (choices.going else job.min_going)..=(choices.going else deepest) {
+          layout = Layout { shape, count, going, below, fan }
+          if layout.above() >= 0 { found.push(lay_out(job, layout)) }
+        }
+      }
+    }
+  }
+
+  found.retain(placed => shows(placed, choices))
+  found
 }
 
-fn expect_the_best_of_all(job: Job, choices: Choices, deepest: Int) {
+// The order that NOTES.md gives. It's written apart from `rank`, so that a slip can't change both.
+fn preference(job: Job, layout: Layout) -> (Int, Int, Int, Int, Int) {
+  total = job.height + job.upper_finish - job.lower_finish
+  comfort =
+    (total / layout.count - 175).abs() + (2 * total / layout.count + layout.going - 630).abs()
+  wedges = if layout.fan is :four { 4 } else { 3 }
+  (comfort, wedges, (layout.above() - layout.below).abs(), layout.count, layout.below)
+}
+
+const preferred_shapes: List<Shape> = [
+  :straight,
+  :quarter_landing,
+  :half_landing,
+  :quarter_wedges,
+  :half_wedges,
+]
+
+fn expect_the_best_of_all(job: Job, choices: Choices) {
   for shape in preferred_shapes.filter(each => choices.shape is none or choices.shape == each) {
-    best = all_chosen(job, shape, choices, deepest)
+    best = all_stairs(job, shape, choices)
       .filter(placed => limits.breaches(placed).is_empty())
       .min_by(placed => preference(job, placed.layout))
     if best is some(placed) {
@@ -381,34 +335,44 @@ fn expect_the_best_of_all(job: Job, choices: Choices, deepest: Int) {
     }
   }
 
-  expect choices.shapes().is_empty() or not misses(job, choices).is_empty()
+  expect leave_no_shape(choices) or not misses(job, choices).is_empty()
 }
 
-test "with choices, the search finds what trying every layout finds" (
-  site: Site,
-  only: Shape?,
-  wishes: Wishes,
-) {
+// The command rejects such choices before it searches. A shape by itself is never one of them.
+fn leave_no_shape(choices: Choices) -> Bool {
+  choices != Choices { shape: choices.shape } and choices.shapes().is_empty()
+}
+
+test "the search finds what trying every layout finds" (site: Site, shape: Shape?, wishes: Wishes) {
   set_time_limit(120s)
   job = site.job()
-  expect_the_best_of_all(job, wishes.choices(job, only), site.min_going + site.slack)
+  for choices in [Choices { shape }, wishes.choices(job, shape)] {
+    expect_the_best_of_all(job, choices)
+  }
 }
 
-test "a nearest miss has the choices and all its breaches, and none comes nearer" (
+// How many limits were broken, and by how many millimeters in all.
+fn distance(broken: [Breach]) -> (Int, Int) {
+  (broken.size, broken.sum(each => max(each.actual, each.allowed) - min(each.actual, each.allowed)))
+}
+
+test "a refusal gives the breaches of a real layout, and none comes nearer" (
   site: Site,
   shape: Shape,
   wishes: Wishes,
 ) {
   job = site.job()
-  choices = wishes.choices(job, shape)
-  stairs = all_chosen(job, shape, choices, site.min_going)
-  if choices.steps is not none { expect choices.shapes().is_empty() == stairs.is_empty() }
-  if stairs.is_empty() { return }
+  for choices in [Choices { shape }, wishes.choices(job, shape)] {
+    stairs = all_stairs(job, shape, Choices { ..choices, going: choices.going else site.min_going })
+    if choices.steps is not none { expect leave_no_shape(choices) == stairs.is_empty() }
+    if stairs.is_empty() and leave_no_shape(choices) { continue }
+    [miss] = misses(job, choices) else continue
+    if stairs.is_empty() { continue }
 
-  [miss] = misses(job, choices) else return
-  tried = stairs.map(placed => (Int(placed.layout.count), limits.breaches(placed)))
-  expect miss.shape == shape and tried.has((miss.count, miss.breaches))
-  expect tried.all(((_, broken)) => distance(broken) >= distance(miss.breaches))
+    tried = stairs.map(placed => (Int(placed.layout.count), limits.breaches(placed)))
+    expect miss.shape == shape and tried.has((miss.count, miss.breaches))
+    expect tried.all(((_, broken)) => distance(broken) >= distance(miss.breaches))
+  }
 }
 
 test "a half turn's treads are deepened if that's what leaves the clear floor" {
@@ -462,14 +426,14 @@ type ClearFloor = Int where 1 <= it <= 2000
 
 test "with a clear floor, the search finds what trying every layout finds" (
   site: Site,
-  only: Shape?,
+  shape: Shape?,
   wishes: Wishes?,
   clear_floor: ClearFloor,
 ) {
   set_time_limit(120s)
   job = Job { ..site.job(), clear_floor }
-  choices = wishes.map(given => given.choices(job, only)) else Choices { shape: only }
-  expect_the_best_of_all(job, choices, site.min_going + site.slack)
+  choices = wishes.map(given => given.choices(job, shape)) else Choices { shape }
+  expect_the_best_of_all(job, choices)
 }
 
 type Treads = Int where 0 <= it <= 5
@@ -495,5 +459,5 @@ test "a half turn that needs deeper treads is what trying every layout finds" (
     clear_floor: site.job().setback() + longer_by * (site.min_going + deeper_by),
   }
 
-  expect_the_best_of_all(job, Choices { shape }, site.min_going + site.slack)
+  expect_the_best_of_all(job, Choices { shape })
 }
