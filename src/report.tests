@@ -104,33 +104,6 @@ test "the wedge boards' table has each cut, at its step's bare seat" (sample: An
   expect found == if sample.shape is :quarter_wedges | :half_wedges { [expected] } else { [] }
 }
 
-fn expect_seated_or_named(offer: Offer) {
-  printed = offer_text(offer)
-  seats = tables(printed, reading.wedges_header).flat_map(rows => rows)
-  steps = step_rows(printed)
-  for side in ["Outer", "Inner"] {
-    start = "Steps with no {side.lower_ascii()} seat, which need other support there: "
-    named = printed.lines()
-      .filter_map(line => line.strip_prefix(start))
-      .flat_map(list => list.split_text(", ").map(number))
-    seated = seats.filter(row => row[0].starts_with(side)).map(row => number(row[1]))
-    expect named.is_sorted()
-    for at, row in steps {
-      is_missing = row.tread == "wedge" and not seated.has(at + 1)
-      expect named.count(step => step == at + 1) == if is_missing { 1 } else { 0 }
-    }
-  }
-}
-
-test "on each side, a wedge has a row or is named as having none, and not both" (sample: AnyStair) {
-  expect_seated_or_named(sample.offer())
-
-  // A wide stair with narrow ends has its inner side near the pivot, where seats are lost.
-  expect_seated_or_named(
-    AnyStair { ..sample, stair_width: 1300, narrow_end: sample.narrow_end / 10 }.offer()
-  )
-}
-
 // All that should follow the WEDGE BOARDS table, going by its rows.
 fn warnings_for(printed: Str) -> List<Text> {
   seats = tables(printed, reading.wedges_header).flat_map(rows => rows)
@@ -153,16 +126,27 @@ fn warnings_for(printed: Str) -> List<Text> {
   lines
 }
 
+// They come straight after the table and nowhere else in the text, and are on the boards' sheet.
+fn expect_wedge_warnings(offer: Offer) {
+  printed = offer_text(offer)
+  expected = warnings_for(printed)
+  expect reading.lines_after(printed, reading.wedges_header) == expected
+  expect printed.count("Steps with ") == expected.size
+  drawn = reading.labels(board_view.draw(offer)).map(label => label.words)
+  expect drawn.filter(words => words.starts_with("Steps with ")) == expected
+}
+
 type SmallWidth = Int where 1 <= it <= 60
 type SmallGoing = Int where 1 <= it <= 30
 
-test "a wedge is named exactly when its rows on a side add up to under 25" (
+test "a wedge is named exactly when it has no rows on a side, or they add up to under 25" (
   sample: AnyStair,
   stair_width: SmallWidth,
   going: SmallGoing,
 ) {
-  // Inner seats are short near the pivot, but outer ones only on a tiny stair.
+  // Inner seats are short or lost near the pivot, but outer ones only on a tiny stair.
   near_pivot = AnyStair { ..sample, stair_width: 1300, narrow_end: sample.narrow_end / 4 }
+  nearer = AnyStair { ..near_pivot, narrow_end: sample.narrow_end / 10 }
   tiny = Job {
     ..samples.sliver(),
     stair_width,
@@ -174,14 +158,10 @@ test "a wedge is named exactly when its rows on a side add up to under 25" (
   for offer in [
     sample.offer(),
     near_pivot.offer(),
+    nearer.offer(),
     design(tiny, Choices { shape: :half_wedges, steps: 15, going, below: 2 }),
   ] {
-    printed = offer_text(offer)
-    expect reading.lines_after(printed, reading.wedges_header) == warnings_for(printed)
-    expect reading.labels(board_view.draw(offer))
-        .map(label => label.words)
-        .filter(words => words.starts_with("Steps with "))
-      == warnings_for(printed)
+    expect_wedge_warnings(offer)
   }
 }
 
@@ -195,7 +175,7 @@ test "one wedge with no seat gets the same words" {
 
 test "wedges with no outer seat are named first" {
   offer = design(samples.sliver(), Choices { shape: :half_wedges })
-  expect_seated_or_named(offer)
+  expect_wedge_warnings(offer)
   expect offer_text(offer).lines().last_items(2) == [
     "Steps with no outer seat, which need other support there: 4, 5, 6, 7, 8",
     "Steps with no inner seat, which need other support there: 4, 5, 6, 7, 8",
