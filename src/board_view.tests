@@ -1,7 +1,7 @@
 import ./choices { Choices }
 import ./design { design }
 import ./job { Job }
-import ./reading { Ruler, decimal, labels, number, outlines, rectangle, tables }
+import ./reading { Ruler, decimal, labels, number, outlines, rectangle, tables, wording, words_of }
 import ./samples { AnyStair, house }
 import ./stair { Shape, lay_out }
 
@@ -47,7 +47,7 @@ fn warnings(job: Job) -> List<reading.Label> {
 
 test "the wedges with no seat are named, on a line for each side that has any" {
   expect warnings(house()).is_empty()
-  expect warnings(Job { ..house(), stair_width: 1000, narrow_end: 15 }).map(label => label.words)
+  expect words_of(warnings(Job { ..house(), stair_width: 1000, narrow_end: 15 }))
     == ["Steps with no inner seat, which need other support there: 6, 7, 8, 9"]
 
   [outer, inner] = warnings(samples.sliver()) else panic("both sides lose seats")
@@ -139,7 +139,7 @@ test "no board reaches below the subfloor when its notches are at their heights"
     expect board.marks.all(mark => mark.height >= 0.0)
   }
 
-  words = labels(draw(offer)).map(label => label.words)
+  words = wording(draw(offer))
   for board in wedge_boards.wedge_boards(offer.stair) {
     if board.side is :inner { continue }
     size = words.first_where(label => label.starts_with("{board.title}: ")) else panic("it's drawn")

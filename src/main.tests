@@ -2,7 +2,9 @@
 import server/scenarios {
   CommandResult, check_concurrent, read_file, remove_file, run_command, write_file,
 }
-import ./reading { figure, left_turns, lines_after, seats_header, steps_header }
+import ./reading {
+  figure, labels, left_turns, lines_after, seats_header, steps_header, wording, words_of,
+}
 import ./samples { AnyStair }
 
 // A later option replaces an earlier one, so a test adds only what it changes.
@@ -301,10 +303,7 @@ test "the saved side view shows seats that are off only after a fault" with scen
 
     expect read_file("passed/side.svg") is some(passed) and not passed.contains("class='alert")
     side = read_file("failed/side.svg") else panic("it's saved")
-    expect reading.labels(side)
-        .filter(label => label.look == "alert-label")
-        .map(label => label.words)
-      == ["-6"]
+    expect words_of(labels(side).filter(label => label.look == "alert-label")) == ["-6"]
   })
 }
 
@@ -461,7 +460,7 @@ test "every sheet gives the clear floor after the floor space, if it's asked for
     expect run_command("{house} --out plain").exit_code == 0
     for name in drawings {
       asked = read_file("asked/{name}") else panic("it's saved")
-      expect reading.labels(asked).map(label => label.words).last_items(6)[..4]
+      expect wording(asked).last_items(6)[..4]
         == ["Floor space:", "3820 x 900, in 4500 x 3000", "Clear floor:", line]
       expect read_file("plain/{name}") is some(plain) and not plain.contains("lear floor")
     }
@@ -484,7 +483,7 @@ test "each sheet is saved under its own name, and replaces an earlier run's" wit
 }
 
 fn saved_words(name: Str) -> List<Text> {
-  reading.labels(read_file("sheets/{name}") else panic("it's saved")).map(label => label.words)
+  wording(read_file("sheets/{name}") else panic("it's saved"))
 }
 
 test "a top seat that misses the upper floor is named in the text and on the side view"

@@ -1,7 +1,7 @@
 import ./choices { Choices }
 import ./design { design }
 import ./job { Job, Length }
-import ./reading { Ruler, dimensions, labels, lines, outlines, rectangle }
+import ./reading { Ruler, dimensions, labels, lines, outlines, rectangle, words_of }
 import ./samples { AnyStair, house, walking_arc, wedge_angle }
 
 test "the first tread is drawn to scale, and a right turn is the mirror image" {
@@ -55,7 +55,7 @@ test "each tread is drawn in its place, with its number on it" (sample: AnyStair
   treads = outlines(plan, ["wood", "turn"])
   numbers = labels(plan).filter(label => label.words.to_int() is not none and label.at.y < 257.0)
   expect treads.size == steps.size - 1 and reading.is_on_the_paper(plan)
-  expect numbers.map(label => label.words) == List.filled_by(steps.size, at => "{at + 1}")
+  expect words_of(numbers) == List.filled_by(steps.size, at => "{at + 1}")
   for at, tread in treads {
     edges = [steps[at].nosing] + steps[at].corners + [steps[at + 1].nosing]
     around = edges.map(edge => edge.inner) + edges.reversed().map(edge => edge.outer)

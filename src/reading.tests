@@ -86,6 +86,11 @@ pub fn labels(svg: Str) -> List<Label> {
   })
 }
 
+pub fn words_of(found: [Label]) -> List<Text> { found.map(label => label.words) }
+
+// What each label on a sheet says, in the order that they're drawn.
+pub fn wording(svg: Str) -> List<Text> { words_of(labels(svg)) }
+
 // The width of a character in Helvetica or Arial, as a share of the font's size and rounded up.
 fn character_width(character: Char) -> F64 {
   match character {
@@ -127,15 +132,13 @@ pub fn overlap(a: Area, b: Area) -> Bool {
 pub fn obscured(svg: Str, wanted: [Label]) -> List<Text> {
   written = labels(svg).map(label => label.area())
   drawn = paths(svg, ["<polygon ", "<polyline "]).map(path => bounds(path))
-  wanted
-    .filter(label => {
-      area = label.area()
-      is_framed = area.left > 10.0 and area.right < 410.0 and area.low > 10.0 and area.high < 257.0
-      not is_framed
-        or written.count(other => overlap(area, other)) > 1
-        or drawn.any(other => overlap(area, other))
-    })
-    .map(label => label.words)
+  words_of(wanted.filter(label => {
+    area = label.area()
+    is_framed = area.left > 10.0 and area.right < 410.0 and area.low > 10.0 and area.high < 257.0
+    not is_framed
+      or written.count(other => overlap(area, other)) > 1
+      or drawn.any(other => overlap(area, other))
+  }))
 }
 
 // Measures a drawing at the scale that it states. `y_sign` is -1 if y runs up the paper.

@@ -132,7 +132,7 @@ fn expect_wedge_warnings(offer: Offer) {
   expected = warnings_for(printed)
   expect reading.lines_after(printed, reading.wedges_header) == expected
   expect printed.count("Steps with ") == expected.size
-  drawn = reading.labels(board_view.draw(offer)).map(label => label.words)
+  drawn = reading.wording(board_view.draw(offer))
   expect drawn.filter(words => words.starts_with("Steps with ")) == expected
 }
 

@@ -1,7 +1,7 @@
 import ./choices { Choices }
 import ./design { design }
 import ./job { Job, Length }
-import ./reading { Ruler, dimensions, labels, lines, outlines, rectangle }
+import ./reading { Ruler, dimensions, labels, lines, outlines, rectangle, wording, words_of }
 import ./samples { AnyStair, ceiling_of, house }
 import ./sheet { Spot }
 import ./stair { lay_out }
@@ -57,7 +57,7 @@ test "each tread and riser is drawn at its level, against the same cuts" (sample
     expect ruler.finds(finishes[2 * at], tread) and ruler.finds(finishes[2 * at + 1], riser)
   }
 
-  expect labels(drawing).filter(label => label.look == "level").map(label => label.words)
+  expect words_of(labels(drawing).filter(label => label.look == "level"))
     == List.filled_by(nosings.size, at => "{at + 1}: {stair.level(at + 1)}")
 }
 
@@ -189,8 +189,7 @@ fn expect_top_seat_held_or_named(offer: Offer) -> Bool {
   }
 
   expect reading.lines_after(printed, reading.steps_header) == expected
-  expect labels(draw(offer)).map(label => label.words).filter(words => words.contains("misses"))
-    == expected
+  expect wording(draw(offer)).filter(words => words.contains("misses")) == expected
   not expected.is_empty()
 }
 
@@ -228,7 +227,7 @@ fn judge_seats(offer: Offer, offs: [Off; 5]) -> Verdict? {
 
 // A verdict's notes can move the drawing or change its scale, so this compares by measuring.
 fn expect_same_stair(drawing: Str, plain: Str) {
-  words = labels(drawing).map(label => label.words)
+  words = wording(drawing)
   expect labels(plain).all(label => label.words.starts_with("Scale ") or words.has(label.words))
 
   (ruler, plain_ruler) = (side_ruler(drawing), side_ruler(plain))
@@ -263,20 +262,19 @@ test "after a fault, each seat that's off is drawn in red at its height, with it
   expect reading.is_on_the_paper(drawing)
   expect drawing.contains("are in red") != verdict.passes()
   red = copy lines(drawing, "alert")[lines(plain, "alert").size..]
-  words = labels(drawing)
+  figures = labels(drawing)
     .filter(label => label.look == "alert-label" and not label.words.starts_with("headroom"))
   wrong = List
     .filled_by(stair.layout.count - 1, at => at)
     .filter(at => offs[at % 5] != 0 and not verdict.passes())
-  expect red.size == wrong.size
-    and words.map(label => label.words) == wrong.map(at => "{offs[at % 5]}")
+  expect red.size == wrong.size and words_of(figures) == wrong.map(at => "{offs[at % 5]}")
 
   cuts = unrolled.nosings(stair).map(nosing => nosing + F64(sample.nosing + sample.riser_board))
   for drawn, at in wrong {
     level = bare_level(stair, at + 1) + F64(offs[at % 5])
     expect side_ruler(drawing).finds(red[drawn], [(cuts[at], level), (cuts[at + 1], level)])
-    expect red[drawn][0].x < words[drawn].at.x < red[drawn][1].x
-    expect (words[drawn].at.y - red[drawn][0].y).abs() < 3.0
+    expect red[drawn][0].x < figures[drawn].at.x < red[drawn][1].x
+    expect (figures[drawn].at.y - red[drawn][0].y).abs() < 3.0
   }
 }
 
@@ -285,7 +283,7 @@ fn expect_readable_verdict(offer: Offer, verdict: Verdict?) {
   notes = labels(drawing).filter(label => label.look.starts_with("left") and label.at.y < 257.0)
   expect reading.obscured(drawing, notes) == []
 
-  words = notes.sorted_by(note => note.at.y).map(note => note.words)
+  words = words_of(notes.sorted_by(note => note.at.y))
   expect words.filter(line => ["Assumed", "Wrong", "pass"].any(word => line.contains(word)))
     == reading.lines_after(report.offer_text(offer, verdict), reading.seats_header)
   expect words.any(line => line.ends_with("is the offered stair's.")) == (verdict is not none)
