@@ -2,7 +2,7 @@ import ./choices { Choices }
 import ./design { design }
 import ./job { Job }
 import ./reading { Ruler, decimal, labels, number, outlines, rectangle, tables, wording, words_of }
-import ./samples { AnyStair, house }
+import ./samples { AnyStair, house, readme_job }
 import ./stair { Shape, lay_out }
 
 test "each mark is labeled with its running measurement" {
@@ -56,7 +56,7 @@ test "the wedges with no seat are named, on a line for each side that has any" {
 }
 
 test "the size of a short wedge board isn't covered by the next one's" {
-  drawing = draw(design(Job { ..house(), length: 1850, width: 2200, opening_length: 3000 }))
+  drawing = draw(design(Job { ..readme_job(), length: 1850, width: 2200 }))
   [first, second, _] = labels(drawing).filter(label => label.words.starts_with("Outer "))
     else panic("it's a half turn")
   expect (first.words, second.words) == ("Outer 1: 1036 x 283", "Outer 2: 2152 x 863")

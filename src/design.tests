@@ -1,6 +1,6 @@
 import ./headroom
 import ./measure
-import ./samples { AnyStair, house, wedge_depth }
+import ./samples { AnyStair, house, readme_job, wedge_depth }
 
 fn in_space(length: Length, width: Length) -> Layout {
   design(Job { ..house(), length, width }).stair.layout
@@ -189,10 +189,6 @@ test "no wedge that's offered breaks the limits on depth where people walk" (sit
   shape = each(Shape.quarter_wedges, Shape.half_wedges)
   offer = design(job, Choices { shape }) catch _ { return }
   expect F64(site.min_going) <= wedge_depth(offer.stair) <= F64(site.min_going + site.slack)
-}
-
-fn readme_job() -> Job {
-  Job { ..house(), length: 3000, width: 2600, opening_length: 3000 }
 }
 
 test "any of the README's 190 quarter landings can be chosen" {

@@ -320,13 +320,13 @@ test "seats only choose the number of steps, and aren't judged after a refusal" 
 }
 
 // README.md's first command, and even seats for its 15 steps.
-const small_house = "{house} --length 3000 --width 2600 --opening-length 3000"
+const readme_job = "{house} --length 3000 --width 2600 --opening-length 3000"
 const even_seats = "--seats 166,347,528,709,890,1070,1250,1430,1610,1790,1970,2150,2330,2510"
 
 test "seats that pass on a shape that wasn't asked for are told which" with scenarios {
   with_tool(() => {
     // On a quarter landing, they'd have 2039 of headroom.
-    printed = run_command("{small_house} --headroom 2100 --going 270 --below 6 {even_seats}")
+    printed = run_command("{readme_job} --headroom 2100 --going 270 --below 6 {even_seats}")
     expect printed.exit_code == 0
     expect printed.stdout.lines().last_items(3) == [
       "15    2700    0     180",
@@ -495,7 +495,7 @@ test "a top seat that misses the upper floor is named in the text and on the sid
 
   line = "Step {step}'s seat misses the upper floor's edge, {edge}, and needs other support there."
   with_tool(() => {
-    printed = run_command("{small_house} {options} --out sheets")
+    printed = run_command("{readme_job} {options} --out sheets")
     expect printed.exit_code == 0 and lines_after(printed.stdout, steps_header) == [line]
     expect saved_words("side.svg").has(line)
   })
@@ -504,8 +504,7 @@ test "a top seat that misses the upper floor is named in the text and on the sid
 test "wedges on seats of 7 and 14 are named in the text and on the boards' sheet" with scenarios {
   line = "Steps with under 25 of inner seat, which need other support there: 7, 8"
   with_tool(() => {
-    printed =
-      run_command("{small_house} --wedges 3 --stair-width 1000 --narrow-end 20 --out sheets")
+    printed = run_command("{readme_job} --wedges 3 --stair-width 1000 --narrow-end 20 --out sheets")
     expect printed.exit_code == 0 and lines_after(printed.stdout, reading.wedges_header) == [line]
     expect saved_words("boards.svg").has(line)
   })
@@ -514,7 +513,7 @@ test "wedges on seats of 7 and 14 are named in the text and on the boards' sheet
 test "the side view has a fault in headroom, and says whose headroom it shows" with scenarios {
   with_tool(() => {
     options = "--headroom 2040 --going 270 --below 6 {even_seats}"
-    expect run_command("{small_house} {options} --out sheets").exit_code == 4
+    expect run_command("{readme_job} {options} --out sheets").exit_code == 4
     for words in [
       "Wrong: headroom of 2039 is below --headroom 2040",
       "Assumed, so check against your plan: --shape quarter-landing",

@@ -31,6 +31,11 @@ pub fn house() -> Job {
   }
 }
 
+// README.md's example, which is that house with too little room for a straight stair.
+pub fn readme_job() -> Job {
+  Job { ..house(), length: 3000, width: 2600, opening_length: 3000 }
+}
+
 // A job so small that its half turn with wedges loses seats on the outer side too.
 pub fn sliver() -> Job {
   Job {

@@ -2,7 +2,8 @@
 # Tests the built program, $PROGRAM. It runs in an empty folder.
 set -e
 
-house="--height 2700 --length 3000 --width 2600 --opening-length 3000 --opening-width 2200
+# The job in README.md's example.
+readme_job="--height 2700 --length 3000 --width 2600 --opening-length 3000 --opening-width 2200
   --floor-depth 250 --stair-width 900 --min-riser 150 --max-riser 200 --min-going 240
   --max-going 320 --headroom 2000 --lower-finish 15 --upper-finish 20 --tread 30
   --riser-board 15 --nosing 25"
@@ -37,19 +38,19 @@ expect_even_steps() {
     END { exit !(sum == total && high - low <= 1) }' out || { cat out; exit 1; }
 }
 
-expect_exit 0 $house --out sheets
+expect_exit 0 $readme_job --out sheets
 expect_text out "quarter turn with a landing"
 expect_even_steps 2705
 cmp out sheets/marks.txt
 for drawing in plan side boards; do expect_text "sheets/$drawing.svg" "</svg>"; done
 
-# Checks that the house, with more options, exits with $1 and prints the owner's worked answer in
-# expected/$2.txt.
+# Checks that README.md's job, with more options, exits with $1 and prints the owner's worked answer
+# in expected/$2.txt.
 expect_answer() {
   answer_code=$1
   answer="$(dirname "$0")/expected/$2.txt"
   shift 2
-  expect_exit "$answer_code" $house "$@" --out sheets
+  expect_exit "$answer_code" $readme_job "$@" --out sheets
   diff "$answer" out
   cmp out sheets/marks.txt
 }
@@ -61,7 +62,8 @@ expect_answer 0 four-wedges --length 2200 --width 2300 --opening-length 2200 --o
 expect_answer 0 no-inner-seats --shape half-wedges --stair-width 1000 --narrow-end 15
 expect_answer 0 short-seats --wedges 3 --stair-width 1000 --narrow-end 20
 expect_answer 0 seat-of-25 --wedges 3 --stair-width 1000 --narrow-end 31
-expect_answer 0 pointed --shape quarter-wedges --stair-width 1100 --narrow-end 0 --opening-width 2600
+expect_answer 0 pointed --shape quarter-wedges --stair-width 1100 --narrow-end 0 \
+  --opening-width 2600
 expect_answer 0 chosen-landing --steps 14 --going 250 --below 5
 expect_answer 0 chosen-wedges --wedges 4 --below 2
 expect_answer 0 chosen-going --going 300
@@ -99,35 +101,35 @@ expect_answer 0 clear-seats --seats $even --clear-floor 200
 expect_answer 0 clear-deeper --shape half-landing --steps 14 --below 4 --clear-floor 1068
 
 # Deeper treads would leave the clear floor but break --length. The nearest miss is at --min-going.
-expect_exit 1 $house --length 2890 --shape half-landing --clear-floor 1016
+expect_exit 1 $readme_job --length 2890 --shape half-landing --clear-floor 1016
 expect_text err "clear floor of 1000 is below --clear-floor 1016"
 [ ! -s out ]
 
-expect_exit 1 $house --shape quarter-landing --steps 15 --going 270 --below 6 --clear-floor 900
+expect_exit 1 $readme_job --shape quarter-landing --steps 15 --going 270 --below 6 --clear-floor 900
 expect_text err "clear floor of 80 is below --clear-floor 900"
 [ ! -s out ]
 
-expect_exit 2 $house --clear-floor 0
+expect_exit 2 $readme_job --clear-floor 0
 expect_text err "--clear-floor"
 [ ! -s out ]
 
-expect_exit 1 $house --shape quarter-landing --steps 13 --going 230 --below 5
+expect_exit 1 $readme_job --shape quarter-landing --steps 13 --going 230 --below 5
 expect_text err "--min-going 240"
 [ ! -s out ]
 
-expect_exit 1 $house --min-riser 185 --max-riser 190 --going 230
+expect_exit 1 $readme_job --min-riser 185 --max-riser 190 --going 230
 expect_text err \
   "  14 steps: a step 194 high is above --max-riser 190; a step 230 deep is below --min-going 240"
 [ ! -s out ]
 
-expect_exit 2 $house --shape straight --below 0
+expect_exit 2 $readme_job --shape straight --below 0
 expect_text err "--below"
 [ ! -s out ]
 
-expect_exit 2 $house --steps 4 --below 1 --wedges 3
+expect_exit 2 $readme_job --steps 4 --below 1 --wedges 3
 [ ! -s out ]
 
-expect_exit 1 $house --opening-width 899 --out refused
+expect_exit 1 $readme_job --opening-width 899 --out refused
 expect_text err "--headroom 2000"
 expect_text err "Nothing was saved, so any sheets in refused are from an earlier run."
 [ ! -s out ]
