@@ -2,25 +2,11 @@
 import server/scenarios {
   CommandResult, check_concurrent, read_file, remove_file, run_command, write_file,
 }
+import ./commands { drawings, house, read_saved, readme_job, refused, three_steps, with_tool }
 import ./reading {
   figure, labels, left_turns, lines_after, seats_header, steps_header, wording, words_of,
 }
 import ./samples { AnyStair }
-
-// A later option replaces an earlier one, so a test adds only what it changes.
-const house = "--height 2700 --length 4500 --width 3000 --opening-length 3800 --opening-width 2200 "
-  + "--floor-depth 250 --stair-width 900 --min-riser 150 --max-riser 200 --min-going 240 "
-  + "--max-going 320 --headroom 2000 --lower-finish 15 --upper-finish 20 --tread 30 "
-  + "--riser-board 15 --nosing 25"
-
-fn with_tool(scene: fn()) { scenarios.run(main, autostart: false, scene) }
-
-fn refused(lines: Str) -> CommandResult {
-  CommandResult {
-    exit_code: 1,
-    stderr: "stairs: no stair keeps every limit. These came nearest:\n{lines}\n",
-  }
-}
 
 test "it prints a stair's figures and its steps" with scenarios {
   with_tool(() => {
@@ -242,9 +228,6 @@ test "a refusal with --steps shows every fault of each shape that remains" with 
   })
 }
 
-// Its sheet has steps of 180, 181 and 180, on seats of 165 and 346.
-const three_steps = "{house} --height 536"
-
 test "a student's seats follow the offered stair's own text, and are saved with it" with scenarios {
   with_tool(() => {
     sheet = run_command(three_steps).stdout
@@ -302,7 +285,7 @@ test "the saved side view shows seats that are off only after a fault" with scen
     }
 
     expect read_file("passed/side.svg") is some(passed) and not passed.contains("class='alert")
-    side = read_file("failed/side.svg") else panic("it's saved")
+    side = read_saved("failed/side.svg")
     expect words_of(labels(side).filter(label => label.look == "alert-label")) == ["-6"]
   })
 }
@@ -319,8 +302,7 @@ test "seats only choose the number of steps, and aren't judged after a refusal" 
   })
 }
 
-// README.md's first command, and even seats for its 15 steps.
-const readme_job = "{house} --length 3000 --width 2600 --opening-length 3000"
+// Even seats for the 15 steps of README.md's job.
 const even_seats = "--seats 166,347,528,709,890,1070,1250,1430,1610,1790,1970,2150,2330,2510"
 
 test "seats that pass on a shape that wasn't asked for are told which" with scenarios {
@@ -440,7 +422,7 @@ test "seats that disagree with the other options are a wrong option" with scenar
   })
 }
 
-const drawings: List<Text> = ["plan.svg", "side.svg", "boards.svg"]
+const sheets: List<Text> = drawings + ["marks.txt"]
 
 test "it saves the drawings and the printed marks" with scenarios {
   with_tool(() => {
@@ -459,7 +441,7 @@ test "every sheet gives the clear floor after the floor space, if it's asked for
       == line
     expect run_command("{house} --out plain").exit_code == 0
     for name in drawings {
-      asked = read_file("asked/{name}") else panic("it's saved")
+      asked = read_saved("asked/{name}")
       expect wording(asked).last_items(6)[..4]
         == ["Floor space:", "3820 x 900, in 4500 x 3000", "Clear floor:", line]
       expect read_file("plain/{name}") is some(plain) and not plain.contains("lear floor")
@@ -482,10 +464,6 @@ test "each sheet is saved under its own name, and replaces an earlier run's" wit
   })
 }
 
-fn saved_words(name: Str) -> List<Text> {
-  wording(read_file("sheets/{name}") else panic("it's saved"))
-}
-
 test "a top seat that misses the upper floor is named in the text and on the side view"
     with scenarios {
   (options, step, edge) = each(
@@ -497,7 +475,7 @@ test "a top seat that misses the upper floor is named in the text and on the sid
   with_tool(() => {
     printed = run_command("{readme_job} {options} --out sheets")
     expect printed.exit_code == 0 and lines_after(printed.stdout, steps_header) == [line]
-    expect saved_words("side.svg").has(line)
+    expect wording(read_saved("sheets/side.svg")).has(line)
   })
 }
 
@@ -506,7 +484,7 @@ test "wedges on seats of 7 and 14 are named in the text and on the boards' sheet
   with_tool(() => {
     printed = run_command("{readme_job} --wedges 3 --stair-width 1000 --narrow-end 20 --out sheets")
     expect printed.exit_code == 0 and lines_after(printed.stdout, reading.wedges_header) == [line]
-    expect saved_words("boards.svg").has(line)
+    expect wording(read_saved("sheets/boards.svg")).has(line)
   })
 }
 
@@ -520,14 +498,14 @@ test "the side view has a fault in headroom, and says whose headroom it shows" w
       "headroom 2040",
       "The headroom in the drawing and the title block is the offered stair's.",
     ] {
-      expect saved_words("side.svg").has(words)
+      expect wording(read_saved("sheets/side.svg")).has(words)
     }
   })
 }
 
 fn saved_left_turns(options: Str) -> Int {
   expect run_command("{house} --out sheets {options}").exit_code == 0
-  left_turns(read_file("sheets/plan.svg") else panic("it's saved"))
+  left_turns(read_saved("sheets/plan.svg"))
 }
 
 test "someone who climbs the saved plan turns the way that --turn says" with scenarios {
@@ -549,17 +527,16 @@ test "someone who climbs the saved plan turns the way that --turn says" with sce
 test "a refused stair is never saved" with scenarios {
   with_tool(() => {
     expect run_command("{house} --out sheets --opening-width 899").exit_code == 1
-    for name in drawings + ["marks.txt"] { expect read_file("sheets/{name}") is none }
+    for name in sheets { expect read_file("sheets/{name}") is none }
   })
 }
 
 test "a refusal leaves an earlier run's sheets as they were" with scenarios {
   with_tool(() => {
-    names = drawings + ["marks.txt"]
     expect run_command("{house} --out sheets").exit_code == 0
-    before = names.map(name => read_file("sheets/{name}"))
+    before = sheets.map(name => read_file("sheets/{name}"))
     expect run_command("{house} --out sheets --opening-width 899").exit_code == 1
-    expect names.map(name => read_file("sheets/{name}")) == before
+    expect sheets.map(name => read_file("sheets/{name}")) == before
   })
 }
 
@@ -581,8 +558,6 @@ test "sheets that can't be saved are reported" with scenarios {
     expect run_command("{three_steps} --seats 100,300 --out sheets").exit_code == 3
   })
 }
-
-const sheets: List<Text> = drawings + ["marks.txt"]
 
 // The different total rises that the saved sheets state.
 fn saved_rises() -> Set<Text> {
