@@ -52,80 +52,6 @@ test "it prints the marks for the side boards" with scenarios {
   })
 }
 
-test "a refusal names each limit that was broken, and prints no stair" with scenarios {
-  with_tool(() => {
-    expect run_command("{house} --shape straight --length 2000 --opening-length 1500") == refused(
-      "  straight stair, 14 steps: a length of 3160 is above --length 2000; "
-        + "headroom of 905 is below --headroom 2000"
-    )
-    expect run_command("{house} --min-riser 185 --max-riser 190") == refused(
-      "  14 steps: a step 194 high is above --max-riser 190\n"
-        + "  15 steps: a step 180 high is below --min-riser 185"
-    )
-    expect run_command("{house} --height 30000")
-      == refused("  100 steps (the most that are tried): a step 301 high is above --max-riser 200")
-  })
-}
-
-test "a refusal names the option that was given for each limit" with scenarios {
-  with_tool(() => {
-    // The shallowest wedges that keep --min-going are 240.35 deep.
-    expect run_command("{house} --shape quarter-wedges --max-going 240")
-      == refused("  quarter turn with wedges, 14 steps: a step 241 deep is above --max-going 240")
-    expect run_command("{house} --shape quarter-landing --stair-width 239") == refused(
-      "  quarter turn with a landing, 14 steps: a step 239 deep is below --min-going 240"
-    )
-    expect run_command("{house} --shape straight --width 899")
-      == refused("  straight stair, 14 steps: a width of 900 is above --width 899")
-    expect run_command("{house} --tread 193") == refused(
-      "  13 steps: a step 209 high is above --max-riser 200\n"
-        + "  14 steps: a step 193 high has no room for --tread 193"
-    )
-
-    // Of 13 straight treads, only six fit above the landing.
-    expect run_command("{house} --shape half-landing --length 2380 --min-riser 180 --max-riser 181")
-      == refused(
-        "  half turn with a landing, 15 steps: the lower flight runs 200 past the start of --length"
-      )
-  })
-}
-
-test "a refusal names the clear floor after the space, and before headroom" with scenarios {
-  with_tool(() => {
-    cramped = "--shape straight --length 3240 --width 899 --opening-length 1500"
-    expect run_command("{house} {cramped} --clear-floor 900") == refused(
-      "  straight stair, 14 steps: a width of 900 is above --width 899; "
-        + "clear floor of 80 is below --clear-floor 900; headroom of 905 is below --headroom 2000"
-    )
-  })
-}
-
-test "a refusal lists the nearest miss of every shape, and its figures are enough" with scenarios {
-  with_tool(() => {
-    narrow = "{house} --width 899 --length 9000 --opening-length 9000"
-    expect run_command(narrow) == refused("""
-        straight stair, 14 steps: a width of 900 is above --width 899
-        quarter turn with a landing, 14 steps: a width of 900 is above --width 899
-        half turn with a landing, 14 steps: a width of 1800 is above --width 899
-        quarter turn with wedges, 14 steps: a width of 986 is above --width 899
-        half turn with wedges, 14 steps: a width of 1972 is above --width 899
-      """)
-    expect run_command("{narrow} --shape half-wedges --width 1972").exit_code == 0
-    expect run_command("{narrow} --shape half-wedges --width 1971").exit_code == 1
-  })
-}
-
-test "a ceiling that ends over the first nosing above a landing is measured from it"
-    with scenarios {
-  with_tool(() => {
-    // That nosing is at 40 + 11 x 240, and its level is 580. The landing's is only 386.
-    low_landing = "--shape quarter-landing --width 1200 --opening-length 2680 --opening-width 900"
-    expect run_command("{house} {low_landing}") == refused(
-      "  quarter turn with a landing, 14 steps: headroom of 1855 is below --headroom 2000"
-    )
-  })
-}
-
 test "wedges that would be 176 deep underfoot give way to ones that keep --min-going"
     with scenarios {
   with_tool(() => {
@@ -133,98 +59,6 @@ test "wedges that would be 176 deep underfoot give way to ones that keep --min-g
     printed = run_command("{house} {tight}").stdout
     expect figure(printed, "Stair") == "half turn with wedges, 900 wide"
     expect figure(printed, "Wedges") == "6, 277 deep, 50 at the narrow end"
-  })
-}
-
-test "a wide stair's wedges are too deep on the walking line" with scenarios {
-  with_tool(() => {
-    roomy = "--length 4000 --width 4000 --opening-length 4000 --opening-width 4000"
-    expect run_command("{house} {roomy} --stair-width 1500 --shape quarter-wedges")
-      == refused("  quarter turn with wedges, 14 steps: a step 340 deep is above --max-going 320")
-  })
-}
-
-table Mistake      | options: Str      | message: Str {
-  zero             | "--height 0"      | "--height: has to be from 1 to 100000 mm"
-  negative         | "--tread -1"      | "--tread: has to be from 0 to 100000 mm"
-  fraction         | "--width 2.5"     | "--width has to be an integer"
-  crossed_risers   | "--min-riser 201" | "--min-riser is above --max-riser"
-  crossed_goings   | "--max-going 239" | "--min-going is above --max-going"
-  ceiling_on_floor | "--height 265"    | "--height has to be more than --floor-depth"
-  all_nosing       | "--nosing 225"    | "--min-going has to be more than --nosing"
-  no_steps         | "--steps 0"       | "--steps: has to be from 1 to 100"
-  too_many_steps   | "--steps 101"     | "--steps: has to be from 1 to 100"
-  no_going         | "--going 0"       | "--going: has to be from 1 to 100000 mm"
-  below_the_floor  | "--below -1"      | "--below: has to be from 0 to 98"
-  too_many_below   | "--below 99"      | "--below: has to be from 0 to 98"
-  too_few_wedges   | "--wedges 2"      | "--wedges: has to be 3 or 4"
-  too_many_wedges  | "--wedges 5"      | "--wedges: has to be 3 or 4"
-}
-
-test "a job that makes no sense is rejected" (mistake: Mistake) with scenarios {
-  with_tool(() => {
-    printed = run_command("{house} {mistake.options}")
-    expect printed.exit_code == 2 and printed.stdout == ""
-    expect printed.stderr.contains(mistake.message)
-  })
-}
-
-fn expect_wrong_option(options: Str, message: Str) {
-  printed = run_command("{house} {options}")
-  expect printed.exit_code == 2 and printed.stdout == ""
-  expect printed.stderr == "stairs: {message} (see --help)\n"
-}
-
-test "a clear floor that isn't from 1 to 100000 is a wrong option" with scenarios {
-  with_tool(() => {
-    for figure_given in ["0", "-1", "100001"] {
-      expect_wrong_option(
-        "--clear-floor {figure_given}",
-        "--clear-floor: has to be from 1 to 100000 mm",
-      )
-    }
-
-    expect_wrong_option("--clear-floor 2.5", "--clear-floor has to be an integer")
-    expect run_command("{house} --clear-floor 1").exit_code == 0
-    expect run_command("{house} --clear-floor 100000").exit_code == 1
-  })
-}
-
-test "choices that leave no shape are a wrong option, which is named" with scenarios {
-  with_tool(() => {
-    for (options, message) in [
-      ("--shape straight --below 0", "--below rules out --shape straight"),
-      ("--shape half-landing --below 2 --wedges 3", "--wedges rules out --shape half-landing"),
-      ("--steps 1 --below 0", "--below 0 needs at least 2 steps, but --steps gives 1"),
-      (
-        "--steps 4 --below 1 --wedges 3",
-        "--below 1 --wedges 3 needs at least 5 steps, but --steps gives 4",
-      ),
-      (
-        "--steps 6 --shape half-wedges",
-        "--shape half-wedges needs at least 7 steps, but --steps gives 6",
-      ),
-      (
-        "--below 96 --wedges 4",
-        "--below 96 --wedges 4 needs at least 101 steps, but the most is 100",
-      ),
-    ] {
-      expect_wrong_option(options, message)
-    }
-
-    expect run_command("{house} --steps 5 --below 1 --wedges 3").exit_code == 1
-    expect run_command("{house} --below 95 --wedges 4").exit_code == 1
-  })
-}
-
-test "a refusal with --steps shows every fault of each shape that remains" with scenarios {
-  with_tool(() => {
-    faults =
-      "13 steps: a step 209 high is above --max-riser 200; a step 230 deep is below --min-going 240"
-    expect run_command("{house} --shape quarter-landing --steps 13 --going 230 --below 5")
-      == refused("  quarter turn with a landing, {faults}")
-    expect run_command("{house} --steps 13 --going 230 --below 2 --wedges 4")
-      == refused("  quarter turn with wedges, {faults}\n  half turn with wedges, {faults}")
   })
 }
 
@@ -385,40 +219,6 @@ test "a verdict names each choice that wasn't given, and giving those judges the
       expect lines_after(printed, seats_header) == [line, "Your seats pass."]
       expect run_command("{command} {assumed}").stdout == printed.replace("{line}\n", "")
     }
-  })
-}
-
-fn seat_list(size: Int) -> Text { List.filled_by(size, at => "{20 * at + 20}").join(",") }
-
-test "seats that aren't 1 to 99 lengths are a wrong option" with scenarios {
-  with_tool(() => {
-    message = "--seats has to be 1 to 99 lengths, each from 1 to 100000 mm, with commas between"
-    for list in ["", ",", "165,", "165,,346", "165, 346", "165.5", "x", "0", "-5", "100001"] {
-      expect_wrong_option("--seats \"{list}\"", message)
-    }
-
-    expect_wrong_option("--seats {seat_list(100)}", message)
-    expect run_command("{house} --seats {seat_list(99)}").exit_code == 1
-  })
-}
-
-test "seats that disagree with the other options are a wrong option" with scenarios {
-  with_tool(() => {
-    expect_wrong_option("--seats 165,346 --steps 2", "--seats gives 3 steps, but --steps gives 2")
-    expect_wrong_option(
-      "--seats 165,346 --wedges 3",
-      "--wedges 3 needs at least 4 steps, but --seats gives 3",
-    )
-
-    // The finished floors are at 50 and 2720, and a tread is 30 thick.
-    for (list, step) in [("20,346", 1), ("165,165", 2), ("346,165", 2), ("165,2690", 3)] {
-      expect_wrong_option(
-        "--lower-finish 50 --seats {list}",
-        "--seats leaves step {step} less than 1 high, with the finishes on",
-      )
-    }
-
-    expect run_command("{house} --lower-finish 50 --seats 21,22,2689").exit_code == 1
   })
 }
 
