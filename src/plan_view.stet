@@ -173,7 +173,8 @@ fn draw_dimensions(edit page: Sheet, view: View, stair: Stair, hand: Hand) {
   page.height_dimension(corner(view, job.length, 0), end, lines.x, "space {job.width}")
 }
 
-// The walk from one end of step 1's nosing to the edge of the space ahead.
+// The walk from one end of step 1's nosing to the edge of the space ahead. An offer keeps its
+// --clear-floor, so the walk is at least a millimeter and has a direction.
 fn walk_to_edge(stair: Stair) -> (Point, Point) {
   Edge { inner, outer } = stair.steps[0].nosing
   match stair.layout.shape.facing() {
