@@ -157,12 +157,12 @@ These are the main promises:
   rise and differ by at most a millimeter. That's still so once the finishes are laid on the seats.
 - **A stair that breaks one of your limits is never offered.** That's checked on every run. The check
   is proved to name every limit that a stair breaks and no other, each with the figure that you gave.
-- **You get the stair that you chose.** It's proved that the offered layout has every choice that you
-  gave, and that you aren't refused if such a layout fits with its treads at `--going` or else
-  `--min-going`.
-- **A student's seats are judged fairly.** It's proved that they pass exactly when their finished
-  steps differ by at most a millimeter and, on the offered plan, keep the limits on height and
-  headroom.
+- **Your choices are kept.** It's proved that the offered layout has every choice that you gave. It's
+  also proved that you aren't refused if such a layout fits, with the program's own step heights and
+  wedges, and its treads at `--going` or else `--min-going`.
+- **A student's seats are held to the same rules.** It's proved that they pass exactly when their
+  finished steps differ by at most a millimeter and, on the offered plan, keep the limits on height
+  and headroom.
 
 The proofs are about the figures that the program works out. Reading your options is only tested, and
 so are the marks for cutting the boards, the choice of the most comfortable stair, and the words,
@@ -214,7 +214,8 @@ Seats are judged only on the offered plan. After a refusal, even by a millimeter
 These are tested on generated stairs of every shape, with many rises and finishes:
 - The search finds the most comfortable layout, with its ties, or each shape's nearest miss. It's
   compared with trying every layout, with and without a student's choices and a clear floor.
-- The marks on the flights' and the wedges' boards put each tread in its place, and leave the throat.
+- The marks on the flights' and the wedges' boards put each tread in its place. They leave the throat
+  below it, unless a wedge board meets the subfloor first.
 - The printed tables are read back and checked against each other.
 - The drawings are measured at their stated scales, and the plan turns the way that you asked.
 - The side view has the printed verdict, and never draws the upper floor's finish through a tread or
